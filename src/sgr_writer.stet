@@ -1,0 +1,102 @@
+// Writes the style code that takes a terminal from one style to another.
+
+import ./style { Change, Color, Style, plain }
+
+// Appends one code, or nothing if the styles are the same.
+pub fn write(edit out: List<u8>, from: Style, to: Style) {
+  claim if from == to { out == old out }
+
+  if from == to { return }
+  out.extend("\x1b[")
+  for index, change in changes(from, to) {
+    if index > 0 { out.push(';') }
+    write_change(edit out, change)
+  }
+
+  out.push('m')
+}
+
+// Starts with a reset where that's briefer than turning things off one by one.
+fn changes(from: Style, to: Style) -> List<Change> {
+  claim after_all(from, result) == to
+
+  if to == plain { return [:reset] }
+  var direct = Route { start: from, end: from }, afresh = Route { start: from, end: from }
+  direct.extend_to(to)
+  afresh.add(:reset)
+  afresh.extend_to(to)
+  if afresh.changes.size < direct.changes.size { afresh.changes } else { direct.changes }
+}
+
+// Changes that lead from one style to another.
+type Route { start: Style, end: Style, changes: List<Change> = [] }
+  claim @end == after_all(@start, @changes)
+
+fn Route.extend_to(edit self, goal: Style) {
+  claim @start == old @start and @end == goal
+
+  if (@end.bold and not goal.bold) or (@end.dim and not goal.dim) { @add(:normal_weight) }
+  if goal.bold { @add(:bold) }
+  if goal.dim { @add(:dim) }
+  @add(:italic(goal.italic))
+  @add(:underline(goal.underline))
+  @add(:blink(goal.blink))
+  @add(:inverse(goal.inverse))
+  @add(:conceal(goal.conceal))
+  @add(:strikethrough(goal.strikethrough))
+  @add(:overline(goal.overline))
+  @add(:text(goal.text))
+  @add(:background(goal.background))
+  @add(:underline_color(goal.underline_color))
+}
+
+// Leaves out a change that would do nothing.
+inline fn Route.add(edit self, change: Change) {
+  claim @start == old @start and @end == (old @end).after(change)
+
+  next = @end.after(change)
+  if next == @end { return }
+  @changes.push(change)
+  @end = next
+}
+
+spec fn after_all(start: Style, list: [Change]) -> Style {
+  last = list.last() else return start
+  after_all(start, list[..list.size - 1]).after(last)
+}
+
+fn write_change(edit out: List<u8>, change: Change) {
+  match change {
+    :reset => out.extend("0")
+    :bold => out.extend("1")
+    :dim => out.extend("2")
+    :normal_weight => out.extend("22")
+    :italic(on) => out.extend(if on { "3" } else { "23" })
+    :underline(:off) => out.extend("24")
+    :underline(:single) => out.extend("4")
+    :underline(shape) => out.extend("4:{Int(shape)}")
+    :blink(on) => out.extend(if on { "5" } else { "25" })
+    :inverse(on) => out.extend(if on { "7" } else { "27" })
+    :conceal(on) => out.extend(if on { "8" } else { "28" })
+    :strikethrough(on) => out.extend(if on { "9" } else { "29" })
+    :overline(on) => out.extend(if on { "53" } else { "55" })
+    :text(color) => write_color(edit out, color, 30)
+    :background(color) => write_color(edit out, color, 40)
+    :underline_color(:default) => out.extend("59")
+    :underline_color(:numbered(number)) => out.extend("58:5:{number}")
+    :underline_color(:exact(rgb)) => out.extend("58:2::{rgb.red}:{rgb.green}:{rgb.blue}")
+  }
+}
+
+// `black` is the parameter for color 0. The first 16 colors take their short forms, which are the
+// only ones that a terminal with no more colors knows.
+fn write_color(edit out: List<u8>, color: Color, black: u8) {
+  base = Int(black)
+  match color {
+    :default => out.extend_number(base + 9, 10)
+    :numbered(number) if number < 8 => out.extend_number(base + number, 10)
+    :numbered(number) if number < 16 => out.extend_number(base + 60 + number - 8, 10)
+    :numbered(number) => out.extend("{base + 8};5;{number}")
+    :exact(rgb) => out.extend("{base + 8};2;{rgb.red};{rgb.green};{rgb.blue}")
+  }
+}

@@ -1,0 +1,30 @@
+import ./sgr_reader
+
+// Returns the code between the styles that two lists of parameters set.
+fn code(from: Str, to: Str) -> Text {
+  var out = List<u8>()
+  write(edit out, sgr_reader.apply(plain, from), sgr_reader.apply(plain, to))
+  out.utf8_lossy()
+}
+
+test "only what differs is written" {
+  expect code("1;31", "31;1") == ""
+  expect code("1;31", "1;32") == "\x1b[32m"
+  expect code("1;31", "0") == "\x1b[0m"
+}
+
+test "a reset is used where it's briefer" { expect code("1;3;4;31", "32") == "\x1b[0;32m" }
+
+test "dim is set again after bold is turned off" { expect code("1;2;31", "2;31") == "\x1b[22;2m" }
+
+test "the first 16 colors take their short forms" {
+  expect code("0", "38;5;7;48;5;8") == "\x1b[37;100m"
+  expect code("0", "38;5;15;48;5;16") == "\x1b[97;48;5;16m"
+}
+
+test "a code that's written reads back as the new style" (from: Style, to: Style) {
+  if from == to { return }
+  var out = List<u8>()
+  write(edit out, from, to)
+  expect sgr_reader.apply(from, out[2..out.size - 1]) == to
+}
