@@ -1,0 +1,105 @@
+// Tells escape codes from text, by the grammar of ECMA-48.
+//
+// A code is held back until it's whole, and one that's broken off is dropped. If part of one were
+// passed on, it could join with what follows, and swallow text or make a different code.
+
+const bell = 0x07
+const cancel = 0x18
+const substitute = 0x1a
+const escape = 0x1b
+const delete = 0x7f
+
+type State =
+  | text
+  | opened         // after ESC
+  | intermediates  // after ESC and punctuation, as in ESC ( B
+  | parameters     // after ESC [
+  | string         // in a link, a title or a picture
+  | string_ending  // after ESC in a string
+
+// What a byte turned out to be. A literal is part of a character, or a control such as a tab.
+pub type Event = literal | consumed | end_of_code
+
+pub type Scanner {
+  max_code_size: Size,
+  state: State = :text,
+  opener: u8 = 0,  // the byte after the code's ESC
+  is_too_long: Bool = false,
+  pub readonly code: List<u8> = [],  // the whole code, after :end_of_code
+}
+  claim @code.size <= @max_code_size
+
+pub fn Scanner.new(max_code_size: Size) -> Scanner { Scanner { max_code_size } }
+
+pub inline fn Scanner.step(edit self, byte: u8) -> Event {
+  if @state == :text and byte != escape { :literal } else { @step_in_code(byte) }
+}
+
+pub fn is_control(byte: u8) -> Bool { byte < ' ' or byte == delete }
+
+fn Scanner.step_in_code(edit self, byte: u8) -> Event {
+  if @state == :string_ending {
+    if byte == '\\' { return @end_with(byte) }
+    @open()  // That ESC broke the string off, and began another code.
+  }
+
+  if byte == cancel or byte == substitute {
+    @state = :text
+    return :consumed
+  }
+
+  if @state == :string { @step_in_string(byte) } else { @step_in_sequence(byte) }
+}
+
+fn Scanner.step_in_sequence(edit self, byte: u8) -> Event {
+  if byte == escape {
+    @open()
+    return :consumed
+  }
+
+  if @state == :opened { @opener = byte }
+  match byte {
+    0x00..=0x1f => :literal  // A terminal obeys a control even in the middle of a code.
+    0x20..=0x3f if @state == :parameters => @continue_with(byte, :parameters)
+    0x20..=0x2f => @continue_with(byte, :intermediates)
+    '[' if @state == :opened => @continue_with(byte, :parameters)
+    ']' | 'P' | 'X' | '^' | '_' if @state == :opened => @continue_with(byte, :string)
+    0x30..=0x7e => @end_with(byte)
+    0x7f => :consumed
+    else => {
+      @state = :text
+      :literal
+    }
+  }
+}
+
+fn Scanner.step_in_string(edit self, byte: u8) -> Event {
+  if byte == escape { return @continue_with(byte, :string_ending) }
+  if byte == bell and @opener == ']' { return @end_with(byte) }
+
+  // Terminals ignore these, but a pager would cut the code in two at a newline.
+  if is_control(byte) { :consumed } else { @continue_with(byte, :string) }
+}
+
+fn Scanner.open(edit self) {
+  @code.clear()
+  @is_too_long = false
+  @keep(escape)
+  @state = :opened
+}
+
+fn Scanner.continue_with(edit self, byte: u8, state: State) -> Event {
+  @keep(byte)
+  @state = state
+  :consumed
+}
+
+fn Scanner.end_with(edit self, byte: u8) -> Event {
+  @keep(byte)
+  @state = :text
+  if @is_too_long { :consumed } else { :end_of_code }
+}
+
+fn Scanner.keep(edit self, byte: u8) {
+  if @code.size < @max_code_size { @code.push(byte) } else { @is_too_long = true }
+}
