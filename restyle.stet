@@ -7,8 +7,17 @@ must only panic explicitly
 
 import system
 import ./src/codes
+import ./src/palette
+import ./src/rgb
 import ./src/pen { Pen }
 import ./src/scanner { Scanner, is_control }
+
+pub type HexColor = rgb.HexColor
+
+pub type Palette = palette.Palette
+pub type PaletteError = palette.PaletteError
+pub type Rgb = rgb.Rgb
+pub type Theme = palette.Theme
 
 pub data Options {
   // An escape code is held in memory until it ends, and one of more bytes than this is dropped.
