@@ -121,34 +121,28 @@ internal fn Palette.intended(self, color: Color, default: Rgb) -> Rgb {
 
 // How a color in the output looks, given how the default does.
 internal fn Palette.drawn(self, color: Color, default: Rgb) -> Rgb {
-  require color is :exact(_) or @has(color)
-
   match color {
     :default => default
-    :numbered(number) => @numbered[number]
+    :numbered(number) => @numbered.get(number) else panic("only the palette's colors are drawn")
     :exact(exact) => exact
   }
 }
 
 // Returns the color that's most like `goal`, of those that the terminal has and `suits` accepts.
-internal fn Palette.nearest(self, goal: Rgb, suits: pure fn(Color, Rgb) -> Bool) -> Color? {
-  claim if result is some(color) {
-    color != :default and @has(color) and suits(color, @drawn(color, goal))
-  }
+internal fn Palette.nearest(self, goal: Rgb, suits: pure fn(Color) -> Bool) -> Color? {
+  claim if result is some(color) { color != :default and @has(color) and suits(color) }
 
-  if @has_true_color and suits(:exact(goal), goal) { return :exact(goal) }
+  if @has_true_color and suits(:exact(goal)) { return :exact(goal) }
   point = goal.point()
   var best: u8? = none, least = F64.infinity()
   for substitute in @substitutes {
-    invariant if best is some(found) {
-      found < @numbered.size and suits(:numbered(found), @numbered[found])
-    }
+    invariant if best is some(found) { found < @numbered.size and suits(:numbered(found)) }
 
     number = substitute.number
-    distance = point.squared_distance(substitute.point)
-    if distance < least and suits(:numbered(number), @numbered[number]) {
+    mismatch = point.mismatch(substitute.point)
+    if mismatch < least and suits(:numbered(number)) {
       best = number
-      least = distance
+      least = mismatch
     }
   }
 

@@ -1,4 +1,4 @@
-fn Palette.closest(self, hex: Int) -> Color? { @nearest(Rgb(hex), (_, _) => true) }
+fn Palette.closest(self, hex: Int) -> Color? { @nearest(Rgb(hex), _ => true) }
 
 test "the numbered colors are xterm's" {
   expect [16, 67, 208, 231, 232, 255].map(number => xterm[number])
@@ -9,15 +9,16 @@ test "a color that the palette has is its own nearest" {
   (small, large) = (Palette.ansi16(), Palette.ansi256())
   for number in 0..256 {
     palette = if number < 16 { small } else { large }
-    expect palette.nearest(xterm[number], (_, _) => true) == :numbered(u8(number))
+    expect palette.nearest(xterm[number], _ => true) == :numbered(u8(number))
   }
 }
 
-test "pastels keep their hue, and tinted grays stay gray" {
+test "pale and dark colors keep their hue, and tinted grays stay gray" {
   palette = Palette.ansi16()
   expect palette.closest(0xe06c75) is some(:numbered(1 | 9))
   expect palette.closest(0x98c379) is some(:numbered(2 | 10))
   expect palette.closest(0xe5c07b) is some(:numbered(3 | 11))
+  expect palette.closest(0x002800) == :numbered(2)
   expect palette.closest(0x5c6370) == :numbered(8)
   expect palette.closest(0x282c34) == :numbered(0)
 }

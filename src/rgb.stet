@@ -18,6 +18,9 @@ const light: List<u16> = List.filled_by(256, level => {
 
 // Returns WCAG's contrast ratio in hundredths, from 100 for none to 2,100 for black and white.
 pub fn contrast(a: Rgb, b: Rgb) -> Int {
+  claim result >= 100
+  claim if a == b { result == 100 }
+
   (first, second) = (a.brightness(), b.brightness())
   100 * max(first, second) / min(first, second)
 }
@@ -27,27 +30,39 @@ fn Rgb.brightness(self) -> Int {
   2126 * Int(light[@red]) + 7152 * Int(light[@green]) + 722 * Int(light[@blue]) + 500 * 65_535
 }
 
-// A color's place in a space where the nearest color is the best substitute.
-//
-// It's Oklab, with colors pushed away from the grays. In Oklab itself a pastel red and a pastel
-// green are both nearest to gray, among 16 colors, and an error would look like a success.
-pub type Point { lightness: F64, a: F64, b: F64 }
+// A color in Oklab, where distances match how different colors look. Chroma is the distance from
+// gray, and the hue is its direction, as a vector of length 1.
+pub type Point { lightness: F64, chroma: F64, hue: (F64, F64) }
 
-// A color is pushed further as its chroma grows from a mere tint to a clear hue.
-const tint_chroma = 0.02
-const clear_chroma = 0.06
-const full_push = 0.5
+// Below this chroma, a color reads as a tinted gray. Within the margin of it, it passes for either.
+const least_hue_chroma = 0.05
+const chroma_margin = 0.02
+
+// Lightness runs from 0 to 1, and this makes 30 degrees of hue count like a third of that.
+const hue_weight = 0.4
 
 internal fn Rgb.point(self) -> Point {
   (lightness, a, b) = colors.rgb(@red, @green, @blue).to_oklab()
-  chroma = (a * a + b * b).sqrt()
-  if chroma <= tint_chroma { return Point { lightness, a, b } }
-  push = full_push * (min(chroma, clear_chroma) - tint_chroma) / (clear_chroma - tint_chroma)
-  scale = (chroma + push) / chroma
-  Point { lightness, a: a * scale, b: b * scale }
+  chroma = (squared(a) + squared(b)).sqrt()
+  Point { lightness, chroma, hue: if chroma > 0.0 { (a / chroma, b / chroma) } else { (1.0, 0.0) } }
 }
 
-pub fn Point.squared_distance(self, other: Point) -> F64 {
-  (lightness, a, b) = (@lightness - other.lightness, @a - other.a, @b - other.b)
-  lightness * lightness + a * a + b * b
+// How badly `other` would stand in for this color.
+//
+// Hue carries a color's meaning, so it counts in full even for a pale one. By plain distance, a
+// pastel red and a pastel green would both turn gray among 16 colors.
+pub fn Point.mismatch(self, other: Point) -> F64 {
+  shade_gap = squared(@lightness - other.lightness) + squared(@chroma - other.chroma)
+  hue_gap = squared(@hue.0 - other.hue.0) + squared(@hue.1 - other.hue.1)
+  if @chroma < least_hue_chroma {
+    // For a gray, any other gray is better than a hue.
+    gains_hue = other.chroma > least_hue_chroma + chroma_margin
+    shade_gap + if gains_hue { 1.0 } else { @chroma * other.chroma * hue_gap }
+  } else {
+    // For a hue, gray counts as 45 degrees off, so that green turns gray sooner than red.
+    loses_hue = other.chroma < least_hue_chroma - chroma_margin
+    shade_gap + hue_weight * if loses_hue { 0.6 } else { hue_gap }
+  }
 }
+
+fn squared(x: F64) -> F64 { x * x }

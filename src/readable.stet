@@ -1,0 +1,90 @@
+// Picks colors for text and its background together, so that the text stays readable.
+
+import ./palette { Palette }
+import ./rgb { Rgb, contrast }
+import ./style { Color }
+
+// WCAG's lowest ratio, 3 to 1. Its usual 4.5 would rule out xterm's own red on black.
+const enough_contrast = 300
+
+pub data Pair { text: Color, background: Color }
+
+// A pair as it looks on the screen.
+data Look { text: Rgb, background: Rgb }
+
+const defaults = Pair { text: :default, background: :default }
+
+pub fn fit(palette: Palette, source: Pair) -> Pair {
+  claim palette.has(result.text) and palette.has(result.background)
+  claim if palette.keeps(source.text) and palette.keeps(source.background) { result == source }
+
+  // Text never gets its background's color, going by either their codes or their looks.
+  claim if source.text != source.background {
+    result.text != result.background or result == defaults
+  }
+
+  claim if intended(palette, source).text != intended(palette, source).background {
+    drawn(palette, result).text != drawn(palette, result).background
+  }
+
+  claim drawn(palette, result).contrast() >= 300
+    or drawn(palette, result).contrast() >= intended(palette, source).contrast()
+    or drawn(palette, result).contrast() >= drawn(palette, defaults).contrast()
+
+  if palette.keeps(source.text) and palette.keeps(source.background) { return source }
+
+  // The background is picked by itself, so that it stays even behind text of many colors.
+  background = fit_alone(palette, source.background)
+  is_hidden_on_purpose = source.text == source.background
+  if is_hidden_on_purpose { return Pair { text: background, background } }
+  text = text_on(palette, source, background) else return defaults
+  Pair { text, background }
+}
+
+// Picks a color for a background or an underline, which needn't stand out from anything.
+pub fn fit_alone(palette: Palette, color: Color) -> Color {
+  claim palette.has(result)
+  claim if palette.keeps(color) { result == color }
+
+  if palette.keeps(color) { return color }
+  palette.nearest(palette.intended(color, palette.default_background), _ => true) else :default
+}
+
+// Returns the color most like the source's text that can be read on the new background.
+fn text_on(palette: Palette, source: Pair, background: Color) -> Color? {
+  require palette.has(background)
+
+  goal = intended(palette, source)
+  needed = min(enough_contrast, min(goal.contrast(), drawn(palette, defaults).contrast()))
+  if palette.keeps(source.text) and is_readable(palette, Pair { ..source, background }, needed) {
+    return source.text
+  }
+
+  palette.nearest(goal.text, text => is_readable(palette, Pair { text, background }, needed))
+}
+
+fn is_readable(palette: Palette, pair: Pair, needed_contrast: Int) -> Bool {
+  look = drawn(palette, pair)
+  look.text != look.background and look.contrast() >= needed_contrast and not vanishes_in_bold(pair)
+}
+
+// Many terminals draw bold text in colors 0 to 7 as 8 to 15.
+fn vanishes_in_bold(pair: Pair) -> Bool {
+  pair.text is :numbered(number) and number < 8 and pair.background == :numbered(number + 8)
+}
+
+fn Look.contrast(self) -> Int { contrast(@text, @background) }
+
+fn intended(palette: Palette, pair: Pair) -> Look {
+  Look {
+    text: palette.intended(pair.text, palette.default_text),
+    background: palette.intended(pair.background, palette.default_background),
+  }
+}
+
+fn drawn(palette: Palette, pair: Pair) -> Look {
+  Look {
+    text: palette.drawn(pair.text, palette.default_text),
+    background: palette.drawn(pair.background, palette.default_background),
+  }
+}
