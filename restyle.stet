@@ -6,6 +6,7 @@ pub module
 must only panic explicitly
 
 import system
+import ./src/target as targets
 import ./src/codes
 import ./src/palette
 import ./src/rgb
@@ -17,6 +18,8 @@ pub type HexColor = rgb.HexColor
 pub type Palette = palette.Palette
 pub type PaletteError = palette.PaletteError
 pub type Rgb = rgb.Rgb
+pub type Attributes = targets.Attributes
+pub type Target = targets.Target
 pub type Theme = palette.Theme
 
 pub data Options {
@@ -29,14 +32,14 @@ pub data Options {
 pub unique type Restyler { scanner: Scanner, pen: Pen }
 
 // Rewrites a whole text at once.
-pub fn rewrite(text: Str, options: Options = Options {}) -> Text {
-  var restyler = Restyler(options)
+pub fn rewrite(text: Str, target: Target, options: Options = Options {}) -> Text {
+  var restyler = Restyler(target, options)
   body = restyler.feed(text)
   body + restyler.finish()
 }
 
-pub fn Restyler.new(options: Options = Options {}) -> Restyler {
-  Restyler { scanner: Scanner(options.max_code_size), pen: Pen() }
+pub fn Restyler.new(take target: Target, options: Options = Options {}) -> Restyler {
+  Restyler { scanner: Scanner(options.max_code_size), pen: Pen(target) }
 }
 
 // Returns the output for the next chunk, which may end in the middle of an escape code.

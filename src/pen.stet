@@ -3,19 +3,25 @@
 import ./sgr_reader
 import ./sgr_writer
 import ./style { Style, plain }
+import ./target { Target }
 
 pub type Pen {
-  wanted: Style = plain,      // what the next character should be drawn in
+  pub readonly target: Target,
+  source: Style = plain,      // what the input has set
+  wanted: Style = plain,      // what stands in for that on the target
   shown: Style = plain,       // what the terminal was last told
-  is_caught_up: Bool = true,  // saves comparing those for each character
+  is_caught_up: Bool = true,  // saves comparing the last two for each character
 }
+  claim @wanted == @target.adapt(@source)
+  claim @target.supports(@shown) and @target.supports(@wanted)
   claim @is_caught_up == (@shown == @wanted)
 
-pub fn Pen.new() -> Pen { Pen {} }
+pub fn Pen.new(take target: Target) -> Pen { Pen { target } }
 
 // Takes in a style code from the input.
 pub fn Pen.apply(edit self, parameters: [u8]) {
-  @wanted = sgr_reader.apply(@wanted, parameters)
+  @source = sgr_reader.apply(@source, parameters)
+  @wanted = @target.adapt(@source)
   @is_caught_up = @shown == @wanted
 }
 
@@ -37,6 +43,8 @@ pub fn Pen.prepare_for_line_end(edit self, edit out: List<u8>) {
 pub fn Pen.lift(edit self, edit out: List<u8>) { @show(plain, edit out) }
 
 fn Pen.show(edit self, next: Style, edit out: List<u8>) {
+  proved require @target.supports(next)
+
   sgr_writer.write(edit out, @shown, next)
   @shown = next
   @is_caught_up = @shown == @wanted

@@ -1,0 +1,138 @@
+// What a terminal supports, and the style that stands in there for any other.
+
+import colors { ColorSupport }
+import ./palette { Palette, Theme }
+import ./readable { Pair }
+import ./rgb { Rgb }
+import ./style { Color, Style, Underline }
+
+// The attributes that a terminal can show. `Attributes {}` is none of them.
+pub data Attributes {
+  bold: Bool = false,
+  dim: Bool = false,
+  italic: Bool = false,
+  underline: Bool = false,
+  underline_shapes: Bool = false,  // double, curly, dotted and dashed
+  underline_color: Bool = false,
+  blink: Bool = false,
+  inverse: Bool = false,
+  conceal: Bool = false,
+  strikethrough: Bool = false,
+  overline: Bool = false,
+}
+
+// Those that nearly every terminal has.
+pub fn Attributes.basic() -> Attributes {
+  Attributes { bold: true, underline: true, inverse: true }
+}
+
+// Those that nearly every terminal in a window has.
+pub fn Attributes.common() -> Attributes {
+  Attributes {
+    ..Attributes.basic(),
+    dim: true,
+    italic: true,
+    blink: true,
+    conceal: true,
+    strikethrough: true,
+  }
+}
+
+pub fn Attributes.all() -> Attributes {
+  Attributes {
+    ..Attributes.common(),
+    underline_shapes: true,
+    underline_color: true,
+    overline: true,
+  }
+}
+
+pub data Target { palette: Palette, attributes: Attributes }
+
+// A cautious target, for when you only know how many colors a terminal has.
+pub fn Target.new(support: ColorSupport, theme: Theme = :dark) -> Target {
+  match support {
+    :plain => Target { palette: Palette.no_color(), attributes: Attributes {} }
+    :no_color => Target { palette: Palette.no_color(), attributes: Attributes.basic() }
+    :ansi16 => Target { palette: Palette.ansi16(theme), attributes: Attributes.basic() }
+    :ansi256 => Target { palette: Palette.ansi256(theme), attributes: Attributes.common() }
+    :true_color => Target { palette: Palette.true_color(theme), attributes: Attributes.common() }
+  }
+}
+
+internal fn Target.adapt(self, source: Style) -> Style {
+  claim @supports(result)
+  claim if @palette.intended(source.text, @palette.default_text)
+      != @palette.intended(source.background, @palette.default_background) {
+    @palette.drawn(result.text, @palette.default_text)
+      != @palette.drawn(result.background, @palette.default_background)
+  }
+
+  has = @attributes
+  pair = readable.fit(@palette, @colors_to_fit(source))
+  underline = has.underline_for(source)
+  shows_underline_color = has.underline_color and underline != :off
+  Style {
+    text: pair.text,
+    background: pair.background,
+    underline_color: if shows_underline_color {
+      readable.fit_alone(@palette, source.underline_color)
+    } else {
+      :default
+    },
+    underline,
+    bold: source.bold and has.bold,
+    dim: source.dim and has.dim,
+    italic: source.italic and has.italic,
+    blink: source.blink and has.blink,
+    inverse: source.inverse and has.inverse,
+    conceal: source.conceal and has.conceal,
+    strikethrough: source.strikethrough and has.strikethrough,
+    overline: source.overline and has.overline,
+  }
+}
+
+// Where the terminal can't invert, the colors are swapped for it. A default has no code on the
+// other side, so it goes by its look.
+fn Target.colors_to_fit(self, source: Style) -> Pair {
+  if @attributes.inverse or not source.inverse {
+    return Pair { text: source.text, background: source.background }
+  }
+
+  Pair {
+    text: spelled_out(source.background, @palette.default_background),
+    background: spelled_out(source.text, @palette.default_text),
+  }
+}
+
+fn spelled_out(color: Color, default: Rgb) -> Color {
+  if color == :default { :exact(default) } else { color }
+}
+
+// An underline stands in for italics, as it does in manual pages.
+fn Attributes.underline_for(self, source: Style) -> Underline {
+  if not @underline { return :off }
+  if source.underline == :off {
+    return if source.italic and not @italic { :single } else { :off }
+  }
+
+  if @underline_shapes { source.underline } else { :single }
+}
+
+internal spec fn Target.supports(self, look: Style) -> Bool {
+  has = @attributes
+  @palette.has(look.text)
+    and @palette.has(look.background)
+    and @palette.has(look.underline_color)
+    and (has.underline or look.underline == :off)
+    and (has.underline_shapes or look.underline is :off | :single)
+    and (has.underline_color or look.underline_color == :default)
+    and (has.bold or not look.bold)
+    and (has.dim or not look.dim)
+    and (has.italic or not look.italic)
+    and (has.blink or not look.blink)
+    and (has.inverse or not look.inverse)
+    and (has.conceal or not look.conceal)
+    and (has.strikethrough or not look.strikethrough)
+    and (has.overline or not look.overline)
+}
