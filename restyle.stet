@@ -23,13 +23,16 @@ pub type Target = targets.Target
 pub type Theme = palette.Theme
 
 pub data Options {
+  // Ends each line plain and styles the next afresh, so that lines can be paged or given prefixes.
+  standalone_lines: Bool = false,
+
   // An escape code is held in memory until it ends, and one of more bytes than this is dropped.
   // There's no limit unless you set one, since a picture is a single code.
   max_code_size: Size = system.default_decode_limit,
 }
 
 // Rewrites one stream. Feed it each chunk, and then call `finish`.
-pub unique type Restyler { scanner: Scanner, pen: Pen }
+pub unique type Restyler { standalone_lines: Bool, scanner: Scanner, pen: Pen }
 
 // Rewrites a whole text at once.
 pub fn rewrite(text: Str, target: Target, options: Options = Options {}) -> Text {
@@ -39,7 +42,11 @@ pub fn rewrite(text: Str, target: Target, options: Options = Options {}) -> Text
 }
 
 pub fn Restyler.new(take target: Target, options: Options = Options {}) -> Restyler {
-  Restyler { scanner: Scanner(options.max_code_size), pen: Pen(target) }
+  Restyler {
+    standalone_lines: options.standalone_lines,
+    scanner: Scanner(options.max_code_size),
+    pen: Pen(target),
+  }
 }
 
 // Returns the output for the next chunk, which may end in the middle of an escape code.
@@ -73,10 +80,16 @@ inline fn Restyler.write_literal(edit self, byte: u8, edit out: List<u8>) {
   if not is_control(byte) {
     @pen.prepare_for(byte, edit out)
   } else if is_line_end(byte) {
-    @pen.prepare_for_line_end(edit out)
+    @end_line(edit out)
   }
 
   out.push(byte)
+}
+
+fn Restyler.end_line(edit self, edit out: List<u8>) {
+  claim if @standalone_lines { @pen.is_lifted() }
+
+  if @standalone_lines { @pen.lift(edit out) } else { @pen.prepare_for_line_end(edit out) }
 }
 
 fn Restyler.follow_code(edit self, edit out: List<u8>) {

@@ -42,6 +42,8 @@ pub fn Pen.prepare_for_line_end(edit self, edit out: List<u8>) {
 // Leaves the terminal plain. The style comes back with the next character that needs it.
 pub fn Pen.lift(edit self, edit out: List<u8>) { @show(plain, edit out) }
 
+pub spec fn Pen.is_lifted(self) -> Bool { @shown == plain }
+
 fn Pen.show(edit self, next: Style, edit out: List<u8>) {
   proved require @target.supports(next)
 
