@@ -8,6 +8,7 @@ must only panic explicitly
 import system
 import ./src/target as targets
 import ./src/codes
+import ./src/links { Links }
 import ./src/palette
 import ./src/rgb
 import ./src/pen { Pen }
@@ -32,7 +33,7 @@ pub data Options {
 }
 
 // Rewrites one stream. Feed it each chunk, and then call `finish`.
-pub unique type Restyler { standalone_lines: Bool, scanner: Scanner, pen: Pen }
+pub unique type Restyler { standalone_lines: Bool, scanner: Scanner, pen: Pen, links: Links }
 
 // Rewrites a whole text at once.
 pub fn rewrite(text: Str, target: Target, options: Options = Options {}) -> Text {
@@ -45,6 +46,7 @@ pub fn Restyler.new(take target: Target, options: Options = Options {}) -> Resty
   Restyler {
     standalone_lines: options.standalone_lines,
     scanner: Scanner(options.max_code_size),
+    links: Links(target.has_links),
     pen: Pen(target),
   }
 }
@@ -64,7 +66,8 @@ pub fn Restyler.feed_bytes(edit self, chunk: [u8]) -> List<u8> {
 // left unfinished is dropped.
 pub fn Restyler.finish(take self) -> Text {
   var out = List<u8>()
-  @pen.lift(edit out)
+  @links.end_label(edit @pen, edit out)
+  @leave_plain(edit out)
   as_text(out)
 }
 
@@ -78,6 +81,7 @@ inline fn Restyler.step(edit self, byte: u8, edit out: List<u8>) {
 
 inline fn Restyler.write_literal(edit self, byte: u8, edit out: List<u8>) {
   if not is_control(byte) {
+    @links.prepare_for(byte, edit out)
     @pen.prepare_for(byte, edit out)
   } else if is_line_end(byte) {
     @end_line(edit out)
@@ -87,14 +91,21 @@ inline fn Restyler.write_literal(edit self, byte: u8, edit out: List<u8>) {
 }
 
 fn Restyler.end_line(edit self, edit out: List<u8>) {
-  claim if @standalone_lines { @pen.is_lifted() }
+  claim if @standalone_lines { @pen.is_lifted() and @links.is_suspended() }
 
-  if @standalone_lines { @pen.lift(edit out) } else { @pen.prepare_for_line_end(edit out) }
+  @links.end_label(edit @pen, edit out)
+  if @standalone_lines { @leave_plain(edit out) } else { @pen.prepare_for_line_end(edit out) }
+}
+
+fn Restyler.leave_plain(edit self, edit out: List<u8>) {
+  @links.suspend(edit out)
+  @pen.lift(edit out)
 }
 
 fn Restyler.follow_code(edit self, edit out: List<u8>) {
   match codes.meaning(@scanner.code) {
     :style(parameters) => @pen.apply(parameters)
+    :link(link) => @links.switch_to(link, edit @pen, edit out)
     :other => out.extend(@scanner.code)
   }
 }

@@ -47,7 +47,13 @@ pub fn Attributes.all() -> Attributes {
   }
 }
 
-pub data Target { palette: Palette, attributes: Attributes }
+pub data Target {
+  palette: Palette,
+  attributes: Attributes,
+
+  // Whether it has hyperlinks. If not, a link's text is followed by its address in parentheses.
+  has_links: Bool = false,
+}
 
 // A cautious target, for when you only know how many colors a terminal has.
 pub fn Target.new(support: ColorSupport, theme: Theme = :dark) -> Target {

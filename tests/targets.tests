@@ -2,7 +2,7 @@ import restyle { Attributes, Palette, Target, rewrite }
 
 // A terminal that lacks nothing.
 pub fn full() -> Target {
-  Target { palette: Palette.true_color(), attributes: Attributes.all() }
+  Target { palette: Palette.true_color(), attributes: Attributes.all(), has_links: true }
 }
 
 test "each kind of terminal gets the colors that it has" {

@@ -1,0 +1,86 @@
+// Passes hyperlinks (OSC 8) on to a terminal that has them, and spells out their addresses for one
+// that doesn't.
+
+import ./pen { Pen }
+
+pub data Link { parameters: List<u8>, address: List<u8> }
+
+pub type Links {
+  is_supported: Bool,
+  current: Link? = none,  // the link that the input has open
+
+  // For a terminal with links:
+  shown: Link? = none,        // the link that it has open
+  is_caught_up: Bool = true,  // saves comparing the two links for each character
+
+  // For one without:
+  label: Label = :empty,
+}
+
+// How a link's text so far compares with its address. The text isn't kept, as it may be any size.
+type Label = empty | start_of_address(size: Size) | different
+
+const printable = ascii_set_where(byte => byte is '!'..='~')
+
+pub fn Links.new(is_supported: Bool) -> Links { Links { is_supported } }
+
+// Takes in a code from the input that opens a link, or with none, closes it.
+pub fn Links.switch_to(edit self, take link: Link?, edit pen: Pen, edit out: List<u8>) {
+  if link == @current { return }
+  @end_label(edit pen, edit out)
+  @current = link
+  @is_caught_up = false
+}
+
+// Writes the code that a visible character needs, if any, or notes it as part of a label.
+pub inline fn Links.prepare_for(edit self, byte: u8, edit out: List<u8>) {
+  if @is_supported {
+    if not @is_caught_up { @catch_up(edit out) }
+  } else if @current is some(link) {
+    @label = @label.after(byte, link.address)
+  }
+}
+
+// Spells out the address after a link's text, unless there was none or it was the address itself.
+pub fn Links.end_label(edit self, edit pen: Pen, edit out: List<u8>) {
+  link = @current else return
+  label = replace(edit @label, :empty)
+  if label == :empty or label == :start_of_address(link.address.size) { return }
+
+  // Encoding keeps an address from carrying controls, or characters that reorder the line.
+  for byte in " ({link.address.percent_encode(printable)})".bytes {
+    pen.prepare_for(byte, edit out)
+    out.push(byte)
+  }
+}
+
+// Leaves the terminal with no link open. The link comes back with the next character in it.
+pub fn Links.suspend(edit self, edit out: List<u8>) {
+  claim @is_suspended()
+
+  if @shown.take() is not none { out.extend("\x1b]8;;\x1b\\") }
+  @is_caught_up = false
+}
+
+pub spec fn Links.is_suspended(self) -> Bool { @shown is none }
+
+fn Links.catch_up(edit self, edit out: List<u8>) {
+  if @current is none { @suspend(edit out) }
+  if @current is some(link) and @shown != @current {
+    out.extend(concat(["\x1b]8;", link.parameters, ";", link.address, "\x1b\\"]))
+    @shown = link
+  }
+
+  @is_caught_up = true
+}
+
+fn Label.after(self, byte: u8, address: [u8]) -> Label {
+  size = match self {
+    :empty if byte == ' ' => return :empty  // Indentation isn't part of the label.
+    :empty => 0
+    :start_of_address(matched) => matched
+    :different => return :different
+  }
+
+  if address.get(size) == byte { :start_of_address(size + 1) } else { :different }
+}

@@ -1,0 +1,57 @@
+import restyle { Target, rewrite }
+import ./lines { standalone }
+import ./targets { full }
+
+const close = "\x1b]8;;\x1b\\"
+
+fn open(address: Str) -> Text { "\x1b]8;;{address}\x1b\\" }
+fn spelled(text: Str) -> Text { rewrite(text, Target(:plain)) }
+
+test "an address follows its link's text" {
+  expect spelled("see {open("http://a/?b;c")}docs{close}.") == "see docs (http://a/?b;c)."
+  expect spelled("\x1b]8;id=1;x:a\x07docs\x1b]8;;\x07") == "docs (x:a)"
+}
+
+test "a link also ends at the next link, or with the stream" {
+  expect spelled("{open("x:a")}one{open("x:b")}, two") == "one (x:a), two (x:b)"
+}
+
+test "neither a reset nor opening it again ends a link" {
+  expect spelled("{open("x:a")}o\x1b[0mn{open("x:a")}e{close}") == "one (x:a)"
+}
+
+test "only a text that's exactly the address makes it needless" {
+  expect spelled("{open("x:a")}x:\x1b[1ma{close}") == "x:a"
+
+  label = each("x:", "x:ab", "x:b")
+  expect spelled("{open("x:a")}{label}{close}") == "{label} (x:a)"
+}
+
+test "a link with no text leaves nothing" {
+  text = "a{open("x:a")}{close}b"
+  expect spelled(text) == "ab" and rewrite(text, full()) == "ab"
+}
+
+test "each line of a link's text gets the address" {
+  expect spelled("{open("x:a")}one\r\n\ntwo\n  {close}") == "one (x:a)\r\n\ntwo (x:a)\n  "
+}
+
+test "an address has the style that's set where the link ends" {
+  target = Target(:ansi16)
+  expect rewrite("\x1b[1m{open("x:a")}a{close}\x1b[m", target) == "\x1b[1ma (x:a)\x1b[0m"
+  expect rewrite("{open("x:a")}\x1b[4ma\x1b[m{close}", target) == "\x1b[4ma\x1b[0m (x:a)"
+}
+
+test "an address can't smuggle controls into the text" {
+  expect spelled("{open("x:\u{9b}2J\r\u{202e} %20")}a") == "a (x:%C2%9B2J%E2%80%AE%20%20)"
+}
+
+test "a terminal with links gets them, joined where they touch" {
+  link = "\x1b]8;id=7;x:a\x1b\\"
+  expect rewrite("{link}a{close}{link}b{close} c", full()) == "{link}ab{close} c"
+  expect rewrite("{link}a{open("x:b")}b", full()) == "{link}a{open("x:b")}b{close}"
+}
+
+test "a line that stands alone opens and closes its own link" {
+  expect standalone("{open("x:a")}a\nb{close}") == "{open("x:a")}a{close}\n{open("x:a")}b{close}"
+}
