@@ -7,7 +7,7 @@ must only panic explicitly
 
 import system
 import ./src/target as targets
-import ./src/codes
+import ./src/codes { Effect }
 import ./src/links { Links }
 import ./src/palette
 import ./src/rgb
@@ -81,13 +81,17 @@ inline fn Restyler.step(edit self, byte: u8, edit out: List<u8>) {
 
 inline fn Restyler.write_literal(edit self, byte: u8, edit out: List<u8>) {
   if not is_control(byte) {
-    @links.prepare_for(byte, edit out)
-    @pen.prepare_for(byte, edit out)
+    @prepare_for_visible(byte, edit out)
   } else if is_line_end(byte) {
     @end_line(edit out)
   }
 
   out.push(byte)
+}
+
+inline fn Restyler.prepare_for_visible(edit self, byte: u8, edit out: List<u8>) {
+  @links.prepare_for(byte, edit out)
+  @pen.prepare_for(byte, edit out)
 }
 
 fn Restyler.end_line(edit self, edit out: List<u8>) {
@@ -106,7 +110,38 @@ fn Restyler.follow_code(edit self, edit out: List<u8>) {
   match codes.meaning(@scanner.code) {
     :style(parameters) => @pen.apply(parameters)
     :link(link) => @links.switch_to(link, edit @pen, edit out)
-    :other => out.extend(@scanner.code)
+    :style_stack => {}  // There would be no knowing whether the target had obeyed it.
+    :other(effect) => {
+      is_sent = @pen.target.has_other_codes
+      if is_sent { @prepare_for_effect(effect, edit out) }
+      @follow_effect(effect, edit out)
+      if is_sent { out.extend(@scanner.code) }
+    }
+  }
+}
+
+fn Restyler.prepare_for_effect(edit self, effect: Effect, edit out: List<u8>) {
+  match effect {
+    :nothing => {}
+    :erases => @pen.prepare_for_erase(edit out)
+    :repeats => @prepare_for_visible('x', edit out)  // It may repeat any character.
+    :saves(_) | :restores(_) | :resets => {
+      // Terminals differ on what these do to a link. And a line that stands alone can't rely on
+      // a style that another line saved.
+      if @standalone_lines { @leave_plain(edit out) } else { @links.suspend(edit out) }
+    }
+  }
+}
+
+fn Restyler.follow_effect(edit self, effect: Effect, edit out: List<u8>) {
+  match effect {
+    :nothing | :erases | :repeats => {}
+    :saves(slot) => @pen.save(slot)
+    :restores(slot) => @pen.restore(slot)
+    :resets => {
+      @links.switch_to(none, edit @pen, edit out)
+      @pen.reset()
+    }
   }
 }
 

@@ -2,15 +2,75 @@
 
 import ./links { Link }
 
-pub type Meaning = style(parameters: [u8]) | link(Link?) | other
+pub type Meaning =
+  | style(parameters: [u8])
+  | link(Link?)
+  | style_stack  // xterm's push and pop, which few terminals have
+  | other(Effect)
+
+// What a code that isn't about style has to do with it all the same.
+pub type Effect =
+  | nothing
+  | erases   // fills cells with the current background
+  | repeats  // draws the last character again, in the current style
+  | saves(Slot)
+  | restores(Slot)
+  | resets
+
+// A terminal saves its style along with the cursor, and on switching to the alternate screen.
+pub type Slot = cursor | screen
 
 const parameter_bytes = ascii_set("0123456789:;")
 
 pub fn meaning(code: [u8]) -> Meaning {
+  if code.strip_prefix("\x1b[?") is some(rest) { return :other(private_effect(rest)) }
+  if code.strip_prefix("\x1b[") is some(rest) { return sequence_meaning(rest) }
   if code.strip_prefix("\x1b]8;") is some(rest) { return :link(read_link(rest)) }
-  sequence = code.strip_prefix("\x1b[") else return :other
+  match code {
+    [_, '7'] => :other(:saves(:cursor))
+    [_, '8'] => :other(:restores(:cursor))
+    [_, 'c'] => :other(:resets)
+    [_, 'D' | 'E' | 'M'] => :other(:erases)  // These may scroll.
+    else => :other(:nothing)
+  }
+}
+
+fn sequence_meaning(sequence: [u8]) -> Meaning {
+  (parameters, command) = split_parameters(sequence)
+  match command {
+    ['m'] => :style(parameters)
+    ['#', '{' | '}' | 'p' | 'q'] => :style_stack
+    ['@' | 'J' | 'K' | 'L' | 'M' | 'P' | 'S' | 'T' | 'X'] => :other(:erases)
+    ['b'] => :other(:repeats)
+    ['s'] if parameters.is_empty() => :other(:saves(:cursor))
+    ['u'] if parameters.is_empty() => :other(:restores(:cursor))
+    ['!', 'p'] => :other(:resets)
+    else => :other(:nothing)
+  }
+}
+
+fn private_effect(sequence: [u8]) -> Effect {
+  (modes, command) = split_parameters(sequence)
+  match command {
+    ['J' | 'K'] => :erases
+    ['h'] if slot_for(modes) is some(slot) => :saves(slot)
+    ['l'] if slot_for(modes) is some(slot) => :restores(slot)
+    else => :nothing
+  }
+}
+
+fn slot_for(modes: [u8]) -> Slot? {
+  for mode in modes.split(';') {
+    if mode == "1048" { return :cursor }
+    if mode == "1049" { return :screen }
+  }
+
+  none
+}
+
+fn split_parameters(sequence: [u8]) -> ([u8], [u8]) {
   size = sequence.skip(0, parameter_bytes)
-  if sequence[size..] == "m" { :style(sequence[..size]) } else { :other }
+  (sequence[..size], sequence[size..])
 }
 
 // Reads "parameters;address" and its terminator. With no address, the code closes a link.

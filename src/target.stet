@@ -53,12 +53,19 @@ pub data Target {
 
   // Whether it has hyperlinks. If not, a link's text is followed by its address in parentheses.
   has_links: Bool = false,
+
+  // Whether it's sent the codes that aren't styles or links, such as those that move the cursor.
+  has_other_codes: Bool = true,
 }
 
 // A cautious target, for when you only know how many colors a terminal has.
 pub fn Target.new(support: ColorSupport, theme: Theme = :dark) -> Target {
   match support {
-    :plain => Target { palette: Palette.no_color(), attributes: Attributes {} }
+    :plain => Target {
+      palette: Palette.no_color(),
+      attributes: Attributes {},
+      has_other_codes: false,
+    }
     :no_color => Target { palette: Palette.no_color(), attributes: Attributes.basic() }
     :ansi16 => Target { palette: Palette.ansi16(theme), attributes: Attributes.basic() }
     :ansi256 => Target { palette: Palette.ansi256(theme), attributes: Attributes.common() }

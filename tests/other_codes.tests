@@ -1,0 +1,46 @@
+import restyle { Target, rewrite }
+import ./lines { standalone }
+import ./targets { full }
+
+test "other codes pass in their places, unless the target lacks them" {
+  text = "a\x1b[2Ab\x1b]0;title\x07c\x1b(B\x1b[?25l\x1b[K"
+  expect rewrite(text, Target(:no_color)) == text
+  expect rewrite(text, Target(:plain)) == "abc"
+}
+
+test "the erases that grep and gcc write don't bring a style forward" {
+  expect rewrite("\x1b[01;31m\x1b[Ka\x1b[m\x1b[K", full()) == "\x1b[K\x1b[1;31ma\x1b[K\x1b[0m"
+}
+
+test "an erase gets the background that it would have had" {
+  expect rewrite("\x1b[1;44m\x1b[K\x1b[0m\x1b[J", full()) == "\x1b[44m\x1b[K\x1b[0m\x1b[J"
+  expect rewrite("\x1b[44m\x1b[K", Target { ..full(), has_other_codes: false }) == ""
+}
+
+test "a repeated character gets its style" {
+  expect rewrite("-\x1b[31m\x1b[9b", full()) == "-\x1b[31m\x1b[9b\x1b[0m"
+}
+
+test "a style is followed through a save and a restore" {
+  (save, restore) = each(("\x1b7", "\x1b8"), ("\x1b[s", "\x1b[u"), ("\x1b[?1049h", "\x1b[?1049l"))
+  text = "\x1b[31ma{save}\x1b[32mb{restore}c\x1b[32md"
+  expect rewrite(text, full()) == "{text}\x1b[0m"
+  expect rewrite(text, Target { ..full(), has_other_codes: false })
+    == "\x1b[31ma\x1b[32mb\x1b[31mc\x1b[32md\x1b[0m"
+}
+
+test "a style that was saved before it was written is written after the restore" {
+  expect rewrite("\x1b[31m\x1b7a\x1b8b", full()) == "\x1b7\x1b[31ma\x1b8\x1b[31mb\x1b[0m"
+}
+
+test "a line that stands alone doesn't rely on a saved style" {
+  expect standalone("\x1b[31ma\x1b7\n\x1b8b") == "\x1b[31ma\x1b[0m\x1b7\n\x1b8\x1b[31mb\x1b[0m"
+}
+
+test "resetting the terminal ends the style and the link" {
+  reset = each("\x1bc", "\x1b[!p")
+  expect rewrite("\x1b[1ma{reset}b\x1b[1mc", full()) == "\x1b[1ma{reset}b\x1b[1mc\x1b[0m"
+  expect rewrite("\x1b]8;;x:a\x07a{reset}b", Target(:ansi16)) == "a (x:a){reset}b"
+}
+
+test "xterm's style stack is dropped" { expect rewrite("\x1b[#\{a\x1b[#}", full()) == "a" }
