@@ -75,6 +75,12 @@ pub fn Target.new(support: ColorSupport, theme: Theme = :dark) -> Target {
 
 internal fn Target.adapt(self, source: Style) -> Style {
   claim @supports(result)
+
+  // Text never gets its background's color, going by either their codes or their looks.
+  claim if source.text != source.background {
+    result.text != result.background or result.text == :default
+  }
+
   claim if @palette.intended(source.text, @palette.default_text)
       != @palette.intended(source.background, @palette.default_background) {
     @palette.drawn(result.text, @palette.default_text)
@@ -108,14 +114,13 @@ internal fn Target.adapt(self, source: Style) -> Style {
 // Where the terminal can't invert, the colors are swapped for it. A default has no code on the
 // other side, so it goes by its look.
 fn Target.colors_to_fit(self, source: Style) -> Pair {
-  if @attributes.inverse or not source.inverse {
-    return Pair { text: source.text, background: source.background }
-  }
+  as_written = Pair { text: source.text, background: source.background }
+  if @attributes.inverse or not source.inverse { return as_written }
+  text = spelled_out(source.background, @palette.default_background)
+  background = spelled_out(source.text, @palette.default_text)
 
-  Pair {
-    text: spelled_out(source.background, @palette.default_background),
-    background: spelled_out(source.text, @palette.default_text),
-  }
+  // A default may look just like the other color, and that mustn't pass for hiding on purpose.
+  if text == background { as_written } else { Pair { text, background } }
 }
 
 fn spelled_out(color: Color, default: Rgb) -> Color {

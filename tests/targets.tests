@@ -39,3 +39,8 @@ test "colors are swapped for a terminal that can't invert" {
 test "concealed text shows on a terminal that can't conceal" {
   expect rewrite("\x1b[8ma", Target(:ansi16)) == "a"
 }
+
+test "swapping doesn't merge a default with a color that looks like it" {
+  target = Target { palette: Palette.ansi8(), attributes: Attributes {} }
+  expect rewrite("\x1b[38;2;0;0;0;7ma", target) == "\x1b[37ma\x1b[0m"
+}

@@ -1,0 +1,194 @@
+// Checks the rules in NOTES.md on generated streams, by drawing them on a model of a terminal.
+
+import restyle { Attributes, Options, Palette, Restyler, Target, Theme, rewrite }
+import sim
+import ./screen { draw }
+import ./targets { full }
+
+fn any_parameter() -> Text {
+  layer = sim.one_of([38, 48, 58])
+  match Sim.below(7) {
+    0 => "0"
+    1 => "{sim.one_of([1, 2, 3, 4, 5, 7, 8, 9, 53])}"
+    2 => "{sim.one_of([22, 23, 24, 25, 27, 28, 29, 39, 49, 55, 59])}"
+    3 => "{sim.one_of([30, 40, 90, 100]) + Sim.below(8)}"
+    4 => "{layer};5;{Sim.below(256)}"
+    5 => "{layer};2;{sim.one_of([0, 200, 210])};{sim.one_of([0, 1, 210])};{sim.one_of([0, 210])}"
+    else => "4:{2 + Sim.below(4)}"
+  }
+}
+
+fn any_piece() -> Text {
+  match Sim.below(8) {
+    0..=2 => sim.one_of(["a", "bc", "é", " ", "\t", "\n", "\r\n"])
+    3 | 4 => "\x1b[{any_parameter()}m"
+    5 => "\x1b[{any_parameter()};{any_parameter()}m"
+    6 => "\x1b]8;;{sim.one_of(["", "", "a", "x:b"])}\x1b\\"
+    else => sim.one_of(["\x1b[K", "\x1b7", "\x1b8", "\x1b[?25l"])
+  }
+}
+
+fn any_stream(size: u8) -> Text { List.filled_by(8 + size % 64, _ => any_piece()).join("") }
+
+fn any_damaged_stream(size: u8) -> Text {
+  scraps = ["\x1b", "\x1b[", "\x1b]", "\x1b]8;", "\x1bP", "3", ";", ":", "m", "\\", "\x07", "\x18"]
+  List
+    .filled_by(8 + size % 64, _ => if Sim.below(2) == 0 {
+      any_piece()
+    } else {
+      "{sim.one_of(scraps)}"
+    })
+    .join("")
+}
+
+type Depth = no_color | ansi8 | ansi16 | ansi256 | true_color
+
+data Terminal {
+  depth: Depth,
+  theme: Theme,
+  attributes: Attributes,
+  has_links: Bool,
+  has_other_codes: Bool,
+}
+
+fn Terminal.target(self) -> Target {
+  palette = match @depth {
+    :no_color => Palette.no_color()
+    :ansi8 => Palette.ansi8(@theme)
+    :ansi16 => Palette.ansi16(@theme)
+    :ansi256 => Palette.ansi256(@theme)
+    :true_color => Palette.true_color(@theme)
+  }
+
+  Target {
+    palette,
+    attributes: @attributes,
+    has_links: @has_links,
+    has_other_codes: @has_other_codes,
+  }
+}
+
+fn Terminal.has_color(self, color: Str) -> Bool {
+  if @depth == :true_color { return true }
+  color.trim_prefix("5;").to_int() is some(number) and number < [0, 8, 16, 256][Int(@depth)]
+}
+
+fn Terminal.has(self, name: Str, value: Str) -> Bool {
+  match name {
+    "text" | "background" => @has_color(value)
+    "underline_color" => @attributes.underline_color and @has_color(value)
+    "underline" => @attributes.underline and (value == "on" or @attributes.underline_shapes)
+    "bold" => @attributes.bold
+    "dim" => @attributes.dim
+    "italic" => @attributes.italic
+    "blink" => @attributes.blink
+    "inverse" => @attributes.inverse
+    "conceal" => @attributes.conceal
+    "strikethrough" => @attributes.strikethrough
+    "overline" => @attributes.overline
+    else => false
+  }
+}
+
+test "text keeps its order, and never gets its background's color" (
+  size: u8,
+  terminal: Terminal,
+  standalone_lines: Bool,
+) {
+  stream = any_stream(size)
+  target = Target { ..terminal.target(), has_links: true }
+  before = draw(stream).cells.filter(cell => cell.byte != 'K')
+  after = draw(rewrite(stream, target, Options { standalone_lines }))
+    .seen()
+    .filter(cell => cell.byte != 'K')
+  expect after.map(cell => cell.byte) == before.map(cell => cell.byte)
+  for index, cell in after {
+    source = before[index].settings
+    if source.get("text") != source.get("background") and cell.settings.has("text") {
+      expect cell.settings.get("text") != cell.settings.get("background")
+    }
+  }
+}
+
+test "addresses are all that's added to the text" (size: u8) {
+  stream = any_stream(size)
+  output = rewrite(stream, Target(:plain)).replace(" (a)", "").replace(" (x:b)", "")
+  expect output.bytes == draw(stream).cells.map(cell => cell.byte).filter(byte => byte != 'K')
+}
+
+test "the output doesn't depend on where chunks are cut" (
+  size: u8,
+  terminal: Terminal,
+  options: Options,
+) {
+  stream = any_damaged_stream(size)
+  longest = each(1, 12)
+  var restyler = Restyler(terminal.target(), options), output = List<u8>(), at = 0
+  while at < stream.size {
+    end = min(at + Sim.below(longest + 1), stream.size)
+    output.append(restyler.feed_bytes(stream.bytes[at..end]))
+    at = end
+  }
+
+  output.extend(restyler.finish())
+  expect output == rewrite(stream, terminal.target(), options).bytes
+}
+
+test "a terminal is sent only what it has" (size: u8, terminal: Terminal) {
+  for cell in draw(rewrite(any_stream(size), terminal.target())).cells {
+    expect cell.settings.all((name, value) => terminal.has(name, value))
+    expect terminal.has_links or cell.link == ""
+    expect terminal.has_other_codes or cell.byte != 'K'
+  }
+}
+
+test "no damage gets an escape through to a plain target" (size: u8, noise: [u8]) {
+  var restyler = Restyler(Target(:plain))
+  stream = concat([any_damaged_stream(size), noise, any_damaged_stream(size)])
+  expect not restyler.feed_bytes(stream).has(0x1b)
+  expect not restyler.finish().has(0x1b)
+}
+
+test "a terminal that lacks nothing shows what was written" (size: u8, standalone_lines: Bool) {
+  stream = any_stream(size)
+  screen = draw(rewrite(stream, full(), Options { standalone_lines }))
+  expect screen.seen() == draw(stream).seen()
+  expect screen.is_plain()
+}
+
+test "each style code is needed by what comes straight after it" (size: u8, terminal: Terminal) {
+  output = rewrite(any_stream(size), terminal.target())
+  for start in 0..output.size {
+    if not output.bytes[start..].starts_with("\x1b[") { continue }
+    end = start
+      + 1
+      + (output.bytes[start..].find_where(byte => byte.is_letter())
+        else panic("an unfinished code"))
+    if output[end - 1] != 'm' { continue }
+
+    (before, code, after) = (output[..start], output[start..end], output[end..])
+    if after == "" or after[0] is '\r' | '\n' {
+      expect code == "\x1b[0m" and not draw(before).is_plain()
+      expect after == "" or draw(before).settings.has("background")
+    } else {
+      next = if after.starts_with("\x1b[K") { "\x1b[K" } else { "{after.char_list()[0]}" }
+      expect draw("{before}{code}{next}").seen() != draw("{before}{next}").seen()
+    }
+  }
+}
+
+test "a line that stands alone looks as it did among the others" (size: u8, terminal: Terminal) {
+  stream = any_stream(size)
+  output = rewrite(stream, terminal.target(), Options { standalone_lines: true })
+  screens = output.split('\n').map(line => draw(line))
+  expect screens.all(screen => screen.is_plain())
+
+  flowing = draw(rewrite(stream, terminal.target())).seen()
+  expect screens.flat_map(screen => screen.seen()) == flowing.filter(cell => cell.byte != '\n')
+}
+
+test "rewriting the output changes nothing more" (size: u8, terminal: Terminal) {
+  options = Options { standalone_lines: true }
+  output = rewrite(any_damaged_stream(size), terminal.target(), options)
+  expect rewrite(output, terminal.target(), options) == output
+}

@@ -1,0 +1,114 @@
+// A slow model of a terminal, written from ECMA-48 and xterm's manual. It shares nothing with the
+// package, and only reads codes that are well formed.
+
+// Each setting that's on, such as "bold" => "on" or "text" => "5;208".
+pub type Settings = Map<Text, Text>
+
+// A character, an erase (K) or a line end, with the settings and the link that it came under.
+pub data Cell { byte: u8, settings: Settings, link: Text }
+
+pub data Screen {
+  cells: List<Cell> = [],
+  settings: Settings = Map(),
+  saved: Settings = Map(),
+  link: Text = "",
+}
+
+const switches: List<(Text, Int, Int)> = [
+  ("bold", 1, 22),
+  ("dim", 2, 22),
+  ("italic", 3, 23),
+  ("underline", 4, 24),
+  ("blink", 5, 25),
+  ("inverse", 7, 27),
+  ("conceal", 8, 28),
+  ("strikethrough", 9, 29),
+  ("overline", 53, 55),
+]
+
+const color_settings: List<(Text, Int)> = [
+  ("text", 30),
+  ("background", 40),
+  ("underline_color", 50),
+]
+
+pub fn draw(stream: Str) -> Screen {
+  var screen = Screen {}
+  for index, piece in stream.split('\x1b').list() {
+    text = if index == 0 { piece } else { screen.obey(piece) }
+    for byte in text.bytes { screen.put(byte) }
+  }
+
+  screen
+}
+
+pub fn Screen.is_plain(self) -> Bool { @settings.is_empty() and @link == "" }
+
+// The cells, without the settings that make no difference to them.
+pub fn Screen.seen(self) -> List<Cell> {
+  @cells.map(cell => {
+    is_marked =
+      ["underline", "inverse", "strikethrough", "overline"].any(name => cell.settings.has(name))
+    var settings = copy cell.settings
+    if not settings.has("underline") { _ = settings.swap_remove("underline_color") }
+    var background = copy cell.settings
+    background.retain((name, _) => name == "background")
+    match cell.byte {
+      0..=31 => Cell { ..cell, settings: Map(), link: "" }
+      'K' => Cell { ..cell, settings: background, link: "" }
+      ' ' if not is_marked => Cell { ..cell, settings: background }
+      else => Cell { ..cell, settings }
+    }
+  })
+}
+
+fn Screen.put(edit self, byte: u8) { @cells.push(Cell { byte, settings: @settings, link: @link }) }
+
+// Takes what's between one ESC and the next, and returns the text after the code.
+fn Screen.obey(edit self, piece: Str) -> Text {
+  if piece.strip_prefix("]8;;") is some(address) {
+    @link = address
+    return ""
+  }
+
+  if piece[0] == '7' { @saved = @settings }
+  if piece[0] == '8' { @settings = @saved }
+  if piece[0] != '[' { return piece[1..] }
+  end = piece.bytes.find_where(byte => byte.is_letter()) else panic("an unfinished code")
+  if piece[end] == 'K' { @put('K') }
+  if piece[end] == 'm' {
+    fields = piece[1..end].split(';').list()
+    var at = 0
+    while at < fields.size { at += @select(fields[at..]) }
+  }
+
+  piece[end + 1..]
+}
+
+// Obeys the first parameter, and returns how many fields it took.
+fn Screen.select(edit self, fields: [Str]) -> Int {
+  (head, arguments) = fields[0].cut(':')
+  number = head.to_int() else panic("a parameter that isn't a number")
+  if number == 0 { @settings = Map() }
+  for (name, on, off) in switches {
+    if number == on { @settings[name] = arguments else "on" }
+    if number == off { _ = @settings.swap_remove(name) }
+  }
+
+  for (name, base) in color_settings {
+    if base < 50 and base <= number < base + 8 { @settings[name] = "5;{number - base}" }
+    if base + 60 <= number < base + 68 { @settings[name] = "5;{number - base - 52}" }
+    if number == base + 9 { _ = @settings.swap_remove(name) }
+    if number != base + 8 { continue }
+    if arguments is some(color) {
+      @settings[name] = color.replace("::", ":").replace(":", ";")
+      return 1
+    }
+
+    count = if fields[1] == "5" { 3 } else { 5 }
+    @settings[name] = fields[1..count].join(";")
+    return count
+  }
+
+  1
+}
