@@ -1,0 +1,25 @@
+// A filter that restyles standard input, as in `git log --color | demo --colors ansi16`.
+
+import cli
+import colors { ColorSupport }
+import io
+import restyle { Options, Restyler, Target, Theme }
+
+// Rewrites colored text for a plainer terminal.
+data Arguments {
+  colors: ColorSupport = :ansi16,  // what the terminal can show
+  theme: Theme = :dark,            // its background
+  links: Bool,                     // it has hyperlinks
+  standalone: Bool,                // make each line stand alone
+}
+
+Arguments is cli.Cli { colors as "--colors", theme as "--theme" }
+
+fn main() -> u8 {
+  arguments = cli.read<Arguments>("demo") catch e { return cli.report(e) }
+  target = Target { ..Target(arguments.colors, arguments.theme), has_links: arguments.links }
+  var restyler = Restyler(target, Options { standalone_lines: arguments.standalone })
+  while io.read_stdin_chunk() is some(chunk) { io.write_stdout(restyler.feed_bytes(chunk)) }
+  io.write_stdout(restyler.finish())
+  0
+}
