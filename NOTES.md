@@ -1,9 +1,27 @@
 # Notes
 
+## Open questions
+- **Does an erase count as a visible character?** Codes such as "erase to end of line" paint cells with the current background. Taken as yes, for the background only, since otherwise a color would bleed or a colored bar would vanish.
+- **When must a line reset?** Taken as: at the end of the stream; at a line's end, if the input has ended a background that scrolling would spread; and, for lines that stand alone, at each line's end and before a code that saves, restores or resets the terminal's style.
+- **Should a pair that the target supports be mended if it's hard to read,** such as black on a default background that's black? Taken as no. It would look the same without this package, and the caller may only have guessed the theme.
+
 ## Rules that must always hold
 1. My text comes out whole and in order. All that's added to it is the address of a link that the terminal can't open.
 2. I get the same output wherever I cut the chunks.
 3. Text that differed in color from its background never gets the background's color.
-4. My terminal is never sent a color, an attribute or a link that it lacks, and what it has looks as it was written.
+4. My terminal is never sent a color, an attribute or a link that it lacks, and a style that it has in full looks as it was written.
 5. A style code is written only when the next visible character needs it, or a line must reset.
 6. If I ask for lines that stand alone, each looks right by itself, and leaves no style or link open.
+
+## Other rules
+- A space gets a style code only if it would show: for a background, inverse, or a line under, through or over it.
+- Colors 0 to 15 in the input mean the target's own, where it has them, and are always written in their short forms. Higher numbers mean xterm's, unless the target has all 256.
+- A palette of 256 never uses its first 16 as substitutes.
+- Text whose color the target has may still be recolored, if its background's substitute would hide it. If no color can be read there, both become the defaults.
+- Text that was given its background's very code stays hidden, unless the target has no colors.
+- A carriage return, a vertical tab and a form feed end a line, as a line feed does.
+- A link's address follows its text on each line that has some, in the style that's set there. Its spaces and non-ASCII bytes are percent-encoded. A link whose text is empty or only spaces gets no address.
+- Style parameters that are unknown or out of range, such as fonts, are dropped, as is xterm's style stack. Rapid blink becomes blink.
+- A code that's broken off, unfinished or over `max_code_size` is dropped. As on a terminal, a title or a picture that never ends takes in the text up to the next escape. Controls inside one are dropped.
+- Only codes that begin with ESC are read. Their 8-bit forms count as text.
+- Dropped cursor moves and repeats aren't replaced by spaces or characters.

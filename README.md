@@ -1,3 +1,79 @@
 # restyle
 
-Rewrites a stream's color and style escape codes for what a terminal supports.
+A Stet package that rewrites a stream's color and style escape codes for what a terminal supports. It picks substitutes that keep text readable, spells out links that the terminal can't open, and drops codes that change nothing. It does no input or output of its own.
+
+Add it to a project with `stet add PATH/TO/THIS/FOLDER local/restyle`.
+
+```stet
+import local/restyle { Options, Restyler, Target, rewrite }
+
+test "a whole text" {
+  orange = "\x1b[1m\x1b[38;2;255;135;0mwarning\x1b[39m\x1b[22m"
+  expect rewrite(orange, Target(:ansi256)) == "\x1b[1;38;5;208mwarning\x1b[0m"
+
+  link = "\x1b]8;;https://example.com\x07the guide\x1b]8;;\x07"
+  expect rewrite(link, Target(:plain)) == "the guide (https://example.com)"
+}
+
+test "a stream, in lines that can be paged or given prefixes" {
+  var restyler = Restyler(Target(:ansi16), Options { standalone_lines: true })
+  expect restyler.feed("\x1b[38;5;1") == ""
+  expect restyler.feed("96mone\ntwo") == "\x1b[91mone\x1b[0m\n\x1b[91mtwo"
+  expect restyler.finish() == "\x1b[0m"
+}
+```
+
+Always write what `finish` returns, since it has the last reset. Use `feed_bytes` for chunks from a pipe or a file, which may end inside a character. Set `standalone_lines` if anything else writes to the same terminal between your lines.
+
+demo/main.stet is a whole filter:
+
+    stet build demo/main.stet -o tmp/demo
+    git log --color | tmp/demo --colors ansi16 --standalone
+
+## Describing the terminal
+`Target(support)` takes `:plain` (no codes at all), `:no_color`, `:ansi16`, `:ansi256` or `:true_color`, which is what std's `terminal.palette` returns. It assumes xterm's colors on a dark background, the usual attributes and no links. For a light background, write `Target(:ansi16, :light)`. Readability is judged by the colors that you describe, so give the real ones if you know them:
+
+```stet
+import local/restyle { Attributes, Palette, Rgb, Target, rewrite }
+
+test "a terminal with four colors" {
+  numbered = [Rgb(0x000000), Rgb(0xaa0000), Rgb(0x007700), Rgb(0xaa5500)]
+  target = Target {
+    palette: Palette(numbered, text: Rgb(0x333333), background: Rgb(0xffffff)),
+    attributes: Attributes { bold: true, underline: true },
+    has_links: true,
+  }
+
+  expect rewrite("\x1b[3;38;5;114mok", target) == "\x1b[4;32mok\x1b[0m"
+}
+```
+
+There are ready-made palettes too (`Palette.no_color()`, `ansi8()`, `ansi16()`, `ansi256()` and `true_color()`), and attributes (`Attributes.basic()`, `common()` and `all()`).
+
+| If the target lacks | It gets |
+|-|-|
+| A background color | The nearest one, going mostly by hue |
+| A text color | The nearest one that can be read on the background |
+| Italics, or a double or curly underline | A plain underline |
+| Inverse | The two colors swapped |
+| Another attribute | The text without it, so concealed text shows |
+| Links | `text (address)`, unless the text is the address |
+| Other codes (`has_other_codes: false`) | Nothing. Otherwise cursor moves, titles and pictures pass through |
+
+For input that you don't trust, turn `has_other_codes` off, and set `Options.max_code_size`, since a code is held in memory until it ends. Even then this isn't a sanitizer: controls such as backspace and carriage return pass through.
+
+## What's proved
+These hold for every target and every style:
+- Text and a background that differed never get the same color, going by their codes or by the palette's values for them.
+- The style that's picked has only colors and attributes that the target has.
+- A pair of colors that the palette has is kept. Any other gets a contrast of at least 3 to 1, or else as much as the original pair or the terminal's default pair has. The formula for contrast is only tested.
+- The changes that are picked for a style code lead to exactly the style that's wanted.
+- No style code is written for a character that would look right without one.
+
+The proofs are about styles, and not bytes. Reading and writing the codes is only tested, and so are these, on generated streams and with a separate model of a terminal:
+- Visible characters keep their order, and only links' addresses are added.
+- The output doesn't depend on where chunks are cut, even in a damaged stream.
+- A terminal that lacks nothing shows just what was written.
+- Each line that stands alone looks right by itself, and leaves nothing open.
+
+Which substitute is nearest is tested by examples.

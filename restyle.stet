@@ -6,22 +6,21 @@ pub module
 must only panic explicitly
 
 import system
-import ./src/target as targets
 import ./src/codes { Effect }
 import ./src/links { Links }
 import ./src/palette
-import ./src/rgb
 import ./src/pen { Pen }
+import ./src/rgb
 import ./src/scanner { Scanner, is_control }
+import ./src/target as targets
 
-pub type HexColor = rgb.HexColor
-
+pub type Target = targets.Target
+pub type Attributes = targets.Attributes
 pub type Palette = palette.Palette
 pub type PaletteError = palette.PaletteError
-pub type Rgb = rgb.Rgb
-pub type Attributes = targets.Attributes
-pub type Target = targets.Target
 pub type Theme = palette.Theme
+pub type Rgb = rgb.Rgb
+pub type HexColor = rgb.HexColor
 
 pub data Options {
   // Ends each line plain and styles the next afresh, so that lines can be paged or given prefixes.
@@ -52,7 +51,10 @@ pub fn Restyler.new(take target: Target, options: Options = Options {}) -> Resty
 }
 
 // Returns the output for the next chunk, which may end in the middle of an escape code.
-pub fn Restyler.feed(edit self, chunk: Str) -> Text { as_text(@feed_bytes(chunk)) }
+pub fn Restyler.feed(edit self, chunk: Str) -> Text {
+  // Nothing is replaced unless `feed_bytes` left a link or a code open that isn't UTF-8.
+  @feed_bytes(chunk).utf8_lossy()
+}
 
 // Like `feed`, for a chunk that may end in the middle of a character, or not be UTF-8 at all.
 pub fn Restyler.feed_bytes(edit self, chunk: [u8]) -> List<u8> {
@@ -68,7 +70,7 @@ pub fn Restyler.finish(take self) -> Text {
   var out = List<u8>()
   @links.end_label(edit @pen, edit out)
   @leave_plain(edit out)
-  as_text(out)
+  out.into_text() else panic("an encoded address and the closing codes are ASCII")
 }
 
 inline fn Restyler.step(edit self, byte: u8, edit out: List<u8>) {
@@ -148,7 +150,3 @@ fn Restyler.follow_effect(edit self, effect: Effect, edit out: List<u8>) {
 // These are line feed, vertical tab, form feed and carriage return. Counting the last keeps codes
 // from coming between a CR and its LF.
 fn is_line_end(byte: u8) -> Bool { byte is '\n'..='\r' }
-
-fn as_text(take output: List<u8>) -> Text {
-  output.into_text() else panic("only ASCII is added or cut, and never inside a character")
-}

@@ -46,3 +46,9 @@ test "a chunk may end inside a code or a character, and text isn't held back" {
 test "a caller can limit the size of a code" {
   expect rewrite("a\x1b]0;a long title\x07b", full(), Options { max_code_size: 8 }) == "ab"
 }
+
+test "text may finish a code whose first bytes weren't UTF-8" {
+  var restyler = Restyler(full())
+  expect restyler.feed_bytes(concat(["\x1b]0;", [0xff]])).is_empty()
+  expect restyler.feed("\x07a") == "\x1b]0;\u{fffd}\x07a"
+}

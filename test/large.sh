@@ -1,0 +1,22 @@
+#!/bin/sh
+# Pipes large streams through the demo.
+set -e
+
+demo=tmp/large-demo
+stet build demo/main.stet -o "$demo"
+
+# A million lines come out alike, wherever the pipe cuts them.
+line=$(printf '\033[1;38;5;196merror\033[m: see \033]8;;https://example.com\007the guide\033]8;;\007')
+expected=$(printf '\033[1;91merror\033[0m: see the guide (https://example.com)')
+actual=$(yes "$line" | head -n 1000000 | "$demo" --colors ansi16 --standalone | cksum)
+test "$actual" = "$(yes "$expected" | head -n 1000000 | cksum)"
+
+# A picture of 50 MB is one code, which is passed on whole or dropped whole.
+picture() {
+  printf 'a\033Pq'
+  head -c 50000000 /dev/zero | tr '\0' '~'
+  printf '\033\\b'
+}
+
+test "$(picture | "$demo" | cksum)" = "$(picture | cksum)"
+test "$(picture | "$demo" --colors plain)" = ab
