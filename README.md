@@ -66,9 +66,9 @@ For input that you don't trust, turn `has_other_codes` off, and set `Options.max
 These hold for every target and every style:
 - Text and a background that differed never get the same color, going by their codes or by the palette's values for them.
 - The style that's picked has only colors and attributes that the target has.
-- A pair of colors that the palette has is kept. Any other gets a contrast of at least 3 to 1, or else as much as the original pair or the terminal's default pair has. The formula for contrast is only tested.
+- A pair of colors that the palette has is kept. Any other gets a contrast of at least 3 to 1, or else as much as the original pair or the terminal's default pair has. The formula for contrast, the table of xterm's colors, and the swap that stands in for inverse are only tested.
 - The changes that are picked for a style code lead to exactly the style that's wanted.
-- No style code is written for a character that would look right without one.
+- No style code is written for a character that would look right without one. Which styles show on a space is only tested.
 
 The proofs are about styles, and not bytes. Reading and writing the codes is only tested, and so are these, on generated streams and with a separate model of a terminal:
 - Visible characters keep their order, and only links' addresses are added.

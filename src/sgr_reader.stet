@@ -6,8 +6,12 @@ import ./style { Change, Color, Style, Underline }
 // Returns the style after a code with these parameters, such as "1;38;5;208". As on a terminal, a
 // parameter that's unknown or out of range does nothing, and the others still apply.
 pub fn apply(start: Style, parameters: [u8]) -> Style {
+  claim terminates
+
   var current = start, fields = Fields { rest: parameters, separator: ';' }
   while fields.next() is some(field) {
+    decreases if fields.rest is some(rest) { rest.size + 1 } else { 0 }
+
     if read_change(field, edit fields) is some(change) { current = current.after(change) }
   }
 

@@ -75,6 +75,10 @@ pub fn Target.new(support: ColorSupport, theme: Theme = :dark) -> Target {
 
 internal fn Target.adapt(self, source: Style) -> Style {
   claim @supports(result)
+  claim if @attributes.inverse or not source.inverse {
+    readable.fit(@palette, Pair { text: source.text, background: source.background })
+      == Pair { text: result.text, background: result.background }
+  }
 
   // Text never gets its background's color, going by either their codes or their looks.
   claim if source.text != source.background {
