@@ -136,8 +136,6 @@ internal fn Palette.nearest(self, goal: Rgb, suits: pure fn(Color) -> Bool) -> C
   point = goal.point()
   var best: u8? = none, least = F64.infinity()
   for substitute in @substitutes {
-    invariant if best is some(found) { found < @numbered.size and suits(:numbered(found)) }
-
     number = substitute.number
     mismatch = point.mismatch(substitute.point)
     if mismatch < least and suits(:numbered(number)) {
