@@ -75,6 +75,27 @@ pub fn Target.new(support: ColorSupport, theme: Theme = :dark) -> Target {
 
 internal fn Target.adapt(self, source: Style) -> Style {
   claim @supports(result)
+  claim @keeps_switches(source, result)
+
+  // An underline is never lost, and only italics that the terminal lacks can add one.
+  claim if @attributes.underline {
+    (result.underline != :off)
+      == (source.underline != :off or (source.italic and not @attributes.italic))
+  }
+
+  // Its shape and color are kept where they can be, and are never made up.
+  claim if @attributes.underline and @attributes.underline_shapes and source.underline != :off {
+    result.underline == source.underline
+  } else {
+    result.underline is :off | :single
+  }
+
+  claim if source.underline_color == :default or result.underline == :off {
+    result.underline_color == :default
+  } else if @attributes.underline_color and @palette.keeps(source.underline_color) {
+    result.underline_color == source.underline_color
+  }
+
   claim if @attributes.inverse or not source.inverse {
     readable.fit(@palette, Pair { text: source.text, background: source.background })
       == Pair { text: result.text, background: result.background }
@@ -157,4 +178,17 @@ internal spec fn Target.supports(self, look: Style) -> Bool {
     and (has.conceal or not look.conceal)
     and (has.strikethrough or not look.strikethrough)
     and (has.overline or not look.overline)
+}
+
+// Each on-or-off attribute that the terminal has is just as the input set it.
+spec fn Target.keeps_switches(self, source: Style, look: Style) -> Bool {
+  has = @attributes
+  (not has.bold or look.bold == source.bold)
+    and (not has.dim or look.dim == source.dim)
+    and (not has.italic or look.italic == source.italic)
+    and (not has.blink or look.blink == source.blink)
+    and (not has.inverse or look.inverse == source.inverse)
+    and (not has.conceal or look.conceal == source.conceal)
+    and (not has.strikethrough or look.strikethrough == source.strikethrough)
+    and (not has.overline or look.overline == source.overline)
 }
