@@ -65,6 +65,27 @@ pub fn Palette.new(
   background: Rgb,
   has_true_color: Bool = false,
 ) -> Palette fails PaletteError {
+  claim fails == (numbered.size > 256 or text == background)
+
+  // The other claims go by `has` and `drawn`, and these tie them to what the caller described.
+  claim if succeeds {
+    result.default_text == text and result.default_background == background
+  }
+
+  claim if succeeds {
+    every exact: Rgb { result.has(:exact(exact)) == has_true_color }
+  }
+
+  claim if succeeds {
+    every number: u8 {
+      if number < numbered.size {
+        result.has(:numbered(number)) and result.drawn(:numbered(number), text) == numbered[number]
+      } else {
+        not result.has(:numbered(number))
+      }
+    }
+  }
+
   if numbered.size > 256 { fail :too_many_colors }
   if text == background { fail :same_defaults }
   build(numbered, text, background, has_true_color)

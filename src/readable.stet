@@ -10,7 +10,7 @@ const enough_contrast = 300
 pub data Pair { text: Color, background: Color }
 
 // A pair as it looks on the screen.
-data Look { text: Rgb, background: Rgb }
+pub data Look { text: Rgb, background: Rgb }
 
 const defaults = Pair { text: :default, background: :default }
 
@@ -73,16 +73,16 @@ fn vanishes_in_bold(pair: Pair) -> Bool {
   pair.text is :numbered(number) and number < 8 and pair.background == :numbered(number + 8)
 }
 
-fn Look.contrast(self) -> Int { contrast(@text, @background) }
+pub fn Look.contrast(self) -> Int { contrast(@text, @background) }
 
-fn intended(palette: Palette, pair: Pair) -> Look {
+pub fn intended(palette: Palette, pair: Pair) -> Look {
   Look {
     text: palette.intended(pair.text, palette.default_text),
     background: palette.intended(pair.background, palette.default_background),
   }
 }
 
-fn drawn(palette: Palette, pair: Pair) -> Look {
+pub fn drawn(palette: Palette, pair: Pair) -> Look {
   Look {
     text: palette.drawn(pair.text, palette.default_text),
     background: palette.drawn(pair.background, palette.default_background),

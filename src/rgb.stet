@@ -18,8 +18,13 @@ const light: List<u16> = List.filled_by(256, level => {
 
 // Returns WCAG's contrast ratio in hundredths, from 100 for none to 2,100 for black and white.
 pub fn contrast(a: Rgb, b: Rgb) -> Int {
-  claim result >= 100
+  claim 100 <= result <= 2100
   claim if a == b { result == 100 }
+
+  // It's rounded down, so that a pair just short of a ratio doesn't pass for it.
+  spec darker = min(a.brightness(), b.brightness())
+  spec lighter = max(a.brightness(), b.brightness())
+  claim result * darker <= 100 * lighter < (result + 1) * darker
 
   (first, second) = (a.brightness(), b.brightness())
   100 * max(first, second) / min(first, second)

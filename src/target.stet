@@ -2,8 +2,8 @@
 
 import colors { ColorSupport }
 import ./palette { Palette, Theme }
-import ./readable { Pair }
-import ./rgb { Rgb }
+import ./readable { Look, Pair }
+import ./rgb { Rgb, contrast }
 import ./style { Color, Style, Underline }
 
 // The attributes that a terminal can show. `Attributes {}` is none of them.
@@ -97,8 +97,7 @@ internal fn Target.adapt(self, source: Style) -> Style {
   }
 
   claim if @attributes.inverse or not source.inverse {
-    readable.fit(@palette, Pair { text: source.text, background: source.background })
-      == Pair { text: result.text, background: result.background }
+    colors_of(result) == readable.fit(@palette, colors_of(source))
   }
 
   // Text never gets its background's color, going by either their codes or their looks.
@@ -106,10 +105,20 @@ internal fn Target.adapt(self, source: Style) -> Style {
     result.text != result.background or result.text == :default
   }
 
-  claim if @palette.intended(source.text, @palette.default_text)
-      != @palette.intended(source.background, @palette.default_background) {
-    @palette.drawn(result.text, @palette.default_text)
-      != @palette.drawn(result.background, @palette.default_background)
+  spec meant = readable.intended(@palette, colors_of(source))
+  claim if meant.text != meant.background { @drawn(result).text != @drawn(result).background }
+
+  // The floor on contrast holds even where the colors are swapped.
+  spec usual = contrast(@palette.default_text, @palette.default_background)
+  claim @drawn(result).contrast() >= min(300, min(meant.contrast(), usual))
+
+  // Given the colors to do it with, the swap looks just as inverse would.
+  claim if source.inverse
+      and not @attributes.inverse
+      and @palette.has(:exact(meant.text))
+      and @palette.keeps(source.text)
+      and @palette.keeps(source.background) {
+    @drawn(result) == Look { text: meant.background, background: meant.text }
   }
 
   has = @attributes
@@ -161,6 +170,10 @@ fn Attributes.underline_for(self, source: Style) -> Underline {
 
   if @underline_shapes { source.underline } else { :single }
 }
+
+spec fn colors_of(look: Style) -> Pair { Pair { text: look.text, background: look.background } }
+
+spec fn Target.drawn(self, look: Style) -> Look { readable.drawn(@palette, colors_of(look)) }
 
 internal spec fn Target.supports(self, look: Style) -> Bool {
   has = @attributes
