@@ -47,3 +47,23 @@ test "true color stands in for a number that the palette lacks" {
 test "green that can't be read turns gray, and not red" {
   expect fit(Palette.ansi16(:light), pair(exact(0x008000))) == pair(:numbered(8))
 }
+
+// The claims would let `fit` answer with the defaults whenever a color needs a substitute.
+test "a background is given up only if no color can be read on it" (
+  numbered: List<Rgb>,
+  usual: Look,
+  source: Pair,
+) {
+  palette = Palette(numbered, usual.text, usual.background) catch _ { return }
+  background = fit_alone(palette, source.background)
+  if source.background != :default and not numbered.is_empty() { expect background != :default }
+  if fit(palette, source).background == background { return }
+
+  behind = palette.drawn(background, usual.background)
+  floor = min(300, min(intended(palette, source).contrast(), usual.contrast()))
+  for number, color in numbered {
+    is_unreliable = numbered.size == 256 and number < 16
+    is_lost_in_bold = number < 8 and background == :numbered(u8(number + 8))
+    expect is_unreliable or is_lost_in_bold or color == behind or contrast(color, behind) < floor
+  }
+}
