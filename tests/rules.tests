@@ -2,8 +2,13 @@
 
 import restyle { Attributes, Options, Palette, Restyler, Target, Theme, rewrite }
 import sim
-import ./screen { draw }
+import ./screen { Screen, draw, tokens }
 import ./targets { full }
+
+const line_ends: List<Text> = ["\n", "\x0b", "\x0c", "\r"]
+
+// The codes that save, restore or reset a terminal's style.
+const state_codes: List<Text> = ["\x1b7", "\x1b8"]
 
 fn any_parameter() -> Text {
   layer = sim.one_of([38, 48, 58])
@@ -157,22 +162,24 @@ test "a terminal that lacks nothing shows what was written" (size: u8, standalon
 }
 
 test "each style code is needed by what comes straight after it" (size: u8, terminal: Terminal) {
-  output = rewrite(any_stream(size), terminal.target())
-  for start in 0..output.size {
-    if not output.bytes[start..].starts_with("\x1b[") { continue }
-    end = start
-      + 1
-      + (output.bytes[start..].find_where(byte => byte.is_letter())
-        else panic("an unfinished code"))
-    if output[end - 1] != 'm' { continue }
+  standalone_lines = each(false, true)
+  output = tokens(rewrite(any_stream(size), terminal.target(), Options { standalone_lines }))
+  var screen = Screen {}
+  for index, code in output {
+    screen.cells.clear()
+    var without = copy screen
+    screen.obey(code)
+    if not (code.starts_with("\x1b[") and code.ends_with("m")) { continue }
 
-    (before, code, after) = (output[..start], output[start..end], output[end..])
-    if after == "" or after[0] is '\r' | '\n' {
-      expect code == "\x1b[0m" and not draw(before).is_plain()
-      expect after == "" or draw(before).settings.has("background")
+    next = output.get(index + 1) else ""
+    if next == "" or line_ends.has(next) or (standalone_lines and state_codes.has(next)) {
+      expect code == "\x1b[0m" and not without.settings.is_empty()
+      expect next == "" or standalone_lines or without.settings.has("background")
     } else {
-      next = if after.starts_with("\x1b[K") { "\x1b[K" } else { "{after.char_list()[0]}" }
-      expect draw("{before}{code}{next}").seen() != draw("{before}{next}").seen()
+      var styled = copy screen
+      styled.obey(next)
+      without.obey(next)
+      expect styled.seen() != without.seen()
     }
   }
 }

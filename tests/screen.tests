@@ -34,12 +34,32 @@ const color_settings: List<(Text, Int)> = [
 
 pub fn draw(stream: Str) -> Screen {
   var screen = Screen {}
-  for index, piece in stream.split('\x1b').list() {
-    text = if index == 0 { piece } else { screen.obey(piece) }
-    for byte in text.bytes { screen.put(byte) }
+  for token in tokens(stream) { screen.obey(token) }
+  screen
+}
+
+// Splits a stream into its codes and its single characters.
+pub fn tokens(stream: Str) -> List<Text> {
+  var found = List<Text>(), token = ""
+  for character in stream.chars {
+    token.push_char(character)
+    if is_complete(token) { found.push(replace(edit token, "")) }
   }
 
-  screen
+  if token != "" { panic("an unfinished code") }
+  found
+}
+
+fn is_complete(token: Str) -> Bool {
+  if token.starts_with("\x1b]") { return token.ends_with("\x07") or token.ends_with("\x1b\\") }
+  if token.starts_with("\x1b[") { return token.size > 2 and token[token.size - 1] >= '@' }
+  token != "\x1b"
+}
+
+// For a link's code, returns "parameters;address", or "" if it closes one.
+pub fn link_in(token: Str) -> Text? {
+  link = (try token.strip_prefix("\x1b]8;")).trim_suffix("\x07").trim_suffix("\x1b\\")
+  if link.ends_with(";") { "" } else { "{link}" }
 }
 
 pub fn Screen.is_plain(self) -> Bool { @settings.is_empty() and @link == "" }
@@ -64,25 +84,27 @@ pub fn Screen.seen(self) -> List<Cell> {
 
 fn Screen.put(edit self, byte: u8) { @cells.push(Cell { byte, settings: @settings, link: @link }) }
 
-// Takes what's between one ESC and the next, and returns the text after the code.
-fn Screen.obey(edit self, piece: Str) -> Text {
-  if piece.strip_prefix("]8;;") is some(address) {
-    @link = address
-    return ""
-  }
-
-  if piece[0] == '7' { @saved = @settings }
-  if piece[0] == '8' { @settings = @saved }
-  if piece[0] != '[' { return piece[1..] }
-  end = piece.bytes.find_where(byte => byte.is_letter()) else panic("an unfinished code")
-  if piece[end] == 'K' { @put('K') }
-  if piece[end] == 'm' {
-    fields = piece[1..end].split(';').list()
+pub fn Screen.obey(edit self, token: Str) {
+  if token[0] != 0x1b {
+    for byte in token.bytes { @put(byte) }
+  } else if link_in(token) is some(link) {
+    @link = link
+  } else if token.ends_with("m") {
+    fields = token[2..token.size - 1].split(';').list()
     var at = 0
     while at < fields.size { at += @select(fields[at..]) }
+  } else {
+    @obey_other(token[1..])
   }
+}
 
-  piece[end + 1..]
+fn Screen.obey_other(edit self, code: Str) {
+  match code {
+    "[K" => @put('K')
+    "7" => @saved = @settings
+    "8" => @settings = @saved
+    else => {}
+  }
 }
 
 // Obeys the first parameter, and returns how many fields it took.
