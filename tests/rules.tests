@@ -2,7 +2,7 @@
 
 import restyle { Attributes, Options, Palette, Restyler, Target, Theme, rewrite }
 import sim
-import ./screen { Screen, draw, tokens }
+import ./screen { Screen, draw, link_in, tokens }
 import ./targets { full }
 
 const line_ends: List<Text> = ["\n", "\x0b", "\x0c", "\r"]
@@ -23,12 +23,18 @@ fn any_parameter() -> Text {
   }
 }
 
+// Some of these addresses can be spelled by the text, in whole or in part.
+fn any_link() -> Text {
+  link = sim.one_of([";", ";", ";", ";a", ";a", ";abc", ";x:b", "id=1;x:b", ";é"])
+  "\x1b]8;{link}{sim.one_of(["\x1b\\", "\x07"])}"
+}
+
 fn any_piece() -> Text {
   match Sim.below(8) {
     0..=2 => sim.one_of(["a", "bc", "é", " ", "\t", "\n", "\r\n"])
     3 | 4 => "\x1b[{any_parameter()}m"
     5 => "\x1b[{any_parameter()};{any_parameter()}m"
-    6 => "\x1b]8;;{sim.one_of(["", "", "a", "x:b"])}\x1b\\"
+    6 => any_link()
     else => sim.one_of(["\x1b[K", "\x1b7", "\x1b8", "\x1b[?25l"])
   }
 }
@@ -102,10 +108,10 @@ test "text keeps its order, and never gets its background's color" (
 ) {
   stream = any_stream(size)
   target = Target { ..terminal.target(), has_links: true }
-  before = draw(stream).cells.filter(cell => cell.byte != 'K')
+  before = draw(stream).characters()
   after = draw(rewrite(stream, target, Options { standalone_lines }))
     .seen()
-    .filter(cell => cell.byte != 'K')
+    .filter(cell => not cell.is_erase())
   expect after.map(cell => cell.byte) == before.map(cell => cell.byte)
   for index, cell in after {
     source = before[index].settings
@@ -115,10 +121,41 @@ test "text keeps its order, and never gets its background's color" (
   }
 }
 
-test "addresses are all that's added to the text" (size: u8) {
-  stream = any_stream(size)
-  output = rewrite(stream, Target(:plain)).replace(" (a)", "").replace(" (x:b)", "")
-  expect output.bytes == draw(stream).cells.map(cell => cell.byte).filter(byte => byte != 'K')
+// Returns the stream as its author would have written it for a terminal without links.
+fn with_links_spelled_out(stream: Str) -> Text {
+  var spelled = "", link = "", label = ""
+  for token in tokens(stream) + [""] {
+    next_link = link_in(token) else link
+    if next_link != link or line_ends.has(token) or token == "" {
+      spelled.add(address_after(replace(edit label, ""), link))
+    }
+
+    link = next_link
+    if link_in(token) is none { spelled.add(token) }
+    if token >= " " { label.add(token) }
+  }
+
+  spelled
+}
+
+fn address_after(label: Str, link: Str) -> Text {
+  address = link.cut(';').1 else return ""
+  if label.is_blank() or label.trim_start() == address { return "" }
+  " ({address.replace("é", "%C3%A9")})"
+}
+
+test "each address comes once, straight after its text, and nothing else is added" (
+  size: u8,
+  terminal: Terminal,
+  standalone_lines: Bool,
+) {
+  (stream, options) = (any_stream(size), Options { standalone_lines })
+  expected = draw(with_links_spelled_out(stream))
+  expect rewrite(stream, Target(:plain), options).bytes == expected.text()
+  expect draw(rewrite(stream, Target { ..terminal.target(), has_links: false }, options)).text()
+    == expected.text()
+  expect draw(rewrite(stream, Target { ..full(), has_links: false }, options)).seen()
+    == expected.seen()
 }
 
 test "the output doesn't depend on where chunks are cut" (
@@ -143,7 +180,7 @@ test "a terminal is sent only what it has" (size: u8, terminal: Terminal) {
   for cell in draw(rewrite(any_stream(size), terminal.target())).cells {
     expect cell.settings.all((name, value) => terminal.has(name, value))
     expect terminal.has_links or cell.link == ""
-    expect terminal.has_other_codes or cell.byte != 'K'
+    expect terminal.has_other_codes or not cell.is_erase()
   }
 }
 

@@ -64,6 +64,12 @@ pub fn link_in(token: Str) -> Text? {
 
 pub fn Screen.is_plain(self) -> Bool { @settings.is_empty() and @link == "" }
 
+pub fn Screen.text(self) -> List<u8> { @characters().map(cell => cell.byte) }
+
+pub fn Screen.characters(self) -> List<Cell> { @cells.filter(cell => not cell.is_erase()) }
+
+pub fn Cell.is_erase(self) -> Bool { @byte == 'K' }
+
 // The cells, without the settings that make no difference to them.
 pub fn Screen.seen(self) -> List<Cell> {
   @cells.map(cell => {
