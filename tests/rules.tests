@@ -1,9 +1,10 @@
 // Checks the rules in NOTES.md on generated streams, by drawing them on a model of a terminal.
 
-import restyle { Attributes, Options, Palette, Restyler, Target, Theme, rewrite }
+import restyle { Attributes, Options, Restyler, Target, rewrite }
 import sim
-import ./screen { Screen, draw, link_in, tokens }
+import ./screen { Screen, Settings, draw, link_in, tokens }
 import ./targets { full }
+import ./terminals { OwnPalette, Terminal }
 
 const line_ends: List<Text> = ["\n", "\x0b", "\x0c", "\r"]
 
@@ -50,55 +51,6 @@ fn any_damaged_stream(size: u8) -> Text {
       "{sim.one_of(scraps)}"
     })
     .join("")
-}
-
-type Depth = no_color | ansi8 | ansi16 | ansi256 | true_color
-
-data Terminal {
-  depth: Depth,
-  theme: Theme,
-  attributes: Attributes,
-  has_links: Bool,
-  has_other_codes: Bool,
-}
-
-fn Terminal.target(self) -> Target {
-  palette = match @depth {
-    :no_color => Palette.no_color()
-    :ansi8 => Palette.ansi8(@theme)
-    :ansi16 => Palette.ansi16(@theme)
-    :ansi256 => Palette.ansi256(@theme)
-    :true_color => Palette.true_color(@theme)
-  }
-
-  Target {
-    palette,
-    attributes: @attributes,
-    has_links: @has_links,
-    has_other_codes: @has_other_codes,
-  }
-}
-
-fn Terminal.has_color(self, color: Str) -> Bool {
-  if @depth == :true_color { return true }
-  color.trim_prefix("5;").to_int() is some(number) and number < [0, 8, 16, 256][Int(@depth)]
-}
-
-fn Terminal.has(self, name: Str, value: Str) -> Bool {
-  match name {
-    "text" | "background" => @has_color(value)
-    "underline_color" => @attributes.underline_color and @has_color(value)
-    "underline" => @attributes.underline and (value == "on" or @attributes.underline_shapes)
-    "bold" => @attributes.bold
-    "dim" => @attributes.dim
-    "italic" => @attributes.italic
-    "blink" => @attributes.blink
-    "inverse" => @attributes.inverse
-    "conceal" => @attributes.conceal
-    "strikethrough" => @attributes.strikethrough
-    "overline" => @attributes.overline
-    else => false
-  }
 }
 
 test "text keeps its order, and never gets its background's color" (
@@ -184,6 +136,65 @@ test "a terminal is sent only what it has" (size: u8, terminal: Terminal) {
   }
 }
 
+test "a terminal shows each attribute and pair of colors that it has as it was written" (
+  size: u8,
+  terminal: Terminal,
+  standalone_lines: Bool,
+) {
+  has = terminal.attributes
+  for (written, shown) in letters_before_and_after(size, terminal, standalone_lines) {
+    for name in [
+      "bold", "dim", "italic", "blink", "inverse", "conceal", "strikethrough", "overline",
+    ] {
+      expect shown.has(name) == (written.has(name) and terminal.has(name, "on"))
+    }
+
+    needs_underline = written.has("underline") or (written.has("italic") and not has.italic)
+    expect shown.has("underline") == (needs_underline and has.underline)
+    if written.get("underline") is some(shape) and terminal.has("underline", shape) {
+      expect shown.get("underline") == shape
+    }
+
+    layers = ["text", "background"]
+    is_swapped = written.has("inverse") and not has.inverse
+    if not is_swapped and layers.all(layer => terminal.keeps_color(written.get(layer))) {
+      expect layers.all(layer => shown.get(layer) == written.get(layer))
+    }
+  }
+}
+
+test "text never looks like its background, though a caller's palette repeats colors" (
+  size: u8,
+  own: OwnPalette,
+  attributes: Attributes,
+) {
+  terminal = Terminal { colors: :own(own), attributes, has_links: true, has_other_codes: true }
+  exact = Terminal { ..terminal, colors: :own(OwnPalette { ..own, has_true_color: true }) }
+  for (written, shown) in letters_before_and_after(size, terminal, standalone_lines: false) {
+    // The model doesn't know how xterm's numbers look.
+    is_known = ["text", "background"].all(layer => exact.keeps_color(written.get(layer)))
+    if is_known and not is_hidden(written, own) { expect not is_hidden(shown, own) }
+  }
+}
+
+fn is_hidden(settings: Settings, own: OwnPalette) -> Bool {
+  own.look(settings.get("text"), own.text) == own.look(settings.get("background"), own.background)
+}
+
+// Rewrites a generated stream, and returns each letter's settings in the input and in the output.
+fn letters_before_and_after(
+  size: u8,
+  terminal: Terminal,
+  standalone_lines: Bool,
+) -> List<(Settings, Settings)> {
+  stream = any_stream(size)
+  target = Target { ..terminal.target(), has_links: true }
+  before = draw(stream).characters().filter(cell => cell.byte > ' ')
+  output = rewrite(stream, target, Options { standalone_lines })
+  after = draw(output).characters().filter(cell => cell.byte > ' ')
+  List.filled_by(before.size, index => (before[index].settings, after[index].settings))
+}
+
 test "no damage gets an escape through to a plain target" (size: u8, noise: [u8]) {
   var restyler = Restyler(Target(:plain))
   stream = concat([any_damaged_stream(size), noise, any_damaged_stream(size)])
@@ -234,5 +245,8 @@ test "a line that stands alone looks as it did among the others" (size: u8, term
 test "rewriting the output changes nothing more" (size: u8, terminal: Terminal) {
   options = Options { standalone_lines: true }
   output = rewrite(any_damaged_stream(size), terminal.target(), options)
-  expect rewrite(output, terminal.target(), options) == output
+  again = rewrite(output, terminal.target(), options)
+
+  // A second pass would take such a palette's own numbers for xterm's.
+  expect again == output or terminal.renumbers()
 }

@@ -1,0 +1,118 @@
+// The terminals that tests generate, and what each of them has.
+
+import restyle { Attributes, Palette, Rgb, Target, Theme }
+
+pub type Depth = no_color | ansi8 | ansi16 | ansi256 | true_color
+
+// With so few shades, a palette's colors often match each other, its defaults and the input's.
+pub table Shade | hex: Int {
+  black         | 0x000000
+  near_black    | 0x000100
+  red           | 0xc80000
+  green         | 0x00d200
+  gray          | 0xd2d2d2
+  white         | 0xffffff
+}
+
+pub table PaletteSize | count: Int {
+  empty               | 0
+  one                 | 1
+  four                | 4
+  nine                | 9
+  sixteen             | 16
+  seventeen           | 17
+  rxvt                | 88
+  nearly_full         | 255
+  full                | 256
+}
+
+// A caller's own palette, whose numbered colors go round the shades.
+pub data OwnPalette {
+  size: PaletteSize,
+  shades: [Shade; 5],
+  text: Shade,
+  background: Shade,
+  has_true_color: Bool,
+} where text != background
+
+pub type Colors = ready_made(Depth, Theme) | own(OwnPalette)
+
+pub data Terminal { colors: Colors, attributes: Attributes, has_links: Bool, has_other_codes: Bool }
+
+pub fn Terminal.target(self) -> Target {
+  palette = match @colors {
+    :ready_made(:no_color, _) => Palette.no_color()
+    :ready_made(:ansi8, theme) => Palette.ansi8(theme)
+    :ready_made(:ansi16, theme) => Palette.ansi16(theme)
+    :ready_made(:ansi256, theme) => Palette.ansi256(theme)
+    :ready_made(:true_color, theme) => Palette.true_color(theme)
+    :own(own) => Palette(
+      List.filled_by(own.size.count, number => Rgb(own.shades[number % 5].hex)),
+      Rgb(own.text.hex),
+      Rgb(own.background.hex),
+      own.has_true_color,
+    )
+  }
+
+  Target {
+    palette,
+    attributes: @attributes,
+    has_links: @has_links,
+    has_other_codes: @has_other_codes,
+  }
+}
+
+fn Terminal.color_count(self) -> Int {
+  match @colors {
+    :ready_made(depth, _) => [0, 8, 16, 256, 256][Int(depth)]
+    :own(own) => own.size.count
+  }
+}
+
+// Whether its numbers past 15 mean other colors than they do in the input.
+pub fn Terminal.renumbers(self) -> Bool { 16 < @color_count() < 256 }
+
+fn number_of(color: Str) -> Int? { (try color.strip_prefix("5;")).to_int() }
+
+fn Terminal.has_color(self, color: Str) -> Bool {
+  if number_of(color) is some(number) { return number < @color_count() }
+  match @colors {
+    :ready_made(depth, _) => depth == :true_color
+    :own(own) => own.has_true_color
+  }
+}
+
+// Whether a color in the input, or with none the default, needs no substitute.
+pub fn Terminal.keeps_color(self, setting: Text?) -> Bool {
+  color = setting else return true
+  @has_color(color) and not (@renumbers() and number_of(color) is some(16..=255))
+}
+
+// How a color that the palette has looks, as 0xRRGGBB.
+pub fn OwnPalette.look(self, setting: Text?, default: Shade) -> Int {
+  color = setting else return default.hex
+  if number_of(color) is some(number) { return @shades[number % 5].hex }
+  var hex = 0
+  for level in color.trim_prefix("2;").split(';') {
+    hex = hex * 256 + (level.to_int() else panic("a level that isn't a number"))
+  }
+
+  hex
+}
+
+pub fn Terminal.has(self, name: Str, value: Str) -> Bool {
+  match name {
+    "text" | "background" => @has_color(value)
+    "underline_color" => @attributes.underline_color and @has_color(value)
+    "underline" => @attributes.underline and (value == "on" or @attributes.underline_shapes)
+    "bold" => @attributes.bold
+    "dim" => @attributes.dim
+    "italic" => @attributes.italic
+    "blink" => @attributes.blink
+    "inverse" => @attributes.inverse
+    "conceal" => @attributes.conceal
+    "strikethrough" => @attributes.strikethrough
+    "overline" => @attributes.overline
+    else => false
+  }
+}
