@@ -114,9 +114,11 @@ fn Restyler.follow_code(edit self, edit out: List<u8>) {
     :link(link) => @links.switch_to(link, edit @pen, edit out)
     :style_stack => {}  // There would be no knowing whether the target had obeyed it.
     :other(effect) => {
+      // A reset ends a link, whose address has to come before the line is left plain for it.
+      if effect == :resets { @links.switch_to(none, edit @pen, edit out) }
       is_sent = @pen.target.has_other_codes
       if is_sent { @prepare_for_effect(effect, edit out) }
-      @follow_effect(effect, edit out)
+      @follow_effect(effect)
       if is_sent { out.extend(@scanner.code) }
     }
   }
@@ -135,15 +137,12 @@ fn Restyler.prepare_for_effect(edit self, effect: Effect, edit out: List<u8>) {
   }
 }
 
-fn Restyler.follow_effect(edit self, effect: Effect, edit out: List<u8>) {
+fn Restyler.follow_effect(edit self, effect: Effect) {
   match effect {
     :nothing | :erases | :repeats => {}
     :saves(slot) => @pen.save(slot)
     :restores(slot) => @pen.restore(slot)
-    :resets => {
-      @links.switch_to(none, edit @pen, edit out)
-      @pen.reset()
-    }
+    :resets => @pen.reset()
   }
 }
 

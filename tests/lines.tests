@@ -1,7 +1,9 @@
-import restyle { Options, rewrite }
+import restyle { Options, Target, rewrite }
 import ./targets { full }
 
-pub fn standalone(text: Str) -> Text { rewrite(text, full(), Options { standalone_lines: true }) }
+pub fn standalone(text: Str, target: Target = full()) -> Text {
+  rewrite(text, target, Options { standalone_lines: true })
+}
 
 test "a style that spans lines is ended and begun again" {
   end = each("\n", "\r\n", "\r", "\x0c")

@@ -43,4 +43,9 @@ test "resetting the terminal ends the style and the link" {
   expect rewrite("\x1b]8;;x:a\x07a{reset}b", Target(:ansi16)) == "a (x:a){reset}b"
 }
 
+test "a line that stands alone isn't left plain between a link and its address" {
+  expect standalone("\x1b[1m\x1b]8;;x:a\x07a\x1bcb", Target(:ansi16))
+    == "\x1b[1ma (x:a)\x1b[0m\x1bcb"
+}
+
 test "xterm's style stack is dropped" { expect rewrite("\x1b[#\{a\x1b[#}", full()) == "a" }

@@ -2,14 +2,17 @@
 
 import restyle { Attributes, Options, Restyler, Target, rewrite }
 import sim
-import ./screen { Screen, Settings, draw, link_in, tokens }
+import ./screen {
+  Screen, Settings, draw, erases, is_style_code, line_ends, link_in, resets, state_codes, tokens,
+}
 import ./targets { full }
 import ./terminals { OwnPalette, Terminal }
 
-const line_ends: List<Text> = ["\n", "\x0b", "\x0c", "\r"]
-
-// The codes that save, restore or reset a terminal's style.
-const state_codes: List<Text> = ["\x1b7", "\x1b8"]
+// These do nothing to the style, though most look like a code that does.
+const inert_codes: List<Text> = [
+  "\x1b[?25l", "\x1b[2A", "\x1b[1;9s", "\x1b[>1u", "\x1b[>4;2m", "\x1b[?104h", "\x1b(B", "\x1b#8",
+  "\x1b]0;a title\x07",
+]
 
 fn any_parameter() -> Text {
   layer = sim.one_of([38, 48, 58])
@@ -31,12 +34,15 @@ fn any_link() -> Text {
 }
 
 fn any_piece() -> Text {
-  match Sim.below(8) {
-    0..=2 => sim.one_of(["a", "bc", "é", " ", "\t", "\n", "\r\n"])
+  match Sim.below(11) {
+    0..=2 => sim.one_of(["a", "a", "bc", "é", " ", " ", "\t"])
     3 | 4 => "\x1b[{any_parameter()}m"
     5 => "\x1b[{any_parameter()};{any_parameter()}m"
     6 => any_link()
-    else => sim.one_of(["\x1b[K", "\x1b7", "\x1b8", "\x1b[?25l"])
+    7 => sim.one_of(line_ends + ["\n", "\r\n"])
+    8 => sim.one_of(state_codes)
+    9 => sim.one_of(erases)
+    else => sim.one_of(inert_codes)
   }
 }
 
@@ -77,7 +83,7 @@ test "text keeps its order, and never gets its background's color" (
 fn with_links_spelled_out(stream: Str) -> Text {
   var spelled = "", link = "", label = ""
   for token in tokens(stream) + [""] {
-    next_link = link_in(token) else link
+    next_link = if resets.has(token) { "" } else { link_in(token) else link }
     if next_link != link or line_ends.has(token) or token == "" {
       spelled.add(address_after(replace(edit label, ""), link))
     }
@@ -217,7 +223,7 @@ test "each style code is needed by what comes straight after it" (size: u8, term
     screen.cells.clear()
     var without = copy screen
     screen.obey(code)
-    if not (code.starts_with("\x1b[") and code.ends_with("m")) { continue }
+    if not is_style_code(code) { continue }
 
     next = output.get(index + 1) else ""
     if next == "" or line_ends.has(next) or (standalone_lines and state_codes.has(next)) {
@@ -235,11 +241,12 @@ test "each style code is needed by what comes straight after it" (size: u8, term
 test "a line that stands alone looks as it did among the others" (size: u8, terminal: Terminal) {
   stream = any_stream(size)
   output = rewrite(stream, terminal.target(), Options { standalone_lines: true })
-  screens = output.split('\n').map(line => draw(line))
+  screens = output.split_in(ascii_set("\n\x0b\x0c\r")).map(line => draw(line))
   expect screens.all(screen => screen.is_plain())
 
   flowing = draw(rewrite(stream, terminal.target())).seen()
-  expect screens.flat_map(screen => screen.seen()) == flowing.filter(cell => cell.byte != '\n')
+  expect screens.flat_map(screen => screen.seen())
+    == flowing.filter(cell => cell.byte is not '\n'..='\r')
 }
 
 test "rewriting the output changes nothing more" (size: u8, terminal: Terminal) {

@@ -10,9 +10,26 @@ pub data Cell { byte: u8, settings: Settings, link: Text }
 pub data Screen {
   cells: List<Cell> = [],
   settings: Settings = Map(),
-  saved: Settings = Map(),
+  saved: Settings = Map(),        // with the cursor
+  main_screen: Settings? = none,  // on leaving it for the alternate one
   link: Text = "",
 }
+
+pub const line_ends: List<Text> = ["\n", "\x0b", "\x0c", "\r"]
+
+// The codes that erase, insert, delete or scroll, and so fill cells with the background.
+pub const erases: List<Text> = codes("[K [2J [?J [?1K [3X [@ [P [L [M [2S [T D E M")
+
+const cursor_saves: List<Text> = codes("7 [s [?1048h")
+const cursor_restores: List<Text> = codes("8 [u [?1048l")
+const screen_saves: List<Text> = codes("[?1049h [?25;1049h")
+const screen_restores: List<Text> = codes("[?1049l [?1049;25l")
+pub const resets: List<Text> = codes("c [!p")
+
+pub const state_codes: List<Text> =
+  cursor_saves + cursor_restores + screen_saves + screen_restores + resets
+
+fn codes(endings: Str) -> List<Text> { endings.words().map(ending => "\x1b{ending}") }
 
 const switches: List<(Text, Int, Int)> = [
   ("bold", 1, 22),
@@ -53,7 +70,11 @@ pub fn tokens(stream: Str) -> List<Text> {
 fn is_complete(token: Str) -> Bool {
   if token.starts_with("\x1b]") { return token.ends_with("\x07") or token.ends_with("\x1b\\") }
   if token.starts_with("\x1b[") { return token.size > 2 and token[token.size - 1] >= '@' }
-  token != "\x1b"
+  token[0] != 0x1b or token[token.size - 1] >= '0'
+}
+
+pub fn is_style_code(token: Str) -> Bool {
+  token.starts_with("\x1b[") and token.ends_with("m") and token[2] is not '<'..='?'
 }
 
 // For a link's code, returns "parameters;address", or "" if it closes one.
@@ -95,21 +116,25 @@ pub fn Screen.obey(edit self, token: Str) {
     for byte in token.bytes { @put(byte) }
   } else if link_in(token) is some(link) {
     @link = link
-  } else if token.ends_with("m") {
+  } else if is_style_code(token) {
     fields = token[2..token.size - 1].split(';').list()
     var at = 0
     while at < fields.size { at += @select(fields[at..]) }
   } else {
-    @obey_other(token[1..])
+    @obey_other(token)
   }
 }
 
 fn Screen.obey_other(edit self, code: Str) {
-  match code {
-    "[K" => @put('K')
-    "7" => @saved = @settings
-    "8" => @settings = @saved
-    else => {}
+  if erases.has(code) { @put('K') }
+  if cursor_saves.has(code) { @saved = @settings }
+  if cursor_restores.has(code) { @settings = @saved }
+  if screen_saves.has(code) { @main_screen = @settings }
+  if screen_restores.has(code) and @main_screen is some(settings) { @settings = settings }
+  if resets.has(code) {
+    @settings = Map()
+    @saved = Map()
+    @link = ""
   }
 }
 
