@@ -132,7 +132,12 @@ fn Restyler.prepare_for_effect(edit self, effect: Effect, edit out: List<u8>) {
     :saves(_) | :restores(_) | :resets => {
       // Terminals differ on what these do to a link. And a line that stands alone can't rely on
       // a style that another line saved.
-      if @standalone_lines { @leave_plain(edit out) } else { @links.suspend(edit out) }
+      @links.suspend(edit out)
+      if @standalone_lines {
+        @pen.lift(edit out)
+      } else if effect == :saves(:screen) {
+        @pen.prepare_for_erase(edit out)  // The alternate screen is cleared on the way in.
+      }
     }
   }
 }

@@ -17,6 +17,11 @@ test "an erase gets the background that it would have had" {
   expect rewrite("\x1b[44m\x1b[K", Target { ..full(), has_other_codes: false }) == ""
 }
 
+test "the alternate screen is cleared with the background that the input has" {
+  text = each("\x1b[41ma\x1b[0m\x1b[?1049hb", "\x1b[44m\x1b[?1049hb\x1b[0m")
+  expect rewrite(text, full()) == text
+}
+
 test "a repeated character gets its style" {
   expect rewrite("-\x1b[31m\x1b[9b", full()) == "-\x1b[31m\x1b[9b\x1b[0m"
 }

@@ -3,7 +3,8 @@
 import restyle { Attributes, Options, Restyler, Target, rewrite }
 import sim
 import ./screen {
-  Screen, Settings, draw, erases, is_style_code, line_ends, link_in, resets, state_codes, tokens,
+  Cell, Screen, Settings, draw, erases, is_style_code, line_ends, link_in, resets, state_codes,
+  tokens,
 }
 import ./targets { full }
 import ./terminals { OwnPalette, Terminal }
@@ -57,6 +58,15 @@ fn any_damaged_stream(size: u8) -> Text {
       "{sim.one_of(scraps)}"
     })
     .join("")
+}
+
+// A line that stands alone is left plain before it switches screens, and so clears with no color.
+fn meant_look(written: Screen, standalone_lines: Bool) -> List<Cell> {
+  written.seen().map(cell => if standalone_lines and cell.byte == 'J' {
+    Cell { ..cell, settings: Map() }
+  } else {
+    cell
+  })
 }
 
 test "text keeps its order, and never gets its background's color" (
@@ -113,7 +123,7 @@ test "each address comes once, straight after its text, and nothing else is adde
   expect draw(rewrite(stream, Target { ..terminal.target(), has_links: false }, options)).text()
     == expected.text()
   expect draw(rewrite(stream, Target { ..full(), has_links: false }, options)).seen()
-    == expected.seen()
+    == meant_look(expected, standalone_lines)
 }
 
 test "the output doesn't depend on where chunks are cut" (
@@ -211,7 +221,7 @@ test "no damage gets an escape through to a plain target" (size: u8, noise: [u8]
 test "a terminal that lacks nothing shows what was written" (size: u8, standalone_lines: Bool) {
   stream = any_stream(size)
   screen = draw(rewrite(stream, full(), Options { standalone_lines }))
-  expect screen.seen() == draw(stream).seen()
+  expect screen.seen() == meant_look(draw(stream), standalone_lines)
   expect screen.is_plain()
 }
 
@@ -244,7 +254,7 @@ test "a line that stands alone looks as it did among the others" (size: u8, term
   screens = output.split_in(ascii_set("\n\x0b\x0c\r")).map(line => draw(line))
   expect screens.all(screen => screen.is_plain())
 
-  flowing = draw(rewrite(stream, terminal.target())).seen()
+  flowing = meant_look(draw(rewrite(stream, terminal.target())), standalone_lines: true)
   expect screens.flat_map(screen => screen.seen())
     == flowing.filter(cell => cell.byte is not '\n'..='\r')
 }

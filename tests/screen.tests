@@ -4,7 +4,8 @@
 // Each setting that's on, such as "bold" => "on" or "text" => "5;208".
 pub type Settings = Map<Text, Text>
 
-// A character, an erase (K) or a line end, with the settings and the link that it came under.
+// A character, a line end, an erase (K) or the clearing of the alternate screen (J), with the
+// settings and the link that it came under.
 pub data Cell { byte: u8, settings: Settings, link: Text }
 
 pub data Screen {
@@ -89,7 +90,7 @@ pub fn Screen.text(self) -> List<u8> { @characters().map(cell => cell.byte) }
 
 pub fn Screen.characters(self) -> List<Cell> { @cells.filter(cell => not cell.is_erase()) }
 
-pub fn Cell.is_erase(self) -> Bool { @byte == 'K' }
+pub fn Cell.is_erase(self) -> Bool { @byte is 'J' | 'K' }
 
 // The cells, without the settings that make no difference to them.
 pub fn Screen.seen(self) -> List<Cell> {
@@ -102,7 +103,7 @@ pub fn Screen.seen(self) -> List<Cell> {
     background.retain((name, _) => name == "background")
     match cell.byte {
       0..=31 => Cell { ..cell, settings: Map(), link: "" }
-      'K' => Cell { ..cell, settings: background, link: "" }
+      'J' | 'K' => Cell { ..cell, settings: background, link: "" }
       ' ' if not is_marked => Cell { ..cell, settings: background }
       else => Cell { ..cell, settings }
     }
@@ -129,7 +130,11 @@ fn Screen.obey_other(edit self, code: Str) {
   if erases.has(code) { @put('K') }
   if cursor_saves.has(code) { @saved = @settings }
   if cursor_restores.has(code) { @settings = @saved }
-  if screen_saves.has(code) { @main_screen = @settings }
+  if screen_saves.has(code) {
+    @main_screen = @settings
+    @put('J')
+  }
+
   if screen_restores.has(code) and @main_screen is some(settings) { @settings = settings }
   if resets.has(code) {
     @settings = Map()
