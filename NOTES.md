@@ -27,3 +27,4 @@
 - A terminal reset ends the link, and forgets the style that was saved with the cursor, but not the one that was saved for the alternate screen.
 - Only codes that begin with ESC are read. Their 8-bit forms count as text.
 - Dropped cursor moves and repeats aren't replaced by spaces or characters.
+- A repeat is dropped if its line has no character yet, or if an address was the last text written. A link's text that has a repeat never counts as being its address.

@@ -7,7 +7,7 @@ must only panic explicitly
 
 import system
 import ./src/codes { Effect }
-import ./src/links { Links }
+import ./src/links { Link, Links }
 import ./src/palette
 import ./src/pen { Pen }
 import ./src/rgb
@@ -32,7 +32,15 @@ pub data Options {
 }
 
 // Rewrites one stream. Feed it each chunk, and then call `finish`.
-pub unique type Restyler { standalone_lines: Bool, scanner: Scanner, pen: Pen, links: Links }
+pub unique type Restyler {
+  standalone_lines: Bool,
+  scanner: Scanner,
+  pen: Pen,
+  links: Links,
+
+  // The last byte of what a repeat would draw, if that's the input's and on this line.
+  repeatable: u8? = none,
+}
 
 // Rewrites a whole text at once.
 pub fn rewrite(text: Str, target: Target, options: Options = Options {}) -> Text {
@@ -94,11 +102,13 @@ inline fn Restyler.write_literal(edit self, byte: u8, edit out: List<u8>) {
 inline fn Restyler.prepare_for_visible(edit self, byte: u8, edit out: List<u8>) {
   @links.prepare_for(byte, edit out)
   @pen.prepare_for(byte, edit out)
+  @repeatable = byte
 }
 
 fn Restyler.end_line(edit self, edit out: List<u8>) {
   claim if @standalone_lines { @pen.is_lifted() and @links.is_suspended() }
 
+  @repeatable = none
   @links.end_label(edit @pen, edit out)
   if @standalone_lines { @leave_plain(edit out) } else { @pen.prepare_for_line_end(edit out) }
 }
@@ -111,11 +121,12 @@ fn Restyler.leave_plain(edit self, edit out: List<u8>) {
 fn Restyler.follow_code(edit self, edit out: List<u8>) {
   match codes.meaning(@scanner.code) {
     :style(parameters) => @pen.apply(parameters)
-    :link(link) => @links.switch_to(link, edit @pen, edit out)
+    :link(link) => @switch_link(link, edit out)
     :style_stack => {}  // There would be no knowing whether the target had obeyed it.
+    :other(:repeats) if @repeatable is none => {}  // It could repeat an address or a prefix.
     :other(effect) => {
       // A reset ends a link, whose address has to come before the line is left plain for it.
-      if effect == :resets { @links.switch_to(none, edit @pen, edit out) }
+      if effect == :resets { @switch_link(none, edit out) }
       is_sent = @pen.target.has_other_codes
       if is_sent { @prepare_for_effect(effect, edit out) }
       @follow_effect(effect)
@@ -124,11 +135,20 @@ fn Restyler.follow_code(edit self, edit out: List<u8>) {
   }
 }
 
+fn Restyler.switch_link(edit self, take link: Link?, edit out: List<u8>) {
+  if link == @links.current { return }
+  if @links.owes_address() { @repeatable = none }
+  @links.switch_to(link, edit @pen, edit out)
+}
+
 fn Restyler.prepare_for_effect(edit self, effect: Effect, edit out: List<u8>) {
   match effect {
     :nothing => {}
     :erases => @pen.prepare_for_erase(edit out)
-    :repeats => @prepare_for_visible('x', edit out)  // It may repeat any character.
+    :repeats => if @repeatable is some(byte) {
+      @links.prepare_for_repeat(byte, edit out)
+      @pen.prepare_for(byte, edit out)
+    }
     :saves(_) | :restores(_) | :resets => {
       // Terminals differ on what these do to a link. And a line that stands alone can't rely on
       // a style that another line saved.

@@ -7,7 +7,7 @@ pub data Link { parameters: List<u8>, address: List<u8> }
 
 pub type Links {
   is_supported: Bool,
-  current: Link? = none,  // the link that the input has open
+  pub readonly current: Link? = none,  // the link that the input has open
 
   // For a terminal with links:
   shown: Link? = none,        // the link that it has open
@@ -24,9 +24,8 @@ const printable = ascii_set_where(byte => byte is '!'..='~')
 
 pub fn Links.new(is_supported: Bool) -> Links { Links { is_supported } }
 
-// Takes in a code from the input that opens a link, or with none, closes it.
+// Takes in a code from the input that opens another link, or with none, closes this one.
 pub fn Links.switch_to(edit self, take link: Link?, edit pen: Pen, edit out: List<u8>) {
-  if link == @current { return }
   @end_label(edit pen, edit out)
   @current = link
   @is_caught_up = false
@@ -41,11 +40,24 @@ pub inline fn Links.prepare_for(edit self, byte: u8, edit out: List<u8>) {
   }
 }
 
-// Spells out the address after a link's text, unless there was none or it was the address itself.
+// Like `prepare_for`, for a code that repeats a character. The repeats aren't counted, so a label
+// that has them can't be taken for its address.
+pub fn Links.prepare_for_repeat(edit self, byte: u8, edit out: List<u8>) {
+  @prepare_for(byte, edit out)
+  if @label != :empty { @label = :different }
+}
+
+// Whether the open link has text so far that isn't just its address.
+pub fn Links.owes_address(self) -> Bool {
+  @current is some(link) and @label != :empty and @label != :start_of_address(link.address.size)
+}
+
+// Spells out the address after a link's text, if one is owed.
 pub fn Links.end_label(edit self, edit pen: Pen, edit out: List<u8>) {
   link = @current else return
-  label = replace(edit @label, :empty)
-  if label == :empty or label == :start_of_address(link.address.size) { return }
+  is_owed = @owes_address()
+  @label = :empty
+  if not is_owed { return }
 
   // Encoding keeps an address from carrying controls, or characters that reorder the line.
   for byte in " ({link.address.percent_encode(printable)})".bytes {

@@ -26,6 +26,25 @@ test "a repeated character gets its style" {
   expect rewrite("-\x1b[31m\x1b[9b", full()) == "-\x1b[31m\x1b[9b\x1b[0m"
 }
 
+// tmux would ignore the repeat, and so lose the spaces.
+test "no needless code comes between a space and its repeat" {
+  expect rewrite("a\x1b[31m \x1b[9bb", full()) == "a \x1b[9b\x1b[31mb\x1b[0m"
+}
+
+test "a repeat never draws the end of an address, or of another line" {
+  expect rewrite("\x1b]8;;x:a\x07-\x1b]8;;\x07\x1b[5b", Target(:ansi16)) == "- (x:a)"
+  expect standalone("-\n\x1b[5b") == "-\n"
+}
+
+test "a link's text isn't taken for its address on account of a repeat" {
+  address = each("a", "aa", "ax")
+  expect rewrite("\x1b]8;;{address}\x07a\x1b[5b", Target(:ansi16)) == "a\x1b[5b ({address})"
+}
+
+test "a link whose text is repeated spaces gets no address" {
+  expect rewrite("\x1b]8;;x:a\x07 \x1b[5b", Target(:ansi16)) == " \x1b[5b"
+}
+
 test "a style is followed through a save and a restore" {
   (save, restore) = each(("\x1b7", "\x1b8"), ("\x1b[s", "\x1b[u"), ("\x1b[?1049h", "\x1b[?1049l"))
   text = "\x1b[31ma{save}\x1b[32mb{restore}c\x1b[32md"

@@ -3,8 +3,8 @@
 import restyle { Attributes, Options, Restyler, Target, rewrite }
 import sim
 import ./screen {
-  Cell, Screen, Settings, draw, erases, is_style_code, line_ends, link_in, resets, state_codes,
-  tokens,
+  Cell, Screen, Settings, draw, erases, is_style_code, line_ends, link_in, repeat_code, resets,
+  state_codes, tokens,
 }
 import ./targets { full }
 import ./terminals { OwnPalette, Terminal }
@@ -30,12 +30,12 @@ fn any_parameter() -> Text {
 
 // Some of these addresses can be spelled by the text, in whole or in part.
 fn any_link() -> Text {
-  link = sim.one_of([";", ";", ";", ";a", ";a", ";abc", ";x:b", "id=1;x:b", ";é"])
+  link = sim.one_of([";", ";", ";", ";a", ";a", ";abc", ";ax", ";x:b", "id=1;x:b", ";é"])
   "\x1b]8;{link}{sim.one_of(["\x1b\\", "\x07"])}"
 }
 
 fn any_piece() -> Text {
-  match Sim.below(11) {
+  match Sim.below(12) {
     0..=2 => sim.one_of(["a", "a", "bc", "é", " ", " ", "\t"])
     3 | 4 => "\x1b[{any_parameter()}m"
     5 => "\x1b[{any_parameter()};{any_parameter()}m"
@@ -43,6 +43,7 @@ fn any_piece() -> Text {
     7 => sim.one_of(line_ends + ["\n", "\r\n"])
     8 => sim.one_of(state_codes)
     9 => sim.one_of(erases)
+    10 => "{sim.one_of(["", "a", " "])}{repeat_code}"
     else => sim.one_of(inert_codes)
   }
 }
@@ -58,6 +59,11 @@ fn any_damaged_stream(size: u8) -> Text {
       "{sim.one_of(scraps)}"
     })
     .join("")
+}
+
+// A terminal that isn't sent other codes gets nothing in place of a repeat.
+fn as_sent_to(target: Target, stream: Str) -> Text {
+  if target.has_other_codes { "{stream}" } else { stream.replace(repeat_code, "") }
 }
 
 // A line that stands alone is left plain before it switches screens, and so clears with no color.
@@ -76,7 +82,7 @@ test "text keeps its order, and never gets its background's color" (
 ) {
   stream = any_stream(size)
   target = Target { ..terminal.target(), has_links: true }
-  before = draw(stream).characters()
+  before = draw(as_sent_to(target, stream)).characters()
   after = draw(rewrite(stream, target, Options { standalone_lines }))
     .seen()
     .filter(cell => not cell.is_erase())
@@ -91,16 +97,20 @@ test "text keeps its order, and never gets its background's color" (
 
 // Returns the stream as its author would have written it for a terminal without links.
 fn with_links_spelled_out(stream: Str) -> Text {
-  var spelled = "", link = "", label = ""
+  var spelled = "", link = "", label = "", repeatable = ""
   for token in tokens(stream) + [""] {
     next_link = if resets.has(token) { "" } else { link_in(token) else link }
     if next_link != link or line_ends.has(token) or token == "" {
-      spelled.add(address_after(replace(edit label, ""), link))
+      address = address_after(replace(edit label, ""), link)
+      spelled.add(address)
+      if address != "" or line_ends.has(token) { repeatable = "" }
     }
 
     link = next_link
-    if link_in(token) is none { spelled.add(token) }
-    if token >= " " { label.add(token) }
+    written = if token == repeat_code { repeatable.repeat(2) } else { token }
+    if link_in(token) is none { spelled.add(written) }
+    if written >= " " { label.add(written) }
+    if token >= " " { repeatable = token }
   }
 
   spelled
@@ -118,12 +128,13 @@ test "each address comes once, straight after its text, and nothing else is adde
   standalone_lines: Bool,
 ) {
   (stream, options) = (any_stream(size), Options { standalone_lines })
-  expected = draw(with_links_spelled_out(stream))
-  expect rewrite(stream, Target(:plain), options).bytes == expected.text()
-  expect draw(rewrite(stream, Target { ..terminal.target(), has_links: false }, options)).text()
-    == expected.text()
+  for target in [Target(:plain), Target { ..terminal.target(), has_links: false }] {
+    expect draw(rewrite(stream, target, options)).text()
+      == draw(with_links_spelled_out(as_sent_to(target, stream))).text()
+  }
+
   expect draw(rewrite(stream, Target { ..full(), has_links: false }, options)).seen()
-    == meant_look(expected, standalone_lines)
+    == meant_look(draw(with_links_spelled_out(stream)), standalone_lines)
 }
 
 test "the output doesn't depend on where chunks are cut" (
@@ -205,7 +216,7 @@ fn letters_before_and_after(
 ) -> List<(Settings, Settings)> {
   stream = any_stream(size)
   target = Target { ..terminal.target(), has_links: true }
-  before = draw(stream).characters().filter(cell => cell.byte > ' ')
+  before = draw(as_sent_to(target, stream)).characters().filter(cell => cell.byte > ' ')
   output = rewrite(stream, target, Options { standalone_lines })
   after = draw(output).characters().filter(cell => cell.byte > ' ')
   List.filled_by(before.size, index => (before[index].settings, after[index].settings))

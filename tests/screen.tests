@@ -14,12 +14,16 @@ pub data Screen {
   saved: Settings = Map(),        // with the cursor
   main_screen: Settings? = none,  // on leaving it for the alternate one
   link: Text = "",
+  last_character: Text = "",  // on this line
 }
 
 pub const line_ends: List<Text> = ["\n", "\x0b", "\x0c", "\r"]
 
 // The codes that erase, insert, delete or scroll, and so fill cells with the background.
 pub const erases: List<Text> = codes("[K [2J [?J [?1K [3X [@ [P [L [M [2S [T D E M")
+
+// Draws the last character twice more.
+pub const repeat_code = "\x1b[2b"
 
 const cursor_saves: List<Text> = codes("7 [s [?1048h")
 const cursor_restores: List<Text> = codes("8 [u [?1048l")
@@ -115,6 +119,8 @@ fn Screen.put(edit self, byte: u8) { @cells.push(Cell { byte, settings: @setting
 pub fn Screen.obey(edit self, token: Str) {
   if token[0] != 0x1b {
     for byte in token.bytes { @put(byte) }
+    if token >= " " { @last_character = token }
+    if line_ends.has(token) { @last_character = "" }
   } else if link_in(token) is some(link) {
     @link = link
   } else if is_style_code(token) {
@@ -128,6 +134,10 @@ pub fn Screen.obey(edit self, token: Str) {
 
 fn Screen.obey_other(edit self, code: Str) {
   if erases.has(code) { @put('K') }
+  if code == repeat_code {
+    for byte in @last_character.repeat(2).bytes { @put(byte) }
+  }
+
   if cursor_saves.has(code) { @saved = @settings }
   if cursor_restores.has(code) { @settings = @saved }
   if screen_saves.has(code) {
