@@ -1,14 +1,18 @@
 // Writes the style code that takes a terminal from one style to another.
 
 import ./style { Change, Color, Style, plain }
+import ./sgr_spelling { code_for, color_parameter, parameter_for, parameters_for }
 
 // Appends one code, or nothing if the styles are the same.
 pub fn write(edit out: List<u8>, from: Style, to: Style) {
-  claim if from == to { out == old out }
+  claim out == old out + if from == to { [] } else { code_for(changes(from, to)) }
 
   if from == to { return }
   out.extend("\x1b[")
-  for index, change in changes(from, to) {
+  list = changes(from, to)
+  for index, change in list {
+    invariant out == old out + "\x1b[".bytes + parameters_for(list[..index])
+
     if index > 0 { out.push(';') }
     write_change(edit out, change)
   }
@@ -66,6 +70,8 @@ spec fn after_all(start: Style, list: [Change]) -> Style {
 }
 
 fn write_change(edit out: List<u8>, change: Change) {
+  claim out == old out + parameter_for(change)
+
   match change {
     :reset => out.extend("0")
     :bold => out.extend("1")
@@ -91,6 +97,8 @@ fn write_change(edit out: List<u8>, change: Change) {
 // `black` is the parameter for color 0. The first 16 colors take their short forms, which are the
 // only ones that a terminal with no more colors knows.
 fn write_color(edit out: List<u8>, color: Color, black: u8) {
+  claim out == old out + color_parameter(color, black)
+
   base = Int(black)
   match color {
     :default => out.extend_number(base + 9, 10)
