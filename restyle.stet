@@ -14,6 +14,8 @@ import ./src/rgb
 import ./src/scanner { Scanner, is_control }
 import ./src/target as targets
 
+part proofs/bytewise
+
 pub type Target = targets.Target
 pub type Attributes = targets.Attributes
 pub type Palette = palette.Palette
@@ -60,15 +62,30 @@ pub fn Restyler.new(take target: Target, options: Options = Options {}) -> Resty
 
 // Returns the output for the next chunk, which may end in the middle of an escape code.
 pub fn Restyler.feed(edit self, chunk: Str) -> Text {
+  claim if bytewise(old self, chunk) is some(fed) {
+    identical(self, fed.restyler) and result == fed.output.utf8_lossy()
+  }
+
   // Nothing is replaced unless `feed_bytes` left a link or a code open that isn't UTF-8.
   @feed_bytes(chunk).utf8_lossy()
 }
 
 // Like `feed`, for a chunk that may end in the middle of a character, or not be UTF-8 at all.
 pub fn Restyler.feed_bytes(edit self, chunk: [u8]) -> List<u8> {
+  claim if bytewise(old self, chunk) is some(fed) {
+    identical(self, fed.restyler) and result == fed.output
+  }
+
   var out = List<u8>()
   out.reserve(chunk.size)
-  for byte in chunk { @step(byte, edit out) }
+  for at, byte in chunk {
+    invariant if bytewise(old self, chunk[..at]) is some(fed) {
+      identical(self, fed.restyler) and out == fed.output
+    }
+
+    @step(byte, edit out)
+  }
+
   out
 }
 
@@ -82,10 +99,20 @@ pub fn Restyler.finish(take self) -> Text {
 }
 
 inline fn Restyler.step(edit self, byte: u8, edit out: List<u8>) {
+  // What a byte does can't depend on what its chunk has written so far. `follow_code` and
+  // `end_line` aren't given `out`, so that this holds whatever they do.
+  claim if (old self).stepped(byte) is some(alone) {
+    identical(self, alone.0) and out == old out + alone.1
+  }
+
   match @scanner.step(byte) {
     :literal => @write_literal(byte, edit out)
     :consumed => {}
-    :end_of_code => @follow_code(edit out)
+    :end_of_code => {
+      (preparation, is_sent) = @follow_code()
+      out.append(preparation)
+      if is_sent { out.extend(@scanner.code) }
+    }
   }
 }
 
@@ -93,7 +120,7 @@ inline fn Restyler.write_literal(edit self, byte: u8, edit out: List<u8>) {
   if not is_control(byte) {
     @prepare_for_visible(byte, edit out)
   } else if is_line_end(byte) {
-    @end_line(edit out)
+    out.append(@end_line())
   }
 
   out.push(byte)
@@ -105,12 +132,15 @@ inline fn Restyler.prepare_for_visible(edit self, byte: u8, edit out: List<u8>) 
   @repeatable = byte
 }
 
-fn Restyler.end_line(edit self, edit out: List<u8>) {
+// Returns what has to come before a line's end.
+fn Restyler.end_line(edit self) -> List<u8> {
   claim if @standalone_lines { @pen.is_lifted() and @links.is_suspended() }
 
+  var out = List<u8>()
   @repeatable = none
   @links.end_label(edit @pen, edit out)
   if @standalone_lines { @leave_plain(edit out) } else { @pen.prepare_for_line_end(edit out) }
+  out
 }
 
 fn Restyler.leave_plain(edit self, edit out: List<u8>) {
@@ -118,7 +148,9 @@ fn Restyler.leave_plain(edit self, edit out: List<u8>) {
   @pen.lift(edit out)
 }
 
-fn Restyler.follow_code(edit self, edit out: List<u8>) {
+// Returns what has to come before the code that was just read, and whether the code is passed on.
+fn Restyler.follow_code(edit self) -> (List<u8>, Bool) {
+  var out = List<u8>(), is_sent = false
   match codes.meaning(@scanner.code) {
     :style(parameters) => @pen.apply(parameters)
     :link(link) => @switch_link(link, edit out)
@@ -130,9 +162,10 @@ fn Restyler.follow_code(edit self, edit out: List<u8>) {
       is_sent = @pen.target.has_other_codes
       if is_sent { @prepare_for_effect(effect, edit out) }
       @follow_effect(effect)
-      if is_sent { out.extend(@scanner.code) }
     }
   }
+
+  (out, is_sent)
 }
 
 fn Restyler.switch_link(edit self, take link: Link?, edit out: List<u8>) {

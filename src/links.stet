@@ -59,11 +59,12 @@ pub fn Links.end_label(edit self, edit pen: Pen, edit out: List<u8>) {
   @label = :empty
   if not is_owed { return }
 
+  pen.prepare_for(' ', edit out)
+  out.push(' ')
+  pen.prepare_for('(', edit out)
+
   // Encoding keeps an address from carrying controls, or characters that reorder the line.
-  for byte in " ({link.address.percent_encode(printable)})".bytes {
-    pen.prepare_for(byte, edit out)
-    out.push(byte)
-  }
+  out.extend("({link.address.percent_encode(printable)})")
 }
 
 // Leaves the terminal with no link open. The link comes back with the next character in it.

@@ -155,6 +155,22 @@ test "the output doesn't depend on where chunks are cut" (
   expect output == rewrite(stream, terminal.target(), options).bytes
 }
 
+// The proofs stop short of this, and `feed` would replace a broken character.
+test "text that's cut between characters comes out as whole characters" (
+  size: u8,
+  terminal: Terminal,
+  options: Options,
+) {
+  var by_text = Restyler(terminal.target(), options)
+  var by_bytes = Restyler(terminal.target(), options)
+  for characters in any_damaged_stream(size).char_list().chunks(each(1, 7)) {
+    chunk = characters.map(character => "{character}").join("")
+    expect by_text.feed(chunk).bytes == by_bytes.feed_bytes(chunk)
+  }
+
+  expect by_text.finish() == by_bytes.finish()
+}
+
 test "a terminal is sent only what it has" (size: u8, terminal: Terminal) {
   for cell in draw(rewrite(any_stream(size), terminal.target())).cells {
     expect cell.settings.all((name, value) => terminal.has(name, value))
