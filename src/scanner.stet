@@ -3,6 +3,8 @@
 // A code is held back until it's whole, and one that's broken off is dropped. If part of one were
 // passed on, it could join with what follows, and swallow text or make a different code.
 
+import ./grammar { Place, is_text, is_whole, next_place, place_after, text_of }
+
 const bell = 0x07
 const cancel = 0x18
 const substitute = 0x1a
@@ -32,7 +34,41 @@ pub type Scanner {
 pub fn Scanner.new(max_code_size: Size) -> Scanner { Scanner { max_code_size } }
 
 pub inline fn Scanner.step(edit self, byte: u8) -> Event {
+  claim @place() == next_place((old self).place(), byte)
+  claim (result == :literal) == is_text((old self).place(), byte)
+  claim if (old self).is_sound() { @is_sound() }
+  claim if (old self).is_sound() and result == :end_of_code {
+    is_whole(@code) and text_of(@code) == [] and has_no_inner_controls(@code)
+  }
+
   if @state == :text and byte != escape { :literal } else { @step_in_code(byte) }
+}
+
+pub spec fn Scanner.place(self) -> Place {
+  match @state {
+    :text => :text
+    :opened => :escape
+    :intermediates => :intermediates
+    :parameters => :sequence
+    :string => if @opener == ']' { :command } else { :string }
+    :string_ending => :terminator
+  }
+}
+
+// Whether the part of a code that's held would by itself bring a terminal to the same place.
+pub spec fn Scanner.is_sound(self) -> Bool {
+  if @state == :text or @is_too_long { return true }
+  end = if @state == :string_ending { @code.size - 1 } else { @code.size }
+  place_after(:text, @code) == @place()
+    and text_of(@code) == []
+    and every at in 1..end { @code[at] >= ' ' }
+}
+
+// Whether a code's only controls are its opening ESC and its terminator.
+pub spec fn has_no_inner_controls(code: [u8]) -> Bool {
+  every at in 1..code.size - 1 {
+    code[at] >= ' ' or (at == code.size - 2 and code[at + 1] == '\\')
+  }
 }
 
 pub fn is_control(byte: u8) -> Bool { byte < ' ' or byte == delete }

@@ -1,0 +1,111 @@
+// Which bytes of a stream are its text, by the grammar of ECMA-48. Claims read both the input and
+// the output with this, and it shares nothing with the scanner.
+
+pub type Place =
+  | text
+  | escape         // after ESC
+  | intermediates  // after ESC and punctuation
+  | sequence       // after ESC [
+  | command        // after ESC ], where a bell is a terminator too
+  | string         // after ESC and one of P, X, ^ and _
+  | terminator     // after ESC in a command or a string
+
+pub spec fn next_place(place: Place, byte: u8) -> Place {
+  if byte is 0x18 | 0x1a { return :text }
+  if byte == 0x1b {
+    return if place is :command | :string { :terminator } else { :escape }
+  }
+
+  match (place, byte) {
+    (:text, _) | (:command, 0x07) => :text
+    (:command | :string, _) => place
+    (:escape | :terminator, 0x00..=0x1f | 0x7f) => :escape
+    (:escape | :terminator, 0x20..=0x2f) => :intermediates
+    (:escape | :terminator, '[') => :sequence
+    (:escape | :terminator, ']') => :command
+    (:escape | :terminator, 'P' | 'X' | '^' | '_') => :string
+    (:intermediates, 0x00..=0x2f | 0x7f) | (:sequence, 0x00..=0x3f | 0x7f) => place
+    else => :text
+  }
+}
+
+// Text includes controls such as a newline, which a terminal obeys even inside most codes.
+pub spec fn is_text(place: Place, byte: u8) -> Bool {
+  match place {
+    :text => byte != 0x1b
+    :command | :string => false
+    else => byte >= 0x80 or (byte < 0x20 and byte is not 0x18 | 0x1a | 0x1b)
+  }
+}
+
+pub spec fn place_after(start: Place, bytes: [u8]) -> Place {
+  last = bytes.last() else return start
+  next_place(place_after(start, bytes[..bytes.size - 1]), last)
+}
+
+pub spec fn text_from(start: Place, bytes: [u8]) -> [u8] {
+  last = bytes.last() else return []
+  before = bytes[..bytes.size - 1]
+  text_from(start, before) + if is_text(place_after(start, before), last) { [last] } else { [] }
+}
+
+pub spec fn text_of(stream: [u8]) -> [u8] { text_from(:text, stream) }
+
+// Whether a stream leaves no code unfinished.
+pub spec fn is_whole(stream: [u8]) -> Bool { place_after(:text, stream) == :text }
+
+// Whether a whole stream stays whole as it grows, and gains just this text.
+pub spec fn gains(before: [u8], after: [u8], text: [u8]) -> Bool {
+  not is_whole(before) or (is_whole(after) and text_of(after) == text_of(before) + text)
+}
+
+pub spec fn has_no_controls(bytes: [u8]) -> Bool {
+  every byte in bytes { byte >= 0x20 }
+}
+
+pub proof fn reads_in_parts(start: Place, first: [u8], second: [u8]) {
+  spec middle = place_after(start, first)
+  claim place_after(start, first + second) == place_after(middle, second)
+  claim text_from(start, first + second) == text_from(start, first) + text_from(middle, second)
+
+  if second.size > 0 { reads_in_parts(start, first, second[..second.size - 1]) }
+}
+
+pub proof fn characters_are_text(before: [u8], characters: [u8]) {
+  require has_no_controls(characters)
+
+  claim gains(before, before + characters, characters)
+
+  if characters.size > 0 {
+    characters_are_text(before, characters[..characters.size - 1])
+  }
+}
+
+pub proof fn a_style_code_has_no_text(before: [u8], parameters: [u8]) {
+  require every byte in parameters { '0' <= byte <= ';' }
+
+  claim gains(before, before + "\x1b[".bytes + parameters + ['m'], [])
+
+  stays_inside(:sequence, parameters)
+  reads_in_parts(:text, before, "\x1b[".bytes)
+  reads_in_parts(:text, before + "\x1b[".bytes, parameters)
+}
+
+pub proof fn a_command_has_no_text(before: [u8], body: [u8]) {
+  require has_no_controls(body)
+
+  claim gains(before, before + "\x1b]".bytes + body + "\x1b\\".bytes, [])
+
+  stays_inside(:command, body)
+  reads_in_parts(:text, before, "\x1b]".bytes)
+  reads_in_parts(:text, before + "\x1b]".bytes, body)
+  reads_in_parts(:text, before + "\x1b]".bytes + body, "\x1b\\".bytes)
+}
+
+proof fn stays_inside(place: Place, bytes: [u8]) {
+  require every byte in bytes {
+    next_place(place, byte) == place and not is_text(place, byte)
+  }
+
+  claim place_after(place, bytes) == place and text_from(place, bytes) == []
+}
