@@ -7,11 +7,12 @@ must only panic explicitly
 
 import system
 import ./src/codes { Effect }
-import ./src/links { Link, Links }
+import ./src/grammar { gains, is_text, next_place, reads_in_parts }
+import ./src/links { Link, Links, is_clean }
 import ./src/palette
 import ./src/pen { Pen }
 import ./src/rgb
-import ./src/scanner { Scanner, is_control }
+import ./src/scanner { Scanner, has_no_inner_controls, is_control }
 import ./src/target as targets
 
 part proofs/bytewise
@@ -43,6 +44,7 @@ pub unique type Restyler {
   // The last byte of what a repeat would draw, if that's the input's and on this line.
   repeatable: u8? = none,
 }
+  claim @scanner.is_sound()
 
 // Rewrites a whole text at once.
 pub fn rewrite(text: Str, target: Target, options: Options = Options {}) -> Text {
@@ -105,22 +107,42 @@ inline fn Restyler.step(edit self, byte: u8, edit out: List<u8>) {
     identical(self, alone.0) and out == old out + alone.1
   }
 
+  // The text gains the byte if it's text, and first any address that's owed, if its label ends
+  // here.
+  spec place = (old @scanner).place()
+  spec address = (old @links).owed_text()
+  claim if is_text(place, byte) {
+    gains(old out, out, if is_line_end(byte) { address + [byte] } else { [byte] })
+  } else {
+    gains(old out, out, if @links.current == old @links.current { [] } else { address })
+  }
+
+  claim @scanner.place() == next_place(place, byte)
+
   match @scanner.step(byte) {
     :literal => @write_literal(byte, edit out)
     :consumed => {}
     :end_of_code => {
       (preparation, is_sent) = @follow_code()
+      proof reads_in_parts(:text, out, preparation)
       out.append(preparation)
+      proof reads_in_parts(:text, out, @scanner.code)
       if is_sent { out.extend(@scanner.code) }
     }
   }
 }
 
 inline fn Restyler.write_literal(edit self, byte: u8, edit out: List<u8>) {
+  claim if byte != 0x1b {
+    gains(old out, out, if is_line_end(byte) { (old @links).owed_text() + [byte] } else { [byte] })
+  }
+
   if not is_control(byte) {
     @prepare_for_visible(byte, edit out)
   } else if is_line_end(byte) {
-    out.append(@end_line())
+    ending = @end_line()
+    proof reads_in_parts(:text, out, ending)
+    out.append(ending)
   }
 
   out.push(byte)
@@ -135,6 +157,7 @@ inline fn Restyler.prepare_for_visible(edit self, byte: u8, edit out: List<u8>) 
 // Returns what has to come before a line's end.
 fn Restyler.end_line(edit self) -> List<u8> {
   claim if @standalone_lines { @pen.is_lifted() and @links.is_suspended() }
+  claim gains([], result, (old @links).owed_text())
 
   var out = List<u8>()
   @repeatable = none
@@ -150,6 +173,14 @@ fn Restyler.leave_plain(edit self, edit out: List<u8>) {
 
 // Returns what has to come before the code that was just read, and whether the code is passed on.
 fn Restyler.follow_code(edit self) -> (List<u8>, Bool) {
+  proved require has_no_inner_controls(@scanner.code)
+
+  claim gains(
+    [],
+    result.0,
+    if @links.current == old @links.current { [] } else { (old @links).owed_text() },
+  )
+
   var out = List<u8>(), is_sent = false
   match codes.meaning(@scanner.code) {
     :style(parameters) => @pen.apply(parameters)
@@ -169,12 +200,16 @@ fn Restyler.follow_code(edit self) -> (List<u8>, Bool) {
 }
 
 fn Restyler.switch_link(edit self, take link: Link?, edit out: List<u8>) {
+  proved require is_clean(link)
+
   if link == @links.current { return }
   if @links.owes_address() { @repeatable = none }
   @links.switch_to(link, edit @pen, edit out)
 }
 
 fn Restyler.prepare_for_effect(edit self, effect: Effect, edit out: List<u8>) {
+  claim gains(old out, out, []) and @links.current == old @links.current
+
   match effect {
     :nothing => {}
     :erases => @pen.prepare_for_erase(edit out)

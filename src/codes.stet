@@ -1,6 +1,7 @@
 // What a whole escape code means for the style of the text around it.
 
-import ./links { Link }
+import ./links { Link, is_clean }
+import ./scanner { has_no_inner_controls }
 
 pub type Meaning =
   | style(parameters: [u8])
@@ -23,6 +24,8 @@ pub type Slot = cursor | screen
 const parameter_bytes = ascii_set("0123456789:;")
 
 pub fn meaning(code: [u8]) -> Meaning {
+  claim if has_no_inner_controls(code) and result is :link(link) { is_clean(link) }
+
   if code.strip_prefix("\x1b[?") is some(rest) { return :other(private_effect(rest)) }
   if code.strip_prefix("\x1b[") is some(rest) { return sequence_meaning(rest) }
   if code.strip_prefix("\x1b]8;") is some(rest) { return :link(read_link(rest)) }

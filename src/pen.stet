@@ -1,6 +1,7 @@
 // Follows the style that the input asks for, and catches the terminal up only when it would show.
 
 import ./codes { Slot }
+import ./grammar { gains }
 import ./readable
 import ./sgr_reader
 import ./sgr_writer
@@ -34,6 +35,7 @@ pub fn Pen.apply(edit self, parameters: [u8]) { @want(sgr_reader.apply(@source, 
 pub inline fn Pen.prepare_for(edit self, byte: u8, edit out: List<u8>) {
   claim @wanted == old @wanted and looks_same(byte, @shown, @wanted)
   claim if looks_same(byte, old @shown, @wanted) { out == old out }
+  claim out == old out + sgr_writer.code_between(old @shown, @shown) and gains(old out, out, [])
 
   if not @is_caught_up and not looks_same(byte, @shown, @wanted) { @show(@wanted, edit out) }
 }

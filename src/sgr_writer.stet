@@ -1,11 +1,13 @@
 // Writes the style code that takes a terminal from one style to another.
 
+import ./grammar { a_style_code_has_no_text, gains }
 import ./style { Change, Color, Style, plain }
 import ./sgr_spelling { code_for, color_parameter, parameter_for, parameters_for }
 
 // Appends one code, or nothing if the styles are the same.
 pub fn write(edit out: List<u8>, from: Style, to: Style) {
-  claim out == old out + if from == to { [] } else { code_for(changes(from, to)) }
+  claim out == old out + code_between(from, to)
+  claim gains(old out, out, [])
 
   if from == to { return }
   out.extend("\x1b[")
@@ -18,6 +20,13 @@ pub fn write(edit out: List<u8>, from: Style, to: Style) {
   }
 
   out.push('m')
+  proof a_style_code_has_no_text(old out, parameters_for(list))
+}
+
+pub spec fn code_between(from: Style, to: Style) -> [u8] {
+  opaque
+
+  if from == to { [] } else { code_for(changes(from, to)) }
 }
 
 // Starts with a reset where that's briefer than turning things off one by one.
