@@ -1,6 +1,26 @@
 // The rules about a whole stream, proved of the calls that a user makes.
 
-import ./restyle { Options, Restyler, Target, bytewise, bytewise_resumes }
+import ./restyle { Options, Restyler, Target, bytewise, bytewise_resumes, passes_text_on }
+import ./src/grammar { is_whole, reads_in_parts, text_from, text_of }
+import ./src/text_order { may_add_address, may_join, only_adds_addresses }
+
+pub fn rewrite_chunks(chunks: [[u8]], target: Target, options: Options) -> List<u8> {
+  spec text = text_of(joined_end_to_end(chunks))
+
+  // The text comes out whole and in order, and only a terminal without links has any added.
+  claim only_adds_addresses(text, text_of(result))
+  claim if target.has_links { text_of(result) == text }
+
+  // No code is left unfinished, to swallow what's printed next.
+  claim is_whole(result)
+
+  var restyler = Restyler(target, options)
+  body = feed_chunks(edit restyler, chunks)
+  ending = restyler.finish()
+  proof reads_in_parts(:text, body, ending)
+  proof may_add_address(text, text_of(body), text_of(ending))
+  concat([body, ending])
+}
 
 // However a stream is cut, the output is the same as from a restyler that never sees the cuts.
 pub fn cuts_make_no_difference(
@@ -21,14 +41,25 @@ fn feed_chunks(edit restyler: Restyler, chunks: [[u8]]) -> List<u8> {
     identical(restyler, fed.restyler) and result == fed.output
   }
 
+  claim passes_text_on(old restyler, restyler, joined_end_to_end(chunks), result)
+
   var output = List<u8>()
   for at, chunk in chunks {
     invariant if bytewise(old restyler, joined_end_to_end(chunks[..at])) is some(fed) {
       identical(restyler, fed.restyler) and output == fed.output
     }
 
-    proof bytewise_resumes(old restyler, joined_end_to_end(chunks[..at]), chunk)
-    output.append(restyler.feed_bytes(chunk))
+    invariant passes_text_on(old restyler, restyler, joined_end_to_end(chunks[..at]), output)
+
+    spec earlier = joined_end_to_end(chunks[..at])
+    spec start = (old restyler).place()
+    spec chunk_text = text_from(restyler.place(), chunk)
+    written = restyler.feed_bytes(chunk)
+    proof bytewise_resumes(old restyler, earlier, chunk)
+    proof reads_in_parts(start, earlier, chunk)
+    proof reads_in_parts(:text, output, written)
+    proof may_join(text_from(start, earlier), text_of(output), chunk_text, text_of(written))
+    output.append(written)
   }
 
   output

@@ -7,15 +7,18 @@ must only panic explicitly
 
 import system
 import ./src/codes { Effect }
-import ./src/grammar { gains, is_text, next_place, reads_in_parts }
+import ./src/grammar {
+  Place, gains, is_text, is_whole, next_place, place_after, reads_in_parts, text_from, text_of,
+}
 import ./src/links { Link, Links, is_clean }
 import ./src/palette
 import ./src/pen { Pen }
 import ./src/rgb
 import ./src/scanner { Scanner, has_no_inner_controls, is_control }
 import ./src/target as targets
+import ./src/text_order { may_add_address, may_keep_byte, only_adds_addresses }
 
-part proofs/bytewise
+part proofs/bytewise, proofs/text
 
 pub type Target = targets.Target
 pub type Attributes = targets.Attributes
@@ -78,6 +81,8 @@ pub fn Restyler.feed_bytes(edit self, chunk: [u8]) -> List<u8> {
     identical(self, fed.restyler) and result == fed.output
   }
 
+  claim passes_text_on(old self, self, chunk, result)
+
   var out = List<u8>()
   out.reserve(chunk.size)
   for at, byte in chunk {
@@ -85,6 +90,12 @@ pub fn Restyler.feed_bytes(edit self, chunk: [u8]) -> List<u8> {
       identical(self, fed.restyler) and out == fed.output
     }
 
+    invariant passes_text_on(old self, self, chunk[..at], out)
+
+    spec text = text_from((old self).place(), chunk[..at])
+    proof may_add_address(text, text_of(out), @links.owed_text())
+    proof may_keep_byte(text, text_of(out), byte)
+    proof may_keep_byte(text, text_of(out) + @links.owed_text(), byte)
     @step(byte, edit out)
   }
 
@@ -94,6 +105,8 @@ pub fn Restyler.feed_bytes(edit self, chunk: [u8]) -> List<u8> {
 // Returns the last of the output, which leaves the terminal plain. An escape code that the stream
 // left unfinished is dropped.
 pub fn Restyler.finish(take self) -> Text {
+  claim is_whole(result) and text_of(result) == (old self).owed_text()
+
   var out = List<u8>()
   @links.end_label(edit @pen, edit out)
   @leave_plain(edit out)
@@ -109,7 +122,7 @@ inline fn Restyler.step(edit self, byte: u8, edit out: List<u8>) {
 
   // The text gains the byte if it's text, and first any address that's owed, if its label ends
   // here.
-  spec place = (old @scanner).place()
+  spec place = (old self).place()
   spec address = (old @links).owed_text()
   claim if is_text(place, byte) {
     gains(old out, out, if is_line_end(byte) { address + [byte] } else { [byte] })

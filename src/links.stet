@@ -3,6 +3,7 @@
 
 import ./grammar { a_command_has_no_text, characters_are_text, gains, has_no_controls }
 import ./pen { Pen }
+import ./text_order { is_address }
 
 pub data Link { parameters: List<u8>, address: List<u8> }
 
@@ -74,6 +75,8 @@ pub fn Links.owes_address(self) -> Bool {
 }
 
 pub spec fn Links.owed_text(self) -> [u8] {
+  claim result.is_empty() or is_address(result)
+
   link = @current else return []
   if @owes_address() {
     " (".bytes + link.address.percent_encoded(printable, false) + [')']
