@@ -2,7 +2,7 @@
 
 import ./restyle { Options, Restyler, Target, bytewise, bytewise_resumes, passes_text_on }
 import ./src/grammar { is_whole, reads_in_parts, text_from, text_of }
-import ./src/text_order { may_add_address, may_join, only_adds_addresses }
+import ./src/text_order { may_join, only_adds_addresses }
 
 pub fn rewrite_chunks(chunks: [[u8]], target: Target, options: Options) -> List<u8> {
   spec text = text_of(joined_end_to_end(chunks))
@@ -18,7 +18,6 @@ pub fn rewrite_chunks(chunks: [[u8]], target: Target, options: Options) -> List<
   body = feed_chunks(edit restyler, chunks)
   ending = restyler.finish()
   proof reads_in_parts(:text, body, ending)
-  proof may_add_address(text, text_of(body), text_of(ending))
   concat([body, ending])
 }
 

@@ -16,7 +16,7 @@ import ./src/pen { Pen }
 import ./src/rgb
 import ./src/scanner { Scanner, has_no_inner_controls, is_control }
 import ./src/target as targets
-import ./src/text_order { may_add_address, may_keep_byte, only_adds_addresses }
+import ./src/text_order { may_add_address, only_adds_addresses }
 
 part proofs/bytewise, proofs/text
 
@@ -94,8 +94,6 @@ pub fn Restyler.feed_bytes(edit self, chunk: [u8]) -> List<u8> {
 
     spec text = text_from((old self).place(), chunk[..at])
     proof may_add_address(text, text_of(out), @links.owed_text())
-    proof may_keep_byte(text, text_of(out), byte)
-    proof may_keep_byte(text, text_of(out) + @links.owed_text(), byte)
     @step(byte, edit out)
   }
 

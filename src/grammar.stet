@@ -87,7 +87,6 @@ pub proof fn a_style_code_has_no_text(before: [u8], parameters: [u8]) {
   claim gains(before, before + "\x1b[".bytes + parameters + ['m'], [])
 
   stays_inside(:sequence, parameters)
-  reads_in_parts(:text, before, "\x1b[".bytes)
   reads_in_parts(:text, before + "\x1b[".bytes, parameters)
 }
 

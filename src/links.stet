@@ -109,7 +109,6 @@ pub fn Links.end_label(edit self, edit pen: Pen, edit out: List<u8>) {
 pub fn Links.suspend(edit self, edit out: List<u8>) {
   claim @is_suspended() and gains(old out, out, [])
 
-  proof a_command_has_no_text(out, "8;;")
   if @shown.take() is not none { out.extend("\x1b]8;;\x1b\\") }
   @is_caught_up = false
 }

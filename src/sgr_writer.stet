@@ -13,8 +13,6 @@ pub fn write(edit out: List<u8>, from: Style, to: Style) {
   out.extend("\x1b[")
   list = changes(from, to)
   for index, change in list {
-    invariant out == old out + "\x1b[".bytes + parameters_for(list[..index])
-
     if index > 0 { out.push(';') }
     write_change(edit out, change)
   }

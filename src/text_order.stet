@@ -24,8 +24,6 @@ pub proof fn may_add_address(input: [u8], output: [u8], address: [u8]) {
   require only_adds_addresses(input, output), address.is_empty() or is_address(address)
 
   claim only_adds_addresses(input, output + address)
-
-  prove (output + address)[output.size..] == address and (output + address)[..output.size] == output
 }
 
 pub proof fn may_keep_byte(input: [u8], output: [u8], byte: u8) {
