@@ -28,6 +28,8 @@ test "an underline has a shape and a color" {
   expect apply(plain, "4;4:0") == plain
 }
 
+test "rapid blink is blink" { expect apply(plain, each("5", "6")) == Style { blink: true } }
+
 test "a bad parameter does nothing, and the next still applies" {
   bad = each(
     "11",

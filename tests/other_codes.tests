@@ -72,4 +72,6 @@ test "a line that stands alone isn't left plain between a link and its address" 
     == "\x1b[1ma (x:a)\x1b[0m\x1bcb"
 }
 
-test "xterm's style stack is dropped" { expect rewrite("\x1b[#\{a\x1b[#}", full()) == "a" }
+test "xterm's style stack is dropped" {
+  expect rewrite(each("\x1b[#\{a\x1b[#}", "\x1b[#pa\x1b[#q"), full()) == "a"
+}

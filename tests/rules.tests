@@ -11,8 +11,8 @@ import ./terminals { OwnPalette, Terminal }
 
 // These do nothing to the style, though most look like a code that does.
 const inert_codes: List<Text> = [
-  "\x1b[?25l", "\x1b[2A", "\x1b[1;9s", "\x1b[>1u", "\x1b[>4;2m", "\x1b[?104h", "\x1b(B", "\x1b#8",
-  "\x1b]0;a title\x07",
+  "\x1b[?25l", "\x1b[2A", "\x1b[1;9s", "\x1b[>1u", "\x1b[97u", "\x1b[>4;2m", "\x1b[?104h", "\x1b(B",
+  "\x1b#8", "\x1b]0;a title\x07",
 ]
 
 fn any_parameter() -> Text {
@@ -51,7 +51,9 @@ fn any_piece() -> Text {
 fn any_stream(size: u8) -> Text { List.filled_by(8 + size % 64, _ => any_piece()).join("") }
 
 fn any_damaged_stream(size: u8) -> Text {
-  scraps = ["\x1b", "\x1b[", "\x1b]", "\x1b]8;", "\x1bP", "3", ";", ":", "m", "\\", "\x07", "\x18"]
+  scraps = [
+    "\x1b", "\x1b[", "\x1b]", "\x1b]8;", "\x1bP", "3", ";", ":", "m", "\\", "\x07", "\x18", "😀",
+  ]
   List
     .filled_by(8 + size % 64, _ => if Sim.below(2) == 0 {
       any_piece()

@@ -1,4 +1,4 @@
-import restyle { Attributes, Palette, Target, rewrite }
+import restyle { Attributes, Palette, Target, Theme, rewrite }
 
 // A terminal that lacks nothing.
 pub fn full() -> Target {
@@ -12,6 +12,12 @@ test "each kind of terminal gets the colors that it has" {
   expect rewrite(text, Target(:ansi16)) == "\x1b[1;91ma\x1b[0m"
   expect rewrite(text, Target(:no_color)) == "\x1b[1ma\x1b[0m"
   expect rewrite(text, Target(:plain)) == "a"
+}
+
+test "each kind of terminal with colors goes by its theme" {
+  theme = each(Theme.all)
+  palette = Target(each(:ansi16, :ansi256, :true_color), theme).palette
+  expect palette.default_text == theme.text and palette.default_background == theme.background
 }
 
 test "styles that come out the same need no code between them" {
