@@ -63,17 +63,30 @@ There are ready-made palettes too (`Palette.no_color()`, `ansi8()`, `ansi16()`, 
 For input that you don't trust, turn `has_other_codes` off, and set `Options.max_code_size`, since a code is held in memory until it ends. Even then this isn't a sanitizer: controls such as backspace and carriage return pass through.
 
 ## What's proved
+These hold for any bytes, even a damaged stream, and for every target and option. They're about what `feed_bytes` and `finish` return, and proved.stet states them.
+- The output doesn't depend on where chunks are cut.
+- The text comes out whole and in order. The text is each byte that isn't part of an escape code, as src/grammar.stet defines it, so it leaves out what a repeat code draws.
+- A terminal with links gets no other text. One without gets only additions of the form ` (address)`, in printable ASCII. That each is the right address, and comes once after its link's text, is only tested.
+- The output never ends inside an escape code.
+
+`feed` is proved to return the same bytes, decoded as UTF-8. That the decoding changes nothing when the input is all text is only tested, and so is `rewrite`, which calls `feed` and `finish`.
+
 These hold for every target and every style:
 - Text and a background that differed never get the same color, going by their codes or by the palette's values for them.
 - The style that's picked has only colors and attributes that the target has.
-- A pair of colors that the palette has is kept. Any other gets a contrast of at least 3 to 1, or else as much as the original pair or the terminal's default pair has. The formula for contrast, the table of xterm's colors, and the swap that stands in for inverse are only tested.
+- It keeps each attribute that the target has, and gains none but the underline that stands in for italics. An underline's color is kept only while there's an underline.
+- A pair of colors that the palette has is kept, unless it's swapped to stand in for inverse. With true color, that swap looks just as inverse would.
+- Every pair, swapped or not, gets a contrast of at least 3 to 1, or else as much as the original pair or the terminal's default pair has.
+- A palette of your own has just the colors that you gave it.
 - The changes that are picked for a style code lead to exactly the style that's wanted.
 - No style code is written for a character that would look right without one. Which styles show on a space is only tested.
 
-The proofs are about styles, and not bytes. Reading and writing the codes is only tested, and so are these, on generated streams and with a separate model of a terminal:
-- Visible characters keep their order, and only links' addresses are added.
-- The output doesn't depend on where chunks are cut, even in a damaged stream.
-- A terminal that lacks nothing shows just what was written.
+The proofs cover the calls that return. Two things are checked at run time, and would panic: that only a palette's own colors are looked up in it, and that what `finish` returns is UTF-8.
+
+## What's only tested
+The proofs about styles stop short of what a code's bytes mean to a terminal. So these are tested on generated streams and targets, with a separate model of a terminal. The streams have resets, saves, the alternate screen, erases, scrolls and repeats, and the targets include callers' own palettes.
+- A terminal is sent only what it has, shows the attributes and the pairs of colors that it has as they were written, and doesn't merge text with a background that differed.
+- Each style code is needed by what comes straight after it, whether or not lines stand alone.
 - Each line that stands alone looks right by itself, and leaves nothing open.
 
-Which substitute is nearest is tested by examples.
+The formula for contrast is compared with WCAG's, for every level of each channel and for generated pairs. Before it's rounded down to hundredths, it's within 0.031%. All 256 of xterm's colors, and the ready-made palettes, are compared with xterm's definitions. Generated palettes test that a background is given up only if no color can be read on it. Which substitute is nearest is tested by examples.
