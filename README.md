@@ -75,7 +75,7 @@ These hold for every target and every style:
 - Text and a background that differed never get the same color, going by their codes or by the palette's values for them.
 - The style that's picked has only colors and attributes that the target has.
 - It keeps each attribute that the target has, and gains none but the underline that stands in for italics. An underline's color is kept only while there's an underline.
-- A pair of colors that the palette has is kept, unless it's swapped to stand in for inverse. With true color, that swap looks just as inverse would.
+- A pair of colors that the palette has is kept, unless it's swapped to stand in for inverse. With true color, that swap looks just as inverse would. Which of the input's numbers mean the palette's own colors is only tested.
 - Every pair, swapped or not, gets a contrast of at least 3 to 1, or else as much as the original pair or the terminal's default pair has.
 - A palette of your own has just the colors that you gave it.
 - The changes that are picked for a style code lead to exactly the style that's wanted.
@@ -89,4 +89,4 @@ The proofs about styles stop short of what a code's bytes mean to a terminal. So
 - Each style code is needed by what comes straight after it, whether or not lines stand alone.
 - Each line that stands alone looks right by itself, and leaves nothing open.
 
-The formula for contrast is compared with WCAG's, for every level of each channel and for generated pairs. Before it's rounded down to hundredths, it's within 0.031%. All 256 of xterm's colors, and the ready-made palettes, are compared with xterm's definitions. Generated palettes test that a background is given up only if no color can be read on it. Which substitute is nearest is tested by examples.
+The formula for contrast is compared with WCAG's, for every level of each channel and for generated pairs. Before it's rounded down to hundredths, it's within 0.031%. All 256 of xterm's colors, and the ready-made palettes, are compared with xterm's definitions. Generated palettes test that a background is given up only if no substitute can be read on it. Which substitute is nearest is tested by examples.
