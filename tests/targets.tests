@@ -50,3 +50,8 @@ test "swapping doesn't merge a default with a color that looks like it" {
   target = Target { palette: Palette.ansi8(), attributes: Attributes {} }
   expect rewrite("\x1b[38;2;0;0;0;7ma", target) == "\x1b[37ma\x1b[0m"
 }
+
+test "a background that stands in for inverse isn't on when a line scrolls in" {
+  target = Target { palette: Palette.ansi16(), attributes: Attributes {} }
+  expect rewrite("\x1b[7ma\nb", target) == "\x1b[30;47ma\x1b[0m\n\x1b[30;47mb\x1b[0m"
+}
