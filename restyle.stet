@@ -168,6 +168,7 @@ inline fn Restyler.prepare_for_visible(edit self, byte: u8, edit out: List<u8>) 
 // Returns what has to come before a line's end.
 fn Restyler.end_line(edit self) -> List<u8> {
   claim if @standalone_lines { @pen.is_lifted() and @links.is_suspended() }
+  claim @pen.may_scroll()
   claim gains([], result, (old @links).owed_text())
 
   var out = List<u8>()

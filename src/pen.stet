@@ -46,6 +46,13 @@ pub fn Pen.prepare_for_line_end(edit self, edit out: List<u8>) {
   if @shown.background != :default and @shown.background != @wanted.background { @lift(edit out) }
 }
 
+// Whether a line that scrolled in now would be blank, or else have the input's own background.
+pub spec fn Pen.may_scroll(self) -> Bool {
+  @shown.background == :default
+    or (@source.background != :default
+      and @shown.background == readable.fit_alone(@target.palette, @source.background))
+}
+
 // Erased cells are visible blanks, which take the background and nothing else.
 pub fn Pen.prepare_for_erase(edit self, edit out: List<u8>) {
   background = readable.fit_alone(@target.palette, @source.background)

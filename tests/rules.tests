@@ -240,6 +240,23 @@ fn letters_before_and_after(
   List.filled_by(before.size, index => (before[index].settings, after[index].settings))
 }
 
+// A terminal fills the line that scrolls in with its background.
+test "a line ends with no background but the one that the input has" (
+  size: u8,
+  terminal: Terminal,
+) {
+  stream = any_stream(size)
+  after = backgrounds_at_line_ends(rewrite(stream, terminal.target()))
+  for index, written in backgrounds_at_line_ends(stream) {
+    if terminal.keeps_color(written) { expect after[index] is none or after[index] == written }
+  }
+}
+
+fn backgrounds_at_line_ends(stream: Str) -> List<Text?> {
+  ends = draw(stream).cells.filter(cell => cell.byte is '\n'..='\r')
+  ends.map(cell => cell.settings.get("background"))
+}
+
 test "no damage gets an escape through to a plain target" (size: u8, noise: [u8]) {
   var restyler = Restyler(Target(:plain))
   stream = concat([any_damaged_stream(size), noise, any_damaged_stream(size)])
