@@ -2,7 +2,7 @@
 
 ## Open questions
 - **Does an erase count as a visible character?** Codes such as "erase to end of line" paint cells with the current background. Taken as yes, for the background only, since otherwise a color would bleed or a colored bar would vanish.
-- **When must a line reset?** Taken as: at the end of the stream; at a line's end, if the input has ended a background that scrolling would spread; and, for lines that stand alone, at each line's end and before a code that saves, restores or resets the terminal's style.
+- **When must a line reset?** Taken as: at the end of the stream; at a line's end, if scrolling would spread a background that the input has ended, or that stands in for inverse; and, for lines that stand alone, at each line's end and before a code that saves, restores or resets the terminal's style.
 - **What does a repeat code draw after another code?** ECMA-48 leaves it open, and tmux draws nothing. Taken as the line's last character, in the style that's set. If an address has been written since, the repeat is dropped, as it would draw the address's parenthesis.
 - **Should a pair that the target supports be mended if it's hard to read,** such as black on a default background that's black? Taken as no. It would look the same without this package, and the caller may only have guessed the theme.
 

@@ -41,9 +41,12 @@ pub inline fn Pen.prepare_for(edit self, byte: u8, edit out: List<u8>) {
 }
 
 // A terminal fills the line that scrolls in with its current background, so one that the input
-// has ended can't be left on until the next character.
+// has ended, or that only stands in for inverse, can't be left on.
 pub fn Pen.prepare_for_line_end(edit self, edit out: List<u8>) {
-  if @shown.background != :default and @shown.background != @wanted.background { @lift(edit out) }
+  claim @may_scroll()
+
+  if @shown.background == :default { return }
+  if @shown.background != @wanted.background or @target.swaps_colors(@source) { @lift(edit out) }
 }
 
 // Whether a line that scrolled in now would be blank, or else have the input's own background.

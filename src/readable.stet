@@ -18,6 +18,9 @@ pub fn fit(palette: Palette, source: Pair) -> Pair {
   claim palette.has(result.text) and palette.has(result.background)
   claim if palette.keeps(source.text) and palette.keeps(source.background) { result == source }
 
+  // A background is the one that an erase gets, unless it's given up.
+  claim result.background == fit_alone(palette, source.background) or result == defaults
+
   // Text never gets its background's color, going by either their codes or their looks.
   claim if source.text != source.background {
     result.text != result.background or result == defaults

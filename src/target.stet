@@ -145,11 +145,15 @@ internal fn Target.adapt(self, source: Style) -> Style {
   }
 }
 
-// Where the terminal can't invert, the colors are swapped for it. A default has no code on the
-// other side, so it goes by its look.
+// Where the terminal can't invert, the colors are swapped for it.
+internal fn Target.swaps_colors(self, source: Style) -> Bool {
+  source.inverse and not @attributes.inverse
+}
+
+// In a swap, a default has no code on the other side, so it goes by its look.
 fn Target.colors_to_fit(self, source: Style) -> Pair {
   as_written = Pair { text: source.text, background: source.background }
-  if @attributes.inverse or not source.inverse { return as_written }
+  if not @swaps_colors(source) { return as_written }
   text = spelled_out(source.background, @palette.default_background)
   background = spelled_out(source.text, @palette.default_text)
 
