@@ -75,3 +75,18 @@ test "a line that stands alone isn't left plain between a link and its address" 
 test "xterm's style stack is dropped" {
   expect rewrite(each("\x1b[#\{a\x1b[#}", "\x1b[#pa\x1b[#q"), full()) == "a"
 }
+
+// tmux ignores the first two of these, and the last if its alternate screen is turned off.
+test "a style that has ended is turned off, though the terminal may ignore a restore or a reset" {
+  (save, restore) =
+    each(("", "\x1b[!p"), ("\x1b[?1048h", "\x1b[?1048l"), ("\x1b[?1049h", "\x1b[?1049l"))
+  expect rewrite("{save}\x1b[41ma\x1b[0m{restore}\x1b[31mb", full())
+    == "{save}\x1b[41ma{restore}\x1b[0;31mb\x1b[0m"
+  expect rewrite("{save}\x1b[41ma\x1b[0m{restore}", full()) == "{save}\x1b[41ma{restore}\x1b[0m"
+}
+
+// tmux brings back the style from the first switch.
+test "a style that has ended doesn't come back after two switches to the alternate screen" {
+  expect rewrite("\x1b[31ma\x1b[0m\x1b[?1049hb\x1b[?1049hc\x1b[?1049ld", full())
+    == "\x1b[31ma\x1b[?1049h\x1b[0mb\x1b[?1049hc\x1b[?1049l\x1b[0md"
+}
