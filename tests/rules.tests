@@ -3,8 +3,8 @@
 import restyle { Attributes, Options, Restyler, Target, rewrite }
 import sim
 import ./screen {
-  Cell, Screen, Settings, draw, erases, is_style_code, line_ends, link_in, repeat_code, resets,
-  state_codes, tokens,
+  Cell, Quirks, Screen, Settings, bare_switches, draw, erases, is_style_code, line_ends, link_in,
+  repeat_code, resets, state_codes, tokens,
 }
 import ./targets { full }
 import ./terminals { OwnPalette, Terminal }
@@ -41,7 +41,7 @@ fn any_piece() -> Text {
     5 => "\x1b[{any_parameter()};{any_parameter()}m"
     6 => any_link()
     7 => sim.one_of(line_ends + ["\n", "\r\n"])
-    8 => sim.one_of(state_codes)
+    8 => sim.one_of(state_codes + bare_switches)
     9 => sim.one_of(erases)
     10 => "{sim.one_of(["", "a", " "])}{repeat_code}"
     else => sim.one_of(inert_codes)
@@ -269,6 +269,29 @@ test "a terminal that lacks nothing shows what was written" (size: u8, standalon
   screen = draw(rewrite(stream, full(), Options { standalone_lines }))
   expect screen.seen() == meant_look(draw(stream), standalone_lines)
   expect screen.is_plain()
+}
+
+// With so few kinds of piece, saves and restores often nest and cross.
+fn any_stream_of_saves(size: u8) -> Text {
+  List
+    .filled_by(8 + size % 32, _ => match Sim.below(4) {
+      0 => "\x1b[{sim.one_of([0, 0, 31, 41])}ma"
+      1 => sim.one_of(["a", "\x1b[0m", "\x1b[K", "\x1b7", "\x1b8", "\x1b8"])
+      else => sim.one_of(state_codes + bare_switches)
+    })
+    .join("")
+}
+
+test "the output looks the same however a terminal saves, restores and resets" (
+  size: u8,
+  quirks: Quirks,
+  standalone_lines: Bool,
+) {
+  for stream in [any_stream(size), any_stream_of_saves(size)] {
+    screen = draw(rewrite(stream, full(), Options { standalone_lines }), quirks)
+    expect screen.seen() == meant_look(draw(stream), standalone_lines)
+    expect screen.is_plain()
+  }
 }
 
 test "each style code is needed by what comes straight after it" (size: u8, terminal: Terminal) {

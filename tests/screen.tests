@@ -8,11 +8,35 @@ pub type Settings = Map<Text, Text>
 // settings and the link that it came under.
 pub data Cell { byte: u8, settings: Settings, link: Text }
 
+// What switching to the alternate screen does with the style.
+pub type Switching =
+  | saves_apart     // in a slot of its own
+  | saves_once      // the same, unless it's there already, as tmux does
+  | saves_cursor    // in the cursor's slot, of which each screen has one, as xterm does
+  | has_one_screen  // nothing
+
+// The ways in which real terminals differ over saving, restoring and resetting.
+pub data Quirks {
+  switching: Switching = :saves_apart,
+  lacks_s_and_u: Bool = false,
+  lacks_mode_1048: Bool = false,
+  lacks_soft_reset: Bool = false,
+}
+
+fn Quirks.ignores(self, code: Str) -> Bool {
+  (@lacks_s_and_u and code is "\x1b[s" | "\x1b[u")
+    or (@lacks_mode_1048 and code.contains("1048"))
+    or (@lacks_soft_reset and code == "\x1b[!p")
+}
+
 pub data Screen {
+  quirks: Quirks = Quirks {},
   cells: List<Cell> = [],
   settings: Settings = Map(),
   saved: Settings = Map(),        // with the cursor
   main_screen: Settings? = none,  // on leaving it for the alternate one
+  is_alternate: Bool = false,
+  saved_out_of_sight: Settings = Map(),  // with the other screen's cursor
   link: Text = "",
   last_character: Text = "",  // on this line
 }
@@ -34,6 +58,9 @@ pub const resets: List<Text> = codes("c [!p")
 pub const state_codes: List<Text> =
   cursor_saves + cursor_restores + screen_saves + screen_restores + resets
 
+// These switch screens without saving or restoring.
+pub const bare_switches: List<Text> = codes("[?47h [?47l [?1047h [?1047l")
+
 fn codes(endings: Str) -> List<Text> { endings.words().map(ending => "\x1b{ending}") }
 
 const switches: List<(Text, Int, Int)> = [
@@ -54,8 +81,8 @@ const color_settings: List<(Text, Int)> = [
   ("underline_color", 50),
 ]
 
-pub fn draw(stream: Str) -> Screen {
-  var screen = Screen {}
+pub fn draw(stream: Str, quirks: Quirks = Quirks {}) -> Screen {
+  var screen = Screen { quirks }
   for token in tokens(stream) { screen.obey(token) }
   screen
 }
@@ -127,7 +154,7 @@ pub fn Screen.obey(edit self, token: Str) {
     fields = token[2..token.size - 1].split(';').list()
     var at = 0
     while at < fields.size { at += @select(fields[at..]) }
-  } else {
+  } else if not @quirks.ignores(token) {
     @obey_other(token)
   }
 }
@@ -141,16 +168,42 @@ fn Screen.obey_other(edit self, code: Str) {
   if cursor_saves.has(code) { @saved = @settings }
   if cursor_restores.has(code) { @settings = @saved }
   if screen_saves.has(code) {
-    @main_screen = @settings
+    @enter_alternate_screen()
     @put('J')
   }
 
-  if screen_restores.has(code) and @main_screen is some(settings) { @settings = settings }
+  if screen_restores.has(code) { @leave_alternate_screen() }
+  if bare_switches.has(code) { @switch_screens(code.ends_with("h")) }
   if resets.has(code) {
     @settings = Map()
     @saved = Map()
     @link = ""
   }
+}
+
+fn Screen.enter_alternate_screen(edit self) {
+  match @quirks.switching {
+    :saves_apart => @main_screen = @settings
+    :saves_once => if not @is_alternate { @main_screen = @settings }
+    :saves_cursor => @saved = @settings
+    :has_one_screen => {}
+  }
+
+  @switch_screens(true)
+}
+
+fn Screen.leave_alternate_screen(edit self) {
+  @switch_screens(false)
+  if @quirks.switching == :saves_cursor { @settings = @saved }
+  if @main_screen is some(settings) { @settings = settings }
+}
+
+fn Screen.switch_screens(edit self, is_alternate: Bool) {
+  if @quirks.switching == :saves_cursor and is_alternate != @is_alternate {
+    swap(edit @saved, edit @saved_out_of_sight)
+  }
+
+  @is_alternate = is_alternate
 }
 
 // Obeys the first parameter, and returns how many fields it took.
