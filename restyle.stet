@@ -201,7 +201,7 @@ fn Restyler.follow_code(edit self) -> (List<u8>, Bool) {
     :other(:repeats) if @repeatable is none => {}  // It could repeat an address or a prefix.
     :other(effect) => {
       // A reset ends a link, whose address has to come before the line is left plain for it.
-      if effect == :resets { @switch_link(none, edit out) }
+      if effect is :resets(_) { @switch_link(none, edit out) }
       is_sent = @pen.target.has_other_codes
       if is_sent { @prepare_for_effect(effect, edit out) }
       @follow_effect(effect)
@@ -223,13 +223,13 @@ fn Restyler.prepare_for_effect(edit self, effect: Effect, edit out: List<u8>) {
   claim gains(old out, out, []) and @links.current == old @links.current
 
   match effect {
-    :nothing => {}
+    :nothing | :switches_screens => {}
     :erases => @pen.prepare_for_erase(edit out)
     :repeats => if @repeatable is some(byte) {
       @links.prepare_for_repeat(byte, edit out)
       @pen.prepare_for(byte, edit out)
     }
-    :saves(_) | :restores(_) | :resets => {
+    :saves(_) | :restores(_) | :resets(_) => {
       // Terminals differ on what these do to a link. And a line that stands alone can't rely on
       // a style that another line saved.
       @links.suspend(edit out)
@@ -245,9 +245,10 @@ fn Restyler.prepare_for_effect(edit self, effect: Effect, edit out: List<u8>) {
 fn Restyler.follow_effect(edit self, effect: Effect) {
   match effect {
     :nothing | :erases | :repeats => {}
-    :saves(slot) => @pen.save(slot)
-    :restores(slot) => @pen.restore(slot)
-    :resets => @pen.reset()
+    :saves(kind) => @pen.save(kind)
+    :restores(kind) => @pen.restore(kind)
+    :switches_screens => @pen.switch_screens()
+    :resets(is_soft) => @pen.reset(is_soft)
   }
 }
 

@@ -14,12 +14,17 @@ pub type Effect =
   | nothing
   | erases   // fills cells with the current background
   | repeats  // draws the last character again, in the current style
-  | saves(Slot)
-  | restores(Slot)
-  | resets
+  | saves(SaveKind)
+  | restores(SaveKind)
+  | switches_screens  // without saving or restoring
+  | resets(is_soft: Bool)
 
 // A terminal saves its style along with the cursor, and on switching to the alternate screen.
-pub type Slot = cursor | screen
+pub type SaveKind =
+  | vt100  // ESC 7 and ESC 8
+  | sco    // ESC [ s and ESC [ u
+  | mode_1048
+  | screen  // mode 1049
 
 const parameter_bytes = ascii_set("0123456789:;")
 
@@ -30,9 +35,9 @@ pub fn meaning(code: [u8]) -> Meaning {
   if code.strip_prefix("\x1b[") is some(rest) { return sequence_meaning(rest) }
   if code.strip_prefix("\x1b]8;") is some(rest) { return :link(read_link(rest)) }
   match code {
-    [_, '7'] => :other(:saves(:cursor))
-    [_, '8'] => :other(:restores(:cursor))
-    [_, 'c'] => :other(:resets)
+    [_, '7'] => :other(:saves(:vt100))
+    [_, '8'] => :other(:restores(:vt100))
+    [_, 'c'] => :other(:resets(is_soft: false))
     [_, 'D' | 'E' | 'M'] => :other(:erases)  // These may scroll.
     else => :other(:nothing)
   }
@@ -45,9 +50,9 @@ fn sequence_meaning(sequence: [u8]) -> Meaning {
     ['#', '{' | '}' | 'p' | 'q'] => :style_stack
     ['@' | 'J' | 'K' | 'L' | 'M' | 'P' | 'S' | 'T' | 'X'] => :other(:erases)
     ['b'] => :other(:repeats)
-    ['s'] if parameters.is_empty() => :other(:saves(:cursor))
-    ['u'] if parameters.is_empty() => :other(:restores(:cursor))
-    ['!', 'p'] => :other(:resets)
+    ['s'] if parameters.is_empty() => :other(:saves(:sco))
+    ['u'] if parameters.is_empty() => :other(:restores(:sco))
+    ['!', 'p'] => :other(:resets(is_soft: true))
     else => :other(:nothing)
   }
 }
@@ -56,19 +61,19 @@ fn private_effect(sequence: [u8]) -> Effect {
   (modes, command) = split_parameters(sequence)
   match command {
     ['J' | 'K'] => :erases
-    ['h'] if slot_for(modes) is some(slot) => :saves(slot)
-    ['l'] if slot_for(modes) is some(slot) => :restores(slot)
+    ['h'] if save_kind(modes) is some(kind) => :saves(kind)
+    ['l'] if save_kind(modes) is some(kind) => :restores(kind)
+    ['h' | 'l'] if has_mode(modes, 47) or has_mode(modes, 1047) => :switches_screens
     else => :nothing
   }
 }
 
-fn slot_for(modes: [u8]) -> Slot? {
-  for mode in modes.split(';') {
-    if mode == "1048" { return :cursor }
-    if mode == "1049" { return :screen }
-  }
+fn save_kind(modes: [u8]) -> SaveKind? {
+  if has_mode(modes, 1049) { :screen } else if has_mode(modes, 1048) { :mode_1048 } else { none }
+}
 
-  none
+fn has_mode(modes: [u8], number: u64) -> Bool {
+  modes.split(';').any(mode => mode.to_u64() == number)
 }
 
 fn split_parameters(sequence: [u8]) -> ([u8], [u8]) {

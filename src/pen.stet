@@ -1,8 +1,9 @@
 // Follows the style that the input asks for, and catches the terminal up only when it would show.
 
-import ./codes { Slot }
+import ./codes { SaveKind }
 import ./grammar { gains }
 import ./readable
+import ./saves { Save, Saves }
 import ./sgr_reader
 import ./sgr_writer
 import ./style { Style, plain }
@@ -10,21 +11,22 @@ import ./target { Target }
 
 pub type Pen {
   pub readonly target: Target,
-  source: Style = plain,      // what the input has set
-  wanted: Style = plain,      // what stands in for that on the target
-  shown: Style = plain,       // what the terminal was last told
-  is_caught_up: Bool = true,  // saves comparing the last two for each character
-  with_cursor: Saved? = none,
-  with_screen: Saved? = none,
+
+  // The input's side:
+  source: Style = plain,       // what it has set
+  with_cursor: Style = plain,  // what it has saved
+  with_screen: Style? = none,
+
+  // The terminal's side:
+  wanted: Style = plain,      // what stands in for the source
+  shown: Style? = plain,      // what it has, or none after a code that terminals differ on
+  is_caught_up: Bool = true,  // saves comparing those two for each character
+  saves: Saves = Saves(),
 }
   claim @wanted == @target.adapt(@source)
-  claim @target.supports(@shown) and @target.supports(@wanted)
+  claim @target.supports(@shown else plain) and @target.supports(@wanted)
   claim @is_caught_up == (@shown == @wanted)
-  claim if @with_cursor is some(saved) { @target.supports(saved.shown) }
-  claim if @with_screen is some(saved) { @target.supports(saved.shown) }
-
-// What the input's terminal saved, and what the target did.
-type Saved { source: Style = plain, shown: Style = plain }
+  claim if @saves.latest is some(save) { @target.supports(save.shown else plain) }
 
 pub fn Pen.new(take target: Target) -> Pen { Pen { target } }
 
@@ -33,11 +35,17 @@ pub fn Pen.apply(edit self, parameters: [u8]) { @want(sgr_reader.apply(@source, 
 
 // Writes the code that a visible character needs, if any.
 pub inline fn Pen.prepare_for(edit self, byte: u8, edit out: List<u8>) {
-  claim @wanted == old @wanted and looks_same(byte, @shown, @wanted)
-  claim if looks_same(byte, old @shown, @wanted) { out == old out }
-  claim out == old out + sgr_writer.code_between(old @shown, @shown) and gains(old out, out, [])
+  claim @wanted == old @wanted and @is_ready_for(byte)
+  claim if (old self).is_ready_for(byte) { out == old out }
+  claim @shown is some(shown) and out == old out + sgr_writer.code_between(old @shown, shown)
+  claim gains(old out, out, [])
 
-  if not @is_caught_up and not looks_same(byte, @shown, @wanted) { @show(@wanted, edit out) }
+  if not @is_caught_up and not @is_ready_for(byte) { @show(@wanted, edit out) }
+}
+
+// Whether this character would look right if it were written now.
+pub fn Pen.is_ready_for(self, byte: u8) -> Bool {
+  @shown is some(shown) and looks_same(byte, shown, @wanted)
 }
 
 // A terminal fills the line that scrolls in with its current background, so one that the input
@@ -45,42 +53,49 @@ pub inline fn Pen.prepare_for(edit self, byte: u8, edit out: List<u8>) {
 pub fn Pen.prepare_for_line_end(edit self, edit out: List<u8>) {
   claim @may_scroll()
 
-  if @shown.background == :default { return }
-  if @shown.background != @wanted.background or @target.swaps_colors(@source) { @lift(edit out) }
+  background = @shown?.background
+  if background == :default { return }
+  if background != @wanted.background or @target.swaps_colors(@source) { @lift(edit out) }
 }
 
 // Whether a line that scrolled in now would be blank, or else have the input's own background.
 pub spec fn Pen.may_scroll(self) -> Bool {
-  @shown.background == :default
+  shown = @shown else return false
+  shown.background == :default
     or (@source.background != :default
-      and @shown.background == readable.fit_alone(@target.palette, @source.background))
+      and shown.background == readable.fit_alone(@target.palette, @source.background))
 }
 
 // Erased cells are visible blanks, which take the background and nothing else.
 pub fn Pen.prepare_for_erase(edit self, edit out: List<u8>) {
   background = readable.fit_alone(@target.palette, @source.background)
-  @show(Style { ..@shown, background }, edit out)
+  @show(Style { ..(@shown else plain), background }, edit out)
 }
 
-pub fn Pen.save(edit self, slot: Slot) {
-  saved = Saved { source: @source, shown: @shown }
-  match slot {
-    :cursor => @with_cursor = saved
-    :screen => @with_screen = saved
+pub fn Pen.save(edit self, kind: SaveKind) {
+  @saves.add(Save { kind, shown: @shown })
+  if kind == :screen {
+    @with_screen = @source
+    @switch_screens()
+  } else {
+    @with_cursor = @source
   }
 }
 
 // If nothing was saved, restoring the cursor resets the style, and leaving the screen keeps it.
-pub fn Pen.restore(edit self, slot: Slot) {
-  match slot {
-    :cursor => @return_to(@with_cursor else Saved {})
-    :screen => if @with_screen is some(saved) { @return_to(saved) }
-  }
+pub fn Pen.restore(edit self, kind: SaveKind) {
+  source = if kind == :screen { @with_screen else @source } else { @with_cursor }
+  @return_to(source, @saves.shown_after_restore(kind, @shown))
+  if kind == :screen { @switch_screens() }
 }
 
-pub fn Pen.reset(edit self) {
-  @with_cursor = none
-  @return_to(Saved {})
+pub fn Pen.switch_screens(edit self) { @saves.forget_latest() }
+
+// Not every terminal has a soft reset.
+pub fn Pen.reset(edit self, is_soft: Bool) {
+  @with_cursor = plain
+  @saves.forget_latest()
+  @return_to(plain, if is_soft and @shown != plain { none } else { plain })
 }
 
 // Leaves the terminal plain. The style comes back with the next character that needs it.
@@ -88,13 +103,13 @@ pub fn Pen.lift(edit self, edit out: List<u8>) { @show(plain, edit out) }
 
 pub spec fn Pen.is_lifted(self) -> Bool { @shown == plain }
 
-fn Pen.return_to(edit self, saved: Saved) {
-  proved require @target.supports(saved.shown)
+fn Pen.return_to(edit self, source: Style, shown: Style?) {
+  proved require @target.supports(shown else plain)
 
-  @want(saved.source)
+  @want(source)
 
   // The target only follows if it's sent the code.
-  if @target.has_other_codes { @note_shown(saved.shown) }
+  if @target.has_other_codes { @note_shown(shown) }
 }
 
 fn Pen.want(edit self, source: Style) {
@@ -111,8 +126,8 @@ fn Pen.show(edit self, next: Style, edit out: List<u8>) {
   @note_shown(next)
 }
 
-fn Pen.note_shown(edit self, shown: Style) {
-  proved require @target.supports(shown)
+fn Pen.note_shown(edit self, shown: Style?) {
+  proved require @target.supports(shown else plain)
 
   @shown = shown
   @is_caught_up = @shown == @wanted

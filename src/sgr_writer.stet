@@ -4,8 +4,8 @@ import ./grammar { a_style_code_has_no_text, gains }
 import ./style { Change, Color, Style, plain }
 import ./sgr_spelling { code_for, color_parameter, parameter_for, parameters_for }
 
-// Appends one code, or nothing if the styles are the same.
-pub fn write(edit out: List<u8>, from: Style, to: Style) {
+// Appends one code, or nothing if the styles are the same. `from` is none if it isn't known.
+pub fn write(edit out: List<u8>, from: Style?, to: Style) {
   claim out == old out + code_between(from, to)
   claim gains(old out, out, [])
 
@@ -21,21 +21,25 @@ pub fn write(edit out: List<u8>, from: Style, to: Style) {
   proof a_style_code_has_no_text(old out, parameters_for(list))
 }
 
-pub spec fn code_between(from: Style, to: Style) -> [u8] {
+pub spec fn code_between(from: Style?, to: Style) -> [u8] {
   opaque
 
   if from == to { [] } else { code_for(changes(from, to)) }
 }
 
 // Starts with a reset where that's briefer than turning things off one by one.
-fn changes(from: Style, to: Style) -> List<Change> {
-  claim after_all(from, result) == to
+fn changes(from: Style?, to: Style) -> List<Change> {
+  claim after_all(from else plain, result) == to
+  claim if from is none { result.first() == :reset }
 
   if to == plain { return [:reset] }
-  var direct = Route { start: from, end: from }, afresh = Route { start: from, end: from }
-  direct.extend_to(to)
-  afresh.add(:reset)
+  start = from else plain
+  var afresh = Route { start, end: plain, changes: [:reset] }
   afresh.extend_to(to)
+  if from is none { return afresh.changes }
+
+  var direct = Route { start, end: start }
+  direct.extend_to(to)
   if afresh.changes.size < direct.changes.size { afresh.changes } else { direct.changes }
 }
 

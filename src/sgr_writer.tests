@@ -22,6 +22,12 @@ test "the first 16 colors take their short forms" {
   expect code("0", "38;5;15;48;5;16") == "\x1b[97;48;5;16m"
 }
 
+test "where the style isn't known, a code leads to the new one from any" (from: Style, to: Style) {
+  var out = List<u8>()
+  write(edit out, none, to)
+  expect sgr_reader.apply(from, out[2..out.size - 1]) == to
+}
+
 test "a code that's written reads back as the new style" (from: Style, to: Style) {
   if from == to { return }
   var out = List<u8>()

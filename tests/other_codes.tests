@@ -46,11 +46,32 @@ test "a link whose text is repeated spaces gets no address" {
 }
 
 test "a style is followed through a save and a restore" {
-  (save, restore) = each(("\x1b7", "\x1b8"), ("\x1b[s", "\x1b[u"), ("\x1b[?1049h", "\x1b[?1049l"))
+  (save, restore, in_case_ignored) = each(
+    ("\x1b7", "\x1b8", ""),
+    ("\x1b[s", "\x1b[u", "\x1b[0;31m"),
+    ("\x1b[?1049h", "\x1b[?1049l", "\x1b[0;31m"),
+  )
   text = "\x1b[31ma{save}\x1b[32mb{restore}c\x1b[32md"
-  expect rewrite(text, full()) == "{text}\x1b[0m"
+  expect rewrite(text, full())
+    == "\x1b[31ma{save}\x1b[32mb{restore}{in_case_ignored}c\x1b[32md\x1b[0m"
   expect rewrite(text, Target { ..full(), has_other_codes: false })
     == "\x1b[31ma\x1b[32mb\x1b[31mc\x1b[32md\x1b[0m"
+}
+
+test "a restore or a reset that changes no style is followed by no code" {
+  text = each(
+    "\x1b[31ma\x1b[sb\x1b[uc\x1b[ud\x1b[0m",
+    "\x1b[31ma\x1b[?1048hb\x1b[?1048lc\x1b[0m",
+    "a\x1b[?1049h\x1b[31mb\x1b[0mc\x1b[?1049ld\x1b[!pe",
+  )
+  expect rewrite(text, full()) == text
+}
+
+// xterm would bring back the red.
+test "a style that was saved on one screen isn't relied on in the other" {
+  switch = each("\x1b[?47", "\x1b[?1047")
+  start = "\x1b[31ma\x1b7{switch}h\x1b[32mb\x1b7{switch}l\x1b8"
+  expect rewrite("{start}c", full()) == "{start}\x1b[0;32mc\x1b[0m"
 }
 
 test "a style that was saved before it was written is written after the restore" {
@@ -62,8 +83,9 @@ test "a line that stands alone doesn't rely on a saved style" {
 }
 
 test "resetting the terminal ends the style and the link" {
-  reset = each("\x1bc", "\x1b[!p")
-  expect rewrite("\x1b[1ma{reset}b\x1b[1mc", full()) == "\x1b[1ma{reset}b\x1b[1mc\x1b[0m"
+  (reset, in_case_ignored) = each(("\x1bc", ""), ("\x1b[!p", "\x1b[0m"))
+  expect rewrite("\x1b[1ma{reset}b\x1b[1mc", full())
+    == "\x1b[1ma{reset}{in_case_ignored}b\x1b[1mc\x1b[0m"
   expect rewrite("\x1b]8;;x:a\x07a{reset}b", Target(:ansi16)) == "a (x:a){reset}b"
 }
 

@@ -4,7 +4,7 @@ import restyle { Attributes, Options, Restyler, Target, rewrite }
 import sim
 import ./screen {
   Cell, Quirks, Screen, Settings, bare_switches, draw, erases, is_style_code, line_ends, link_in,
-  repeat_code, resets, state_codes, tokens,
+  repeat_code, resets, restores, state_codes, tokens,
 }
 import ./targets { full }
 import ./terminals { OwnPalette, Terminal }
@@ -294,15 +294,40 @@ test "the output looks the same however a terminal saves, restores and resets" (
   }
 }
 
+// Follows whether terminals might differ on their style, though the model has just one.
+type Doubt {
+  is_open: Bool = false,
+  has_met_style: Bool = false,  // at any save, restore or reset
+  at_vt100_save: Bool? = none,  // whether it was open then, if nothing has spoiled that save
+}
+
+fn Doubt.follow(edit self, code: Str, before: Screen) {
+  if is_style_code(code) { @is_open = false }
+  if state_codes.has(code) and not before.settings.is_empty() { @has_met_style = true }
+  match code {
+    "\x1b7" => @at_vt100_save = @is_open
+    "\x1b8" => @is_open = @at_vt100_save else @has_met_style
+    else => {
+      if restores.has(code) or resets.has(code) { @is_open = @has_met_style and code != "\x1bc" }
+      if state_codes.has(code) or bare_switches.has(code) { @at_vt100_save = none }
+    }
+  }
+}
+
 test "each style code is needed by what comes straight after it" (size: u8, terminal: Terminal) {
   standalone_lines = each(false, true)
   output = tokens(rewrite(any_stream(size), terminal.target(), Options { standalone_lines }))
-  var screen = Screen {}
+  var screen = Screen {}, doubt = Doubt {}
   for index, code in output {
     screen.cells.clear()
     var without = copy screen
+    is_in_doubt = doubt.is_open
+    doubt.follow(code, screen)
     screen.obey(code)
     if not is_style_code(code) { continue }
+
+    // A code that settles a doubt has to be one that would be needed after any other style.
+    if is_in_doubt and code.starts_with("\x1b[0") { without.settings["background"] = "unknown" }
 
     next = output.get(index + 1) else ""
     if next == "" or line_ends.has(next) or (standalone_lines and state_codes.has(next)) {

@@ -55,8 +55,8 @@ const screen_saves: List<Text> = codes("[?1049h [?25;1049h")
 const screen_restores: List<Text> = codes("[?1049l [?1049;25l")
 pub const resets: List<Text> = codes("c [!p")
 
-pub const state_codes: List<Text> =
-  cursor_saves + cursor_restores + screen_saves + screen_restores + resets
+pub const restores: List<Text> = cursor_restores + screen_restores
+pub const state_codes: List<Text> = cursor_saves + screen_saves + restores + resets
 
 // These switch screens without saving or restoring.
 pub const bare_switches: List<Text> = codes("[?47h [?47l [?1047h [?1047l")
