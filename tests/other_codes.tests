@@ -112,3 +112,14 @@ test "a style that has ended doesn't come back after two switches to the alterna
   expect rewrite("\x1b[31ma\x1b[0m\x1b[?1049hb\x1b[?1049hc\x1b[?1049ld", full())
     == "\x1b[31ma\x1b[?1049h\x1b[0mb\x1b[?1049hc\x1b[?1049l\x1b[0md"
 }
+
+// tmux clears part of the screen by filling a rectangle with spaces, on a terminal that can.
+test "a rectangle isn't erased or filled with a background that has ended" {
+  text = "\x1b[41ma\x1b[0m{each("\x1b[1;1;3;9$z", "\x1b[32;1;1;3;9$x")}"
+  expect rewrite(text, full()) == text
+}
+
+test "a rectangle isn't filled with characters in their background's color" {
+  expect rewrite("\x1b[31ma\x1b[0;41m\x1b[K\x1b[97;1;1;3;9$x", full())
+    == "\x1b[31ma\x1b[41m\x1b[K\x1b[39m\x1b[97;1;1;3;9$x\x1b[0m"
+}
