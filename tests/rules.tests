@@ -3,8 +3,8 @@
 import restyle { Attributes, Options, Restyler, Target, rewrite }
 import sim
 import ./screen {
-  Cell, Quirks, Screen, Settings, bare_switches, draw, erases, is_style_code, line_ends, link_in,
-  repeat_code, resets, restores, state_codes, tokens,
+  Cell, Quirks, Screen, Settings, bare_switches, draw, erases, fills, is_style_code, line_ends,
+  link_in, repeat_code, resets, restores, state_codes, tokens,
 }
 import ./targets { full }
 import ./terminals { OwnPalette, Terminal }
@@ -12,7 +12,7 @@ import ./terminals { OwnPalette, Terminal }
 // These do nothing to the style, though most look like a code that does.
 const inert_codes: List<Text> = [
   "\x1b[?25l", "\x1b[2A", "\x1b[1;9s", "\x1b[>1u", "\x1b[97u", "\x1b[>4;2m", "\x1b[?104h", "\x1b(B",
-  "\x1b#8", "\x1b]0;a title\x07",
+  "\x1b#8", "\x1b[2 q", "\x1b[2*x", "\x1b[?3$p", "\x1b]0;a title\x07",
 ]
 
 fn any_parameter() -> Text {
@@ -42,7 +42,7 @@ fn any_piece() -> Text {
     6 => any_link()
     7 => sim.one_of(line_ends + ["\n", "\r\n"])
     8 => sim.one_of(state_codes + bare_switches)
-    9 => sim.one_of(erases)
+    9 => sim.one_of(if Sim.below(4) == 0 { fills } else { erases })
     10 => "{sim.one_of(["", "a", " "])}{repeat_code}"
     else => sim.one_of(inert_codes)
   }

@@ -4,8 +4,8 @@
 // Each setting that's on, such as "bold" => "on" or "text" => "5;208".
 pub type Settings = Map<Text, Text>
 
-// A character, a line end, an erase (K) or the clearing of the alternate screen (J), with the
-// settings and the link that it came under.
+// A character, a line end, an erase (K), the clearing of the alternate screen (J) or a fill with
+// spaces (S) or letters (F), with the settings and the link that it came under.
 pub data Cell { byte: u8, settings: Settings, link: Text }
 
 // What switching to the alternate screen does with the style.
@@ -44,7 +44,14 @@ pub data Screen {
 pub const line_ends: List<Text> = ["\n", "\x0b", "\x0c", "\r"]
 
 // The codes that erase, insert, delete or scroll, and so fill cells with the background.
-pub const erases: List<Text> = codes("[K [2J [?J [?1K [3X [@ [P [L [M [2S [T D E M")
+pub const erases: List<Text> = codes("[K [2J [?J [?1K [3X [@ [P [L [M [2S [T [2^ D E M")
+  + ["\x1b[2 @", "\x1b[2 A"]         // scrolling sideways
+  + codes("[2'} [2'~ 6 9")           // inserting and deleting columns
+  + codes("[1;1;3;9$z [1;1;3;9$\{")  // rectangles
+  + codes("[?3h [?3;4l [?1047l")     // modes that clear the screen
+
+// These fill a rectangle with spaces, and with a letter.
+pub const fills: List<Text> = codes("[32;1;1;3;9$x [97;1;1;3;9$x")
 
 // Draws the last character twice more.
 pub const repeat_code = "\x1b[2b"
@@ -121,7 +128,7 @@ pub fn Screen.text(self) -> List<u8> { @characters().map(cell => cell.byte) }
 
 pub fn Screen.characters(self) -> List<Cell> { @cells.filter(cell => not cell.is_erase()) }
 
-pub fn Cell.is_erase(self) -> Bool { @byte is 'J' | 'K' }
+pub fn Cell.is_erase(self) -> Bool { @byte is 'F' | 'J' | 'K' | 'S' }
 
 // The cells, without the settings that make no difference to them.
 pub fn Screen.seen(self) -> List<Cell> {
@@ -135,6 +142,8 @@ pub fn Screen.seen(self) -> List<Cell> {
     match cell.byte {
       0..=31 => Cell { ..cell, settings: Map(), link: "" }
       'J' | 'K' => Cell { ..cell, settings: background, link: "" }
+      'S' if not is_marked => Cell { ..cell, settings: background, link: "" }
+      'F' | 'S' => Cell { ..cell, settings, link: "" }
       ' ' if not is_marked => Cell { ..cell, settings: background }
       else => Cell { ..cell, settings }
     }
@@ -161,6 +170,10 @@ pub fn Screen.obey(edit self, token: Str) {
 
 fn Screen.obey_other(edit self, code: Str) {
   if erases.has(code) { @put('K') }
+  if fills.has(code) {
+    @put(if code == fills[0] { 'S' } else { 'F' })
+  }
+
   if code == repeat_code {
     for byte in @last_character.repeat(2).bytes { @put(byte) }
   }
