@@ -24,6 +24,7 @@
 - A link's address follows its text on each line that has some, in the style that's set there. Its spaces and non-ASCII bytes are percent-encoded. A link whose text is empty or only spaces gets no address.
 - Style parameters that are unknown or out of range, such as fonts, are dropped, as is xterm's style stack. Rapid blink becomes blink.
 - A code that's broken off, unfinished or over `max_code_size` is dropped. As on a terminal, a title or a picture that never ends takes in the text up to the next escape. Controls inside one are dropped.
+- A code that fills a rectangle with a character gets the style that the character would, but no link.
 - Switching to the alternate screen counts as an erase, since xterm clears it. In a line that stands alone, it's cleared with the default background.
 - The terminal is trusted to obey the VT100's save, restore and reset (`ESC 7`, `ESC 8` and `ESC c`), but no others. After another kind that may have changed its style, or a restore that may not match the latest save, the next character gets its whole style afresh.
 - A terminal reset ends the link, and forgets the style that was saved with the cursor, but not the one that was saved for the alternate screen.

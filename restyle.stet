@@ -223,8 +223,9 @@ fn Restyler.prepare_for_effect(edit self, effect: Effect, edit out: List<u8>) {
   claim gains(old out, out, []) and @links.current == old @links.current
 
   match effect {
-    :nothing | :switches_screens => {}
-    :erases => @pen.prepare_for_erase(edit out)
+    :nothing | :switches_screens(false) => {}
+    :erases | :switches_screens(true) => @pen.prepare_for_erase(edit out)
+    :fills(is_space) => @pen.prepare_for(if is_space { ' ' } else { '#' }, edit out)
     :repeats => if @repeatable is some(byte) {
       @links.prepare_for_repeat(byte, edit out)
       @pen.prepare_for(byte, edit out)
@@ -244,10 +245,10 @@ fn Restyler.prepare_for_effect(edit self, effect: Effect, edit out: List<u8>) {
 
 fn Restyler.follow_effect(edit self, effect: Effect) {
   match effect {
-    :nothing | :erases | :repeats => {}
+    :nothing | :erases | :fills(_) | :repeats => {}
     :saves(kind) => @pen.save(kind)
     :restores(kind) => @pen.restore(kind)
-    :switches_screens => @pen.switch_screens()
+    :switches_screens(_) => @pen.switch_screens()
     :resets(is_soft) => @pen.reset(is_soft)
   }
 }

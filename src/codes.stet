@@ -12,11 +12,12 @@ pub type Meaning =
 // What a code that isn't about style has to do with it all the same.
 pub type Effect =
   | nothing
-  | erases   // fills cells with the current background
-  | repeats  // draws the last character again, in the current style
+  | erases                 // fills cells with the current background
+  | fills(is_space: Bool)  // fills a rectangle with a character, in the current style
+  | repeats                // draws the last character again, in the current style
   | saves(SaveKind)
   | restores(SaveKind)
-  | switches_screens  // without saving or restoring
+  | switches_screens(erases: Bool)  // without saving or restoring
   | resets(is_soft: Bool)
 
 // A terminal saves its style along with the cursor, and on switching to the alternate screen.
@@ -38,7 +39,7 @@ pub fn meaning(code: [u8]) -> Meaning {
     [_, '7'] => :other(:saves(:vt100))
     [_, '8'] => :other(:restores(:vt100))
     [_, 'c'] => :other(:resets(is_soft: false))
-    [_, 'D' | 'E' | 'M'] => :other(:erases)  // These may scroll.
+    [_, '6' | '9' | 'D' | 'E' | 'M'] => :other(:erases)  // These may scroll.
     else => :other(:nothing)
   }
 }
@@ -48,7 +49,10 @@ fn sequence_meaning(sequence: [u8]) -> Meaning {
   match command {
     ['m'] => :style(parameters)
     ['#', '{' | '}' | 'p' | 'q'] => :style_stack
-    ['@' | 'J' | 'K' | 'L' | 'M' | 'P' | 'S' | 'T' | 'X'] => :other(:erases)
+    ['@' | 'J' | 'K' | 'L' | 'M' | 'P' | 'S' | 'T' | 'X' | '^'] => :other(:erases)
+    [' ', '@' | 'A'] | ['\'', '}' | '~'] => :other(:erases)  // These shift columns.
+    ['$', 'z' | '{'] => :other(:erases)
+    ['$', 'x'] => :other(:fills(is_space: parameters.starts_with("32;")))
     ['b'] => :other(:repeats)
     ['s'] if parameters.is_empty() => :other(:saves(:sco))
     ['u'] if parameters.is_empty() => :other(:restores(:sco))
@@ -63,7 +67,9 @@ fn private_effect(sequence: [u8]) -> Effect {
     ['J' | 'K'] => :erases
     ['h'] if save_kind(modes) is some(kind) => :saves(kind)
     ['l'] if save_kind(modes) is some(kind) => :restores(kind)
-    ['h' | 'l'] if has_mode(modes, 47) or has_mode(modes, 1047) => :switches_screens
+    ['l'] if has_mode(modes, 1047) => :switches_screens(erases: true)
+    ['h' | 'l'] if has_mode(modes, 47) or has_mode(modes, 1047) => :switches_screens(erases: false)
+    ['h' | 'l'] if has_mode(modes, 3) => :erases  // A change of width clears the screen.
     else => :nothing
   }
 }
