@@ -123,3 +123,11 @@ test "a rectangle isn't filled with characters in their background's color" {
   expect rewrite("\x1b[31ma\x1b[0;41m\x1b[K\x1b[97;1;1;3;9$x", full())
     == "\x1b[31ma\x1b[41m\x1b[K\x1b[39m\x1b[97;1;1;3;9$x\x1b[0m"
 }
+
+// Shells write these under screen and tmux, straight after the reset that ends a prompt.
+test "a window's title for screen or tmux is a code, and not text" {
+  title = "\x1bkvim notes\x1b\\"
+  text = "\x1b[31ma\x1b[0m{title}b"
+  expect rewrite(text, full()) == "\x1b[31ma{title}\x1b[0mb"
+  expect rewrite(text, Target(:plain)) == "ab"
+}
