@@ -1,5 +1,6 @@
-// Which bytes of a stream are its text, by the grammar of ECMA-48. Claims read both the input and
-// the output with this, and it shares nothing with the scanner.
+// Which bytes of a stream are its text, by the grammar of ECMA-48, to which screen and tmux add a
+// title. Claims read both the input and the output with this, and it shares nothing with the
+// scanner.
 
 pub type Place =
   | text
@@ -7,7 +8,7 @@ pub type Place =
   | intermediates  // after ESC and punctuation
   | sequence       // after ESC [
   | command        // after ESC ], where a bell is a terminator too
-  | string         // after ESC and one of P, X, ^ and _
+  | string         // after ESC and one of P, X, ^, _ and k
   | terminator     // after ESC in a command or a string
 
 pub spec fn next_place(place: Place, byte: u8) -> Place {
@@ -23,7 +24,7 @@ pub spec fn next_place(place: Place, byte: u8) -> Place {
     (:escape | :terminator, 0x20..=0x2f) => :intermediates
     (:escape | :terminator, '[') => :sequence
     (:escape | :terminator, ']') => :command
-    (:escape | :terminator, 'P' | 'X' | '^' | '_') => :string
+    (:escape | :terminator, 'P' | 'X' | '^' | '_' | 'k') => :string
     (:intermediates, 0x00..=0x2f | 0x7f) | (:sequence, 0x00..=0x3f | 0x7f) => place
     else => :text
   }

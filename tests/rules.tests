@@ -12,7 +12,7 @@ import ./terminals { OwnPalette, Terminal }
 // These do nothing to the style, though most look like a code that does.
 const inert_codes: List<Text> = [
   "\x1b[?25l", "\x1b[2A", "\x1b[1;9s", "\x1b[>1u", "\x1b[97u", "\x1b[>4;2m", "\x1b[?104h", "\x1b(B",
-  "\x1b#8", "\x1b[2 q", "\x1b[2*x", "\x1b[?3$p", "\x1b]0;a title\x07",
+  "\x1b#8", "\x1b[2 q", "\x1b[2*x", "\x1b[?3$p", "\x1b]0;a title\x07", "\x1bka title\x1b\\",
 ]
 
 fn any_parameter() -> Text {

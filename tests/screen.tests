@@ -108,6 +108,7 @@ pub fn tokens(stream: Str) -> List<Text> {
 
 fn is_complete(token: Str) -> Bool {
   if token.starts_with("\x1b]") { return token.ends_with("\x07") or token.ends_with("\x1b\\") }
+  if token.starts_with("\x1bk") { return token.ends_with("\x1b\\") }
   if token.starts_with("\x1b[") { return token.size > 2 and token[token.size - 1] >= '@' }
   token[0] != 0x1b or token[token.size - 1] >= '0'
 }
