@@ -28,6 +28,7 @@
 - Switching to the alternate screen counts as an erase, since xterm clears it. In a line that stands alone, it's cleared with the default background.
 - The terminal is trusted to obey the VT100's save, restore and reset (`ESC 7`, `ESC 8` and `ESC c`), but no others. After another kind that may have changed its style, or a restore that may not match the latest save, the next character gets its whole style afresh.
 - A terminal reset ends the link, and forgets the style that was saved with the cursor, but not the one that was saved for the alternate screen.
+- `ESC k` opens a title, as it does in screen and tmux, though other terminals would print its words.
 - Only codes that begin with ESC are read. Their 8-bit forms count as text.
 - Dropped cursor moves and repeats aren't replaced by spaces or characters.
 - A repeat is dropped if its line has no character yet, or if an address was the last text written. A link's text that has a repeat never counts as being its address.

@@ -1,4 +1,5 @@
-// Tells escape codes from text, by the grammar of ECMA-48.
+// Tells escape codes from text, by the grammar of ECMA-48. ESC k opens a string too, since it's a
+// window's title in screen and tmux.
 //
 // A code is held back until it's whole, and one that's broken off is dropped. If part of one were
 // passed on, it could join with what follows, and swallow text or make a different code.
@@ -99,7 +100,7 @@ fn Scanner.step_in_sequence(edit self, byte: u8) -> Event {
     0x20..=0x3f if @state == :parameters => @continue_with(byte, :parameters)
     0x20..=0x2f => @continue_with(byte, :intermediates)
     '[' if @state == :opened => @continue_with(byte, :parameters)
-    ']' | 'P' | 'X' | '^' | '_' if @state == :opened => @continue_with(byte, :string)
+    ']' | 'P' | 'X' | '^' | '_' | 'k' if @state == :opened => @continue_with(byte, :string)
     0x30..=0x7e => @end_with(byte)
     0x7f => :consumed
     else => {
