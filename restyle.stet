@@ -130,6 +130,10 @@ inline fn Restyler.step(edit self, byte: u8, edit out: List<u8>) {
 
   claim @scanner.place() == next_place(place, byte)
 
+  // No character skips its style, and no line's end spreads a background that the input lacks.
+  claim if is_text(place, byte) and byte > ' ' and byte != 0x7f { @pen.shows_source() }
+  claim if is_text(place, byte) and byte is '\n'..='\r' { @pen.may_scroll() }
+
   match @scanner.step(byte) {
     :literal => @write_literal(byte, edit out)
     :consumed => {}

@@ -48,6 +48,9 @@ pub fn Pen.is_ready_for(self, byte: u8) -> Bool {
   @shown is some(shown) and looks_same(byte, shown, @wanted)
 }
 
+// Whether the terminal was last told just the style that stands in for the input's.
+pub spec fn Pen.shows_source(self) -> Bool { @shown == @target.adapt(@source) }
+
 // A terminal fills the line that scrolls in with its current background, so one that the input
 // has ended, or that only stands in for inverse, can't be left on.
 pub fn Pen.prepare_for_line_end(edit self, edit out: List<u8>) {
