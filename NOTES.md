@@ -1,21 +1,27 @@
 # Notes
 
 ## Open questions
+- **Should a repeat be written out for a target without other codes?** It's dropped, so ncurses's `1000000000`, which it may send as `10` and a repeat, comes out as `10`. Writing it out would keep the text, but would need a limit, since eight bytes can ask for 65,535 characters.
+- **Should a link's address follow each of its lines, even where lines don't stand alone?** Taken as yes. So a long address on many lines multiplies the output: 40 KB of hostile input gives 200 MB. The alternative is once, at the link's end.
+- **Should a link that's over `max_code_size` end the one before it?** It's dropped like any code, so if that one wasn't closed, the new link's text gets the old address.
+- **Should colors 0 to 7 keep their long forms?** They're shortened, so bold `38;5;0` on `48;5;8` becomes `1;30;100`. A terminal that brightens bold text only for the short forms would then hide it.
+- **Should an underline's color stand out from the background?** Taken as no, so a dark gray one can become black on black.
+- **Should codes that break ECMA-48's grammar be read?** Only screen's title is. A picture that's wrapped for tmux (`ESC P tmux;`) is lost, and the Linux console's `ESC ] R` takes in the text up to the next escape, as it does in tmux.
 - **Does an erase count as a visible character?** Codes such as "erase to end of line" paint cells with the current background. Taken as yes, for the background only, since otherwise a color would bleed or a colored bar would vanish.
 - **When must a line reset?** Taken as: at the end of the stream; at a line's end, if scrolling would spread a background that the input has ended, or that stands in for inverse; and, for lines that stand alone, at each line's end and before a code that saves, restores or resets the terminal's style.
 - **What does a repeat code draw after another code?** ECMA-48 leaves it open, and tmux draws nothing. Taken as the line's last character, in the style that's set. If an address has been written since, the repeat is dropped, as it would draw the address's parenthesis.
-- **Should a pair that the target supports be mended if it's hard to read,** such as black on a default background that's black? Taken as no. It would look the same without this package, and the caller may only have guessed the theme.
+- **Should a pair that the target supports be mended if it's hard to read,** such as black on a default background that's black? Taken as no. It would look the same without this package, and the caller may only have guessed the theme. Nor are the input's own codes that change the palette followed.
 
 ## Rules that must always hold
 1. My text comes out whole and in order. All that's added to it is the address of a link that the terminal can't open.
 2. I get the same output wherever I cut the chunks.
 3. Text that differed in color from its background never gets the background's color.
 4. My terminal is never sent a color, an attribute or a link that it lacks, and a style that it has in full looks as it was written.
-5. A style code is written only when the next visible character needs it, or a line must reset.
+5. A style code is written only when the next visible character needs it, or may on some terminals, or a line must reset.
 6. If I ask for lines that stand alone, each looks right by itself, and leaves no style or link open.
 
 ## Other rules
-- A space gets a style code only if it would show: for a background, inverse, or a line under, through or over it.
+- A space gets a style code only for a background, or where it has or would have inverse or a line under, through or over it. With one of those it gets its whole style.
 - Colors 0 to 15 in the input mean the target's own, where it has them, and are always written in their short forms. Higher numbers mean xterm's, unless the target has all 256.
 - A palette of 256 never uses its first 16 as substitutes.
 - Text whose color the target has may still be recolored, if its background's substitute would hide it. If no color can be read there, both become the defaults.
@@ -29,6 +35,6 @@
 - The terminal is trusted to obey the VT100's save, restore and reset (`ESC 7`, `ESC 8` and `ESC c`), but no others. After another kind that may have changed its style, or a restore that may not match the latest save, the next character gets its whole style afresh.
 - A terminal reset ends the link, and forgets the style that was saved with the cursor, but not the one that was saved for the alternate screen.
 - `ESC k` opens a title, as it does in screen and tmux, though other terminals would print its words.
-- Only codes that begin with ESC are read. Their 8-bit forms count as text.
+- Only codes that begin with ESC are read. Their 8-bit forms count as text, and don't end a title.
 - Dropped cursor moves and repeats aren't replaced by spaces or characters.
 - A repeat is dropped if its line has no character yet, or if an address was the last text written. A link's text that has a repeat never counts as being its address.

@@ -58,9 +58,9 @@ There are ready-made palettes too (`Palette.no_color()`, `ansi8()`, `ansi16()`, 
 | Inverse | The two colors swapped |
 | Another attribute | The text without it, so concealed text shows |
 | Links | `text (address)`, unless the text is the address |
-| Other codes (`has_other_codes: false`) | Nothing. Otherwise cursor moves, titles and pictures pass through |
+| Other codes (`has_other_codes: false`) | Nothing, even for a code that repeats a character. Otherwise cursor moves, titles and pictures pass through |
 
-For input that you don't trust, turn `has_other_codes` off, and set `Options.max_code_size`, since a code is held in memory until it ends. Even then this isn't a sanitizer: controls such as backspace and carriage return pass through.
+For input that you don't trust, turn `has_other_codes` off, and set `Options.max_code_size`, since a code is held in memory until it ends. That also limits a link's address, which is written again for each line of its text. Even then this isn't a sanitizer: controls such as backspace, carriage return and U+009B, which some terminals take for `ESC [`, pass through.
 
 ## What's proved
 These hold for any bytes, even a damaged stream, and for every target and option. They're about what `feed_bytes` and `finish` return, and proved.stet states them.
@@ -79,14 +79,18 @@ These hold for every target and every style:
 - Every pair, swapped or not, gets a contrast of at least 3 to 1, or else as much as the original pair or the terminal's default pair has.
 - A palette of your own has just the colors that you gave it.
 - The changes that are picked for a style code lead to exactly the style that's wanted.
-- No style code is written for a character that would look right without one. Which styles show on a space is only tested.
+- Each character but a space is written with the picked style set, and a line ends with no background but the input's own.
+- Preparing for a character writes no style code if it would look right without one. Which styles show on a space is only tested, and so is that no other code is needless.
+
+The last two go by the package's own record of the terminal's style. That the record is right is only tested.
 
 The proofs cover the calls that return. Two things are checked at run time, and would panic: that only a palette's own colors are looked up in it, and that what `finish` returns is UTF-8.
 
 ## What's only tested
-The proofs about styles stop short of what a code's bytes mean to a terminal. So these are tested on generated streams and targets, with a separate model of a terminal. The streams have resets, saves, the alternate screen, erases, scrolls and repeats, and the targets include callers' own palettes.
+The proofs about styles stop short of what a code's bytes mean to a terminal. So these are tested on generated streams and targets, with a separate model of a terminal. The streams have resets, saves, the alternate screen, erases, fills, scrolls, titles and repeats, and the targets include callers' own palettes.
 - A terminal is sent only what it has, shows the attributes and the pairs of colors that it has as they were written, and doesn't merge text with a background that differed.
-- Each style code is needed by what comes straight after it, whether or not lines stand alone.
+- The output looks the same, and leaves the terminal plain, if the terminal ignores a soft reset or any save and restore but the VT100's, or keeps saved styles as tmux or xterm does.
+- Each style code is needed by what comes straight after it, whether or not lines stand alone. After a restore or a reset that terminals may differ on, one code may set the whole style as a precaution.
 - Each line that stands alone looks right by itself, and leaves nothing open.
 
 The formula for contrast is compared with WCAG's, for every level of each channel and for generated pairs. Before it's rounded down to hundredths, it's within 0.031%. All 256 of xterm's colors, and the ready-made palettes, are compared with xterm's definitions. Generated palettes test that a background is given up only if no substitute can be read on it. Which substitute is nearest is tested by examples.
