@@ -79,7 +79,7 @@ These hold for every target and every style:
 - Every pair, swapped or not, gets a contrast of at least 3 to 1, or else as much as the original pair or the terminal's default pair has.
 - A palette of your own has just the colors that you gave it.
 - The changes that are picked for a style code lead to exactly the style that's wanted.
-- Each character but a space is written with the picked style set, and a line ends with no background but the input's own.
+- Each character that isn't a space or a control is written with the picked style set. A line ends with no background but the input's own, or its substitute.
 - Preparing for a character writes no style code if it would look right without one. Which styles show on a space is only tested, and so is that no other code is needless.
 
 The last two go by the package's own record of the terminal's style. That the record is right is only tested.
@@ -89,7 +89,7 @@ The proofs cover the calls that return. Two things are checked at run time, and 
 ## What's only tested
 The proofs about styles stop short of what a code's bytes mean to a terminal. So these are tested on generated streams and targets, with a separate model of a terminal. The streams have resets, saves, the alternate screen, erases, fills, scrolls, titles and repeats, and the targets include callers' own palettes.
 - A terminal is sent only what it has, shows the attributes and the pairs of colors that it has as they were written, and doesn't merge text with a background that differed.
-- The output looks the same, and leaves the terminal plain, if the terminal ignores a soft reset or any save and restore but the VT100's, or keeps saved styles as tmux or xterm does.
+- The output for a target that lacks nothing looks the same, and leaves the terminal plain, if the terminal ignores a soft reset or any save and restore but the VT100's, or keeps saved styles as tmux or xterm does.
 - Each style code is needed by what comes straight after it, whether or not lines stand alone. After a restore or a reset that terminals may differ on, one code may set the whole style as a precaution.
 - Each line that stands alone looks right by itself, and leaves nothing open.
 
