@@ -76,3 +76,14 @@ test "a code that only looks like a repeat, or is over the limit, draws nothing"
   expect plain("a\x1b{each("b", "[?2b", "[2 b", "[2B", "[2\x18", "]2b\x07")}") == "a"
   expect rewrite("a\x1b[2b\x1b[02b", Target(:plain), Options { max_code_size: 4 }) == "aaa"
 }
+
+test "any character is repeated as often as the code says" (
+  before: [u8],
+  character: Char,
+  count: u16,
+) {
+  if Int(character) is 0..=31 | 127 { return }  // These are controls.
+  start = concat([before, "\x18{character}"])   // CAN ends any code that's open.
+  copies = "{character}".repeat(Int(count).clamp(1, 1000))
+  expect plain_bytewise(concat([start, "\x1b[{count}b"])) == concat([plain_bytewise(start), copies])
+}

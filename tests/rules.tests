@@ -63,11 +63,6 @@ fn any_damaged_stream(size: u8) -> Text {
     .join("")
 }
 
-// A terminal that isn't sent other codes gets nothing in place of a repeat.
-fn as_sent_to(target: Target, stream: Str) -> Text {
-  if target.has_other_codes { "{stream}" } else { stream.replace(repeat_code, "") }
-}
-
 // A line that stands alone is left plain before it switches screens, and so clears with no color.
 fn meant_look(written: Screen, standalone_lines: Bool) -> List<Cell> {
   written.seen().map(cell => if standalone_lines and cell.byte == 'J' {
@@ -84,7 +79,7 @@ test "text keeps its order, and never gets its background's color" (
 ) {
   stream = any_stream(size)
   target = Target { ..terminal.target(), has_links: true }
-  before = draw(as_sent_to(target, stream)).characters()
+  before = draw(stream).characters()
   after = draw(rewrite(stream, target, Options { standalone_lines }))
     .seen()
     .filter(cell => not cell.is_erase())
@@ -132,11 +127,22 @@ test "each address comes once, straight after its text, and nothing else is adde
   (stream, options) = (any_stream(size), Options { standalone_lines })
   for target in [Target(:plain), Target { ..terminal.target(), has_links: false }] {
     expect draw(rewrite(stream, target, options)).text()
-      == draw(with_links_spelled_out(as_sent_to(target, stream))).text()
+      == draw(with_links_spelled_out(stream)).text()
   }
 
   expect draw(rewrite(stream, Target { ..full(), has_links: false }, options)).seen()
     == meant_look(draw(with_links_spelled_out(stream)), standalone_lines)
+}
+
+fn rewrite_in_chunks(stream: Str, longest: Size, target: Target, options: Options) -> List<u8> {
+  var restyler = Restyler(target, options), output = List<u8>(), at = 0
+  while at < stream.size {
+    end = min(at + Sim.below(longest + 1), stream.size)
+    output.append(restyler.feed_bytes(stream.bytes[at..end]))
+    at = end
+  }
+
+  concat([output, restyler.finish()])
 }
 
 test "the output doesn't depend on where chunks are cut" (
@@ -145,16 +151,28 @@ test "the output doesn't depend on where chunks are cut" (
   options: Options,
 ) {
   stream = any_damaged_stream(size)
-  longest = each(1, 12)
-  var restyler = Restyler(terminal.target(), options), output = List<u8>(), at = 0
-  while at < stream.size {
-    end = min(at + Sim.below(longest + 1), stream.size)
-    output.append(restyler.feed_bytes(stream.bytes[at..end]))
-    at = end
+  expect rewrite_in_chunks(stream, each(1, 12), terminal.target(), options)
+    == rewrite(stream, terminal.target(), options).bytes
+}
+
+test "without other codes, a repeat gives just what its characters would have" (
+  size: u8,
+  terminal: Terminal,
+  standalone_lines: Bool,
+) {
+  target = Target { ..terminal.target(), has_other_codes: false }
+  options = Options { standalone_lines }
+  stream = any_stream(size)
+  var restyler = Restyler(target, options), expected = "", last = ""
+  for token in tokens(stream) {
+    written = restyler.feed(if token == repeat_code { last.repeat(2) } else { token })
+    expected.add(written)
+    if token >= " " { last = token }
+    if line_ends.has(token) or written.has(')') { last = "" }  // Only an address has one.
   }
 
-  output.extend(restyler.finish())
-  expect output == rewrite(stream, terminal.target(), options).bytes
+  expected.add(restyler.finish())
+  expect rewrite_in_chunks(stream, each(1, 12), target, options) == expected.bytes
 }
 
 // The proofs stop short of this, and `feed` would replace a broken character.
@@ -234,7 +252,7 @@ fn letters_before_and_after(
 ) -> List<(Settings, Settings)> {
   stream = any_stream(size)
   target = Target { ..terminal.target(), has_links: true }
-  before = draw(as_sent_to(target, stream)).characters().filter(cell => cell.byte > ' ')
+  before = draw(stream).characters().filter(cell => cell.byte > ' ')
   output = rewrite(stream, target, Options { standalone_lines })
   after = draw(output).characters().filter(cell => cell.byte > ' ')
   List.filled_by(before.size, index => (before[index].settings, after[index].settings))
