@@ -1,7 +1,6 @@
 # Notes
 
 ## Open questions
-- **Should a repeat be written out for a target without other codes?** It's dropped, so ncurses's `1000000000`, which it may send as `10` and a repeat, comes out as `10`. Writing it out would keep the text, but would need a limit, since eight bytes can ask for 65,535 characters.
 - **Should a link's address follow each of its lines, even where lines don't stand alone?** Taken as yes. So a long address on many lines multiplies the output: 40 KB of hostile input gives 200 MB. The alternative is once, at the link's end.
 - **Should a link that's over `max_code_size` end the one before it?** It's dropped like any code, so if that one wasn't closed, the new link's text gets the old address.
 - **Should colors 0 to 7 keep their long forms?** They're shortened, so bold `38;5;0` on `48;5;8` becomes `1;30;100`. A terminal that brightens bold text only for the short forms would then hide it.
@@ -19,6 +18,7 @@
 4. My terminal is never sent a color, an attribute or a link that it lacks, and a style that it has in full looks as it was written.
 5. A style code is written only when the next visible character needs it, or may on some terminals, or a line must reset.
 6. If I ask for lines that stand alone, each looks right by itself, and leaves no style or link open.
+7. On a target without other codes, a repeat gives just what its characters would have.
 
 ## Other rules
 - A space gets a style code only for a background, or where it has or would have inverse or a line under, through or over it. With one of those it gets its whole style.
@@ -36,5 +36,7 @@
 - A terminal reset ends the link, and forgets the style that was saved with the cursor, but not the one that was saved for the alternate screen.
 - `ESC k` opens a title, as it does in screen and tmux, though other terminals would print its words.
 - Only codes that begin with ESC are read. Their 8-bit forms count as text, and don't end a title.
-- Dropped cursor moves and repeats aren't replaced by spaces or characters.
-- A repeat is dropped if its line has no character yet, or if an address was the last text written. A link's text that has a repeat never counts as being its address.
+- Dropped cursor moves aren't replaced by spaces.
+- A repeat is dropped if its line has no character yet, or if an address was the last text written.
+- A repeat that's written out draws the line's last code point, not counting controls. The count is the code's first number, where none or 0 means 1. The repeat is dropped if that character isn't valid UTF-8, as when a code or a control comes between its bytes.
+- Where a repeat is passed on as a code, a link's text that has one never counts as being its address.

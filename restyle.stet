@@ -13,6 +13,7 @@ import ./src/grammar {
 import ./src/links { Link, Links, is_clean }
 import ./src/palette
 import ./src/pen { Pen }
+import ./src/repeats { LastCharacter, no_character }
 import ./src/rgb
 import ./src/scanner { Scanner, has_no_inner_controls, is_control }
 import ./src/target as targets
@@ -44,8 +45,8 @@ pub unique type Restyler {
   pen: Pen,
   links: Links,
 
-  // The last byte of what a repeat would draw, if that's the input's and on this line.
-  repeatable: u8? = none,
+  // What a repeat would draw, if that's the input's and on this line.
+  repeatable: LastCharacter = no_character,
 }
   claim @scanner.is_sound()
 
@@ -136,7 +137,7 @@ inline fn Restyler.step(edit self, byte: u8, edit out: List<u8>) {
 
   match @scanner.step(byte) {
     :literal => @write_literal(byte, edit out)
-    :consumed => {}
+    :consumed => @repeatable = @repeatable.closed()
     :end_of_code => {
       (preparation, is_sent) = @follow_code()
       proof reads_in_parts(:text, out, preparation)
@@ -153,11 +154,14 @@ inline fn Restyler.write_literal(edit self, byte: u8, edit out: List<u8>) {
   }
 
   if not is_control(byte) {
+    @repeatable = @repeatable.after(byte)
     @prepare_for_visible(byte, edit out)
   } else if is_line_end(byte) {
     ending = @end_line()
     proof reads_in_parts(:text, out, ending)
     out.append(ending)
+  } else {
+    @repeatable = @repeatable.closed()
   }
 
   out.push(byte)
@@ -166,7 +170,15 @@ inline fn Restyler.write_literal(edit self, byte: u8, edit out: List<u8>) {
 inline fn Restyler.prepare_for_visible(edit self, byte: u8, edit out: List<u8>) {
   @links.prepare_for(byte, edit out)
   @pen.prepare_for(byte, edit out)
-  @repeatable = byte
+}
+
+// Writes the characters that a repeat would draw.
+fn Restyler.spell_out_repeat(edit self, count: Size, edit out: List<u8>) {
+  character = @repeatable.decoded() else return
+  for byte in "{character}".repeat(count).bytes {
+    @prepare_for_visible(byte, edit out)
+    out.push(byte)
+  }
 }
 
 // Returns what has to come before a line's end.
@@ -176,7 +188,7 @@ fn Restyler.end_line(edit self) -> List<u8> {
   claim gains([], result, (old @links).owed_text())
 
   var out = List<u8>()
-  @repeatable = none
+  @repeatable = no_character
   @links.end_label(edit @pen, edit out)
   if @standalone_lines { @leave_plain(edit out) } else { @pen.prepare_for_line_end(edit out) }
   out
@@ -202,7 +214,9 @@ fn Restyler.follow_code(edit self) -> (List<u8>, Bool) {
     :style(parameters) => @pen.apply(parameters)
     :link(link) => @switch_link(link, edit out)
     :style_stack => {}  // There would be no knowing whether the target had obeyed it.
-    :other(:repeats) if @repeatable is none => {}  // It could repeat an address or a prefix.
+    :other(:repeats(count)) if not @pen.target.has_other_codes => @spell_out_repeat(count, edit out)
+    // It could repeat an address or a prefix.
+    :other(:repeats(_)) if @repeatable.last_byte() is none => {}
     :other(effect) => {
       // A reset ends a link, whose address has to come before the line is left plain for it.
       if effect is :resets(_) { @switch_link(none, edit out) }
@@ -219,7 +233,7 @@ fn Restyler.switch_link(edit self, take link: Link?, edit out: List<u8>) {
   proved require is_clean(link)
 
   if link == @links.current { return }
-  if @links.owes_address() { @repeatable = none }
+  if @links.owes_address() { @repeatable = no_character }
   @links.switch_to(link, edit @pen, edit out)
 }
 
@@ -230,7 +244,7 @@ fn Restyler.prepare_for_effect(edit self, effect: Effect, edit out: List<u8>) {
     :nothing | :switches_screens(false) => {}
     :erases | :switches_screens(true) => @pen.prepare_for_erase(edit out)
     :fills(is_space) => @pen.prepare_for(if is_space { ' ' } else { '#' }, edit out)
-    :repeats => if @repeatable is some(byte) {
+    :repeats(_) => if @repeatable.last_byte() is some(byte) {
       @links.prepare_for_repeat(byte, edit out)
       @pen.prepare_for(byte, edit out)
     }
@@ -249,7 +263,7 @@ fn Restyler.prepare_for_effect(edit self, effect: Effect, edit out: List<u8>) {
 
 fn Restyler.follow_effect(edit self, effect: Effect) {
   match effect {
-    :nothing | :erases | :fills(_) | :repeats => {}
+    :nothing | :erases | :fills(_) | :repeats(_) => {}
     :saves(kind) => @pen.save(kind)
     :restores(kind) => @pen.restore(kind)
     :switches_screens(_) => @pen.switch_screens()

@@ -1,6 +1,7 @@
 // What a whole escape code means for the style of the text around it.
 
 import ./links { Link, is_clean }
+import ./repeats
 import ./scanner { has_no_inner_controls }
 
 pub type Meaning =
@@ -14,7 +15,7 @@ pub type Effect =
   | nothing
   | erases                 // fills cells with the current background
   | fills(is_space: Bool)  // fills a rectangle with a character, in the current style
-  | repeats                // draws the last character again, in the current style
+  | repeats(count: Size)   // draws the last character again, in the current style
   | saves(SaveKind)
   | restores(SaveKind)
   | switches_screens(erases: Bool)  // without saving or restoring
@@ -53,7 +54,7 @@ fn sequence_meaning(sequence: [u8]) -> Meaning {
     [' ', '@' | 'A'] | ['\'', '}' | '~'] => :other(:erases)  // These shift columns.
     ['$', 'z' | '{'] => :other(:erases)
     ['$', 'x'] => :other(:fills(is_space: parameters.starts_with("32;")))
-    ['b'] => :other(:repeats)
+    ['b'] => :other(:repeats(repeats.count(parameters)))
     ['s'] if parameters.is_empty() => :other(:saves(:sco))
     ['u'] if parameters.is_empty() => :other(:restores(:sco))
     ['!', 'p'] => :other(:resets(is_soft: true))
