@@ -1,4 +1,4 @@
-import restyle { Target, rewrite }
+import restyle { Options, Target, rewrite }
 import ./lines { standalone }
 import ./targets { full }
 
@@ -54,4 +54,18 @@ test "a terminal with links gets them, joined where they touch" {
 
 test "a line that stands alone opens and closes its own link" {
   expect standalone("{open("x:a")}a\nb{close}") == "{open("x:a")}a{close}\n{open("x:a")}b{close}"
+}
+
+test "a link's code that's over the limit ends the link before it" {
+  options = Options { max_code_size: 30 }
+  text = "{open("x:a")}one{open("x:{"b".repeat(40)}")} two{close}"
+  expect rewrite(text, Target(:plain), options) == "one (x:a) two"
+  expect rewrite(text, full(), options) == "{open("x:a")}one{close} two"
+}
+
+test "no other code that's dropped ends a link" {
+  long = "b".repeat(40)
+  dropped = each("\x1b]0;{long}\x07", "\x1b]88;;{long}\x07", "\x1b]8;;x:{long}\x18")
+  expect rewrite("{open("x:a")}one{dropped} two", Target(:plain), Options { max_code_size: 30 })
+    == "one two (x:a)"
 }
