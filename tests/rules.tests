@@ -134,6 +134,34 @@ test "each address comes once, straight after its text, and nothing else is adde
     == meant_look(draw(with_links_spelled_out(stream)), standalone_lines)
 }
 
+// The codes in a generated stream have from 2 bytes to some 40.
+type CodeLimit = Size where it <= 20
+
+// Returns the stream without the codes that are over the limit, though a link's still closes one.
+fn within_limit(stream: Str, limit: CodeLimit) -> Text {
+  tokens(stream)
+    .map(token => if token[0] != 0x1b or token.size <= limit {
+      "{token}"
+    } else if link_in(token) is none {
+      ""
+    } else {
+      "\x1b]8;;\x07"
+    })
+    .join("")
+}
+
+test "text never gets another link or its address, whatever the limit on codes" (
+  size: u8,
+  max_code_size: CodeLimit,
+  standalone_lines: Bool,
+) {
+  (stream, options) = (any_stream(size), Options { standalone_lines, max_code_size })
+  meant = within_limit(stream, max_code_size)
+  expect draw(rewrite(stream, full(), options)).seen() == meant_look(draw(meant), standalone_lines)
+  expect rewrite(stream, Target(:plain), options).bytes
+    == draw(with_links_spelled_out(meant)).text()
+}
+
 fn rewrite_in_chunks(stream: Str, longest: Size, target: Target, options: Options) -> List<u8> {
   var restyler = Restyler(target, options), output = List<u8>(), at = 0
   while at < stream.size {
