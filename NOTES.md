@@ -2,7 +2,6 @@
 
 ## Open questions
 - **Should a link's address follow each of its lines, even where lines don't stand alone?** Taken as yes. So a long address on many lines multiplies the output: 40 KB of hostile input gives 200 MB. The alternative is once, at the link's end.
-- **Should a link that's over `max_code_size` end the one before it?** It's dropped like any code, so if that one wasn't closed, the new link's text gets the old address.
 - **Should colors 0 to 7 keep their long forms?** They're shortened, so bold `38;5;0` on `48;5;8` becomes `1;30;100`. A terminal that brightens bold text only for the short forms would then hide it.
 - **Should an underline's color stand out from the background?** Taken as no, so a dark gray one can become black on black.
 - **Should codes that break ECMA-48's grammar be read?** Only screen's title is. A picture that's wrapped for tmux (`ESC P tmux;`) is lost, and the Linux console's `ESC ] R` takes in the text up to the next escape, as it does in tmux.
@@ -19,6 +18,7 @@
 5. A style code is written only when the next visible character needs it, or may on some terminals, or a line must reset.
 6. If I ask for lines that stand alone, each looks right by itself, and leaves no style or link open.
 7. On a target without other codes, a repeat gives just what its characters would have.
+8. Text never gets the link or the address of a link that it isn't in.
 
 ## Other rules
 - A space gets a style code only for a background, or where it has or would have inverse or a line under, through or over it. With one of those it gets its whole style.
@@ -30,6 +30,7 @@
 - A link's address follows its text on each line that has some, in the style that's set there. Its spaces and non-ASCII bytes are percent-encoded. A link whose text is empty or only spaces gets no address.
 - Style parameters that are unknown or out of range, such as fonts, are dropped, as is xterm's style stack. Rapid blink becomes blink.
 - A code that's broken off, unfinished or over `max_code_size` is dropped. As on a terminal, a title or a picture that never ends takes in the text up to the next escape. Controls inside one are dropped.
+- A link's code that's finished but over `max_code_size` ends the open link, and its own text has none.
 - A code that fills a rectangle with a character gets the style that the character would, but no link.
 - Switching to the alternate screen counts as an erase, since xterm clears it. In a line that stands alone, it's cleared with the default background.
 - The terminal is trusted to obey the VT100's save, restore and reset (`ESC 7`, `ESC 8` and `ESC c`), but no others. After another kind that may have changed its style, or a restore that may not match the latest save, the next character gets its whole style afresh.

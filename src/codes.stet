@@ -29,13 +29,14 @@ pub type SaveKind =
   | screen  // mode 1049
 
 const parameter_bytes = ascii_set("0123456789:;")
+const link_start = "\x1b]8;"
 
 pub fn meaning(code: [u8]) -> Meaning {
   claim if has_no_inner_controls(code) and result is :link(link) { is_clean(link) }
 
   if code.strip_prefix("\x1b[?") is some(rest) { return :other(private_effect(rest)) }
   if code.strip_prefix("\x1b[") is some(rest) { return sequence_meaning(rest) }
-  if code.strip_prefix("\x1b]8;") is some(rest) { return :link(read_link(rest)) }
+  if code.strip_prefix(link_start) is some(rest) { return :link(read_link(rest)) }
   match code {
     [_, '7'] => :other(:saves(:vt100))
     [_, '8'] => :other(:restores(:vt100))
@@ -44,6 +45,8 @@ pub fn meaning(code: [u8]) -> Meaning {
     else => :other(:nothing)
   }
 }
+
+pub fn is_link(start_of_code: [u8]) -> Bool { start_of_code.starts_with(link_start) }
 
 fn sequence_meaning(sequence: [u8]) -> Meaning {
   (parameters, command) = split_parameters(sequence)

@@ -21,14 +21,15 @@ type State =
   | string_ending  // after ESC in a string
 
 // What a byte turned out to be. A literal is part of a character, or a control such as a tab.
-pub type Event = literal | consumed | end_of_code
+// A long code is one that's over the limit.
+pub type Event = literal | consumed | end_of_code | end_of_long_code
 
 pub type Scanner {
   max_code_size: Size,
   state: State = :text,
   opener: u8 = 0,  // the byte after the code's ESC
   is_too_long: Bool = false,
-  pub readonly code: List<u8> = [],  // the whole code, after :end_of_code
+  pub readonly code: List<u8> = [],  // a code that has ended, or a long one's start
 }
   claim @code.size <= @max_code_size
 
@@ -134,7 +135,7 @@ fn Scanner.continue_with(edit self, byte: u8, state: State) -> Event {
 fn Scanner.end_with(edit self, byte: u8) -> Event {
   @keep(byte)
   @state = :text
-  if @is_too_long { :consumed } else { :end_of_code }
+  if @is_too_long { :end_of_long_code } else { :end_of_code }
 }
 
 fn Scanner.keep(edit self, byte: u8) {

@@ -4,7 +4,7 @@ fn scanned(input: Str, max_code_size: Size = 100) -> Text {
   for byte in input.bytes {
     match scanner.step(byte) {
       :literal => out.push(byte)
-      :consumed => {}
+      :consumed | :end_of_long_code => {}
       :end_of_code => out.extend(concat(["<", scanner.code.replace("\x1b", "^"), ">"]))
     }
   }
