@@ -32,8 +32,26 @@ test "a link with no text leaves nothing" {
   expect spelled(text) == "ab" and rewrite(text, full()) == "ab"
 }
 
-test "each line of a link's text gets the address" {
-  expect spelled("{open("x:a")}one\r\n\ntwo\n  {close}") == "one (x:a)\r\n\ntwo (x:a)\n  "
+test "only the first line of a link's text gets the address" {
+  expect spelled("{open("x:a")}\n  \none\ntwo{close} {open("x:a")}3{close}")
+    == "\n  \none (x:a)\ntwo 3 (x:a)"
+  expect spelled("{open("x:a")}one\r\n{open("x:a")}two") == "one (x:a)\r\ntwo"
+}
+
+test "a link whose first line is its address gets none" {
+  expect spelled("{open("x:a")}x:a\nmore") == "x:a\nmore"
+}
+
+test "a repeat on a link's later line is kept, and brings no address" {
+  text = "{open("x:a")}a\nb\x1b[2b{close}\x1b[b"
+  expect spelled(text) == "a (x:a)\nbbbb"
+  expect rewrite(text, Target(:ansi16)) == "a (x:a)\nb\x1b[2b\x1b[b"
+}
+
+test "each line of a link's text that stands alone gets the address" {
+  expect standalone("{open("x:a")}one\ntwo{close}", Target(:plain)) == "one (x:a)\ntwo (x:a)"
+  expect standalone("{open("x:a")}one\r\n\ntwo\n  {close}", Target(:plain))
+    == "one (x:a)\r\n\ntwo (x:a)\n  "
 }
 
 test "an address has the style that's set where the link ends" {
