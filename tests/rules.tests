@@ -93,12 +93,14 @@ test "text keeps its order, and never gets its background's color" (
 }
 
 // Returns the stream as its author would have written it for a terminal without links.
-fn with_links_spelled_out(stream: Str) -> Text {
-  var spelled = "", link = "", label = "", repeatable = ""
+fn with_links_spelled_out(stream: Str, standalone_lines: Bool) -> Text {
+  var spelled = "", link = "", label = "", repeatable = "", had_text = false
   for token in tokens(stream) + [""] {
     next_link = if resets.has(token) { "" } else { link_in(token) else link }
     if next_link != link or line_ends.has(token) or token == "" {
-      address = address_after(replace(edit label, ""), link)
+      address = if had_text and not standalone_lines { "" } else { address_after(label, link) }
+      had_text = next_link == link and (had_text or not label.is_blank())
+      label = ""
       spelled.add(address)
       if address != "" or line_ends.has(token) { repeatable = "" }
     }
@@ -125,13 +127,26 @@ test "each address comes once, straight after its text, and nothing else is adde
   standalone_lines: Bool,
 ) {
   (stream, options) = (any_stream(size), Options { standalone_lines })
+  spelled = with_links_spelled_out(stream, standalone_lines)
   for target in [Target(:plain), Target { ..terminal.target(), has_links: false }] {
-    expect draw(rewrite(stream, target, options)).text()
-      == draw(with_links_spelled_out(stream)).text()
+    expect draw(rewrite(stream, target, options)).text() == draw(spelled).text()
   }
 
   expect draw(rewrite(stream, Target { ..full(), has_links: false }, options)).seen()
-    == meant_look(draw(with_links_spelled_out(stream)), standalone_lines)
+    == meant_look(draw(spelled), standalone_lines)
+}
+
+test "where lines don't stand alone, no more addresses come out than went in" (
+  size: u8,
+  terminal: Terminal,
+) {
+  stream = "\x1b]8;;x:c\x07{any_stream(size)}"
+  output = rewrite(stream, Target { ..terminal.target(), has_links: false })
+  links = tokens(stream).filter_map(token => link_in(token))
+  for address in ["a", "abc", "ax", "x:b", "x:c"] {
+    openings = links.count(link => link.ends_with(";{address}"))
+    expect output.count("({address})") <= openings
+  }
 }
 
 // The codes in a generated stream have from 2 bytes to some 40.
@@ -159,7 +174,7 @@ test "text never gets another link or its address, whatever the limit on codes" 
   meant = within_limit(stream, max_code_size)
   expect draw(rewrite(stream, full(), options)).seen() == meant_look(draw(meant), standalone_lines)
   expect rewrite(stream, Target(:plain), options).bytes
-    == draw(with_links_spelled_out(meant)).text()
+    == draw(with_links_spelled_out(meant, standalone_lines)).text()
 }
 
 fn rewrite_in_chunks(stream: Str, longest: Size, target: Target, options: Options) -> List<u8> {
@@ -388,13 +403,26 @@ test "each style code is needed by what comes straight after it" (size: u8, term
   }
 }
 
+// Returns the stream with a link of its own for each line, which so gets its own address.
+fn with_links_reopened(stream: Str) -> Text {
+  var reopened = "", link = ""
+  for token in tokens(stream) {
+    link = if resets.has(token) { "" } else { link_in(token) else link }
+    reopened.add(token)
+    if line_ends.has(token) and link != "" { reopened.add("\x1b]8;;\x07\x1b]8;{link}\x07") }
+  }
+
+  reopened
+}
+
 test "a line that stands alone looks as it did among the others" (size: u8, terminal: Terminal) {
   stream = any_stream(size)
   output = rewrite(stream, terminal.target(), Options { standalone_lines: true })
   screens = output.split_in(ascii_set("\n\x0b\x0c\r")).map(line => draw(line))
   expect screens.all(screen => screen.is_plain())
 
-  flowing = meant_look(draw(rewrite(stream, terminal.target())), standalone_lines: true)
+  together = rewrite(with_links_reopened(stream), terminal.target())
+  flowing = meant_look(draw(together), standalone_lines: true)
   expect screens.flat_map(screen => screen.seen())
     == flowing.filter(cell => cell.byte is not '\n'..='\r')
 }
