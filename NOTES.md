@@ -1,7 +1,6 @@
 # Notes
 
 ## Open questions
-- **Should a link's address follow each of its lines, even where lines don't stand alone?** Taken as yes. So a long address on many lines multiplies the output: 40 KB of hostile input gives 200 MB. The alternative is once, at the link's end.
 - **Should colors 0 to 7 keep their long forms?** They're shortened, so bold `38;5;0` on `48;5;8` becomes `1;30;100`. A terminal that brightens bold text only for the short forms would then hide it.
 - **Should an underline's color stand out from the background?** Taken as no, so a dark gray one can become black on black.
 - **Should codes that break ECMA-48's grammar be read?** Only screen's title is. A picture that's wrapped for tmux (`ESC P tmux;`) is lost, and the Linux console's `ESC ] R` takes in the text up to the next escape, as it does in tmux.
@@ -27,7 +26,8 @@
 - Text whose color the target has may still be recolored, if its background's substitute would hide it. If no color can be read there, both become the defaults.
 - Text that was given its background's very code stays hidden, unless the target has no colors.
 - A carriage return, a vertical tab and a form feed end a line, as a line feed does.
-- A link's address follows its text on each line that has some, in the style that's set there. Its spaces and non-ASCII bytes are percent-encoded. A link whose text is empty or only spaces gets no address.
+- A link's address follows its text on the first line that has some, or on each such line if lines stand alone, unless that line's text is the address. A link that's closed and opened again is a new link.
+- An address is in the style that's set where it's written. Its spaces and non-ASCII bytes are percent-encoded. A link whose text is empty or only spaces gets no address.
 - Style parameters that are unknown or out of range, such as fonts, are dropped, as is xterm's style stack. Rapid blink becomes blink.
 - A code that's broken off, unfinished or over `max_code_size` is dropped. As on a terminal, a title or a picture that never ends takes in the text up to the next escape. Controls inside one are dropped.
 - A link's code that's finished but over `max_code_size` ends the open link, and its own text has none.

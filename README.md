@@ -60,7 +60,7 @@ There are ready-made palettes too (`Palette.no_color()`, `ansi8()`, `ansi16()`, 
 | Links | `text (address)`, unless the text is the address |
 | Other codes (`has_other_codes: false`) | The characters that a repeat code draws, and nothing for the rest. Otherwise cursor moves, titles and pictures pass through |
 
-For input that you don't trust, turn `has_other_codes` off, and set `Options.max_code_size`, since a code is held in memory until it ends. That also limits a link's address, which is written again for each line of its text. Even then this isn't a sanitizer: controls such as backspace, carriage return and U+009B, which some terminals take for `ESC [`, pass through.
+For input that you don't trust, turn `has_other_codes` off, and set `Options.max_code_size`, since a code is held in memory until it ends. That also limits a link's address, which is written again for each line of its text that stands alone. Even then this isn't a sanitizer: controls such as backspace, carriage return and U+009B, which some terminals take for `ESC [`, pass through.
 
 ## What's proved
 These hold for any bytes, even a damaged stream, and for every target and option. They're about what `feed_bytes` and `finish` return, and proved.stet states them.

@@ -194,7 +194,7 @@ fn Restyler.end_line(edit self) -> List<u8> {
 
   var out = List<u8>()
   @repeatable = no_character
-  @links.end_label(edit @pen, edit out)
+  @links.end_line(@standalone_lines, edit @pen, edit out)
   if @standalone_lines { @leave_plain(edit out) } else { @pen.prepare_for_line_end(edit out) }
   out
 }

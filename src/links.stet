@@ -28,7 +28,11 @@ pub type Links {
   claim if @is_supported { @label == :empty } else { @shown is none }
 
 // How a link's text so far compares with its address. The text isn't kept, as it may be any size.
-type Label = empty | start_of_address(size: Size) | different
+type Label =
+  | empty
+  | start_of_address(size: Size)
+  | different
+  | settled  // An earlier line has shown the address.
 
 const printable = ascii_set_where(byte => byte is '!'..='~')
 
@@ -66,12 +70,18 @@ pub spec fn Links.pending_code(self) -> [u8] {
 // that has them can't be taken for its address.
 pub fn Links.prepare_for_repeat(edit self, byte: u8, edit out: List<u8>) {
   @prepare_for(byte, edit out)
-  if @label != :empty { @label = :different }
+  if @label is :start_of_address(_) { @label = :different }
 }
 
-// Whether the open link has text so far that isn't just its address.
+// Whether the open link has text so far that isn't just its address, and none on a line that has
+// already shown it.
 pub fn Links.owes_address(self) -> Bool {
-  @current is some(link) and @label != :empty and @label != :start_of_address(link.address.size)
+  link = @current else return false
+  match @label {
+    :empty | :settled => false
+    :start_of_address(size) => size != link.address.size
+    :different => true
+  }
 }
 
 pub spec fn Links.owed_text(self) -> [u8] {
@@ -105,6 +115,13 @@ pub fn Links.end_label(edit self, edit pen: Pen, edit out: List<u8>) {
   out.extend(address)
 }
 
+// Like `end_label`, at a line's end. Only a line that stands alone needs the address again.
+pub fn Links.end_line(edit self, standalone_lines: Bool, edit pen: Pen, edit out: List<u8>) {
+  had_text = @label != :empty
+  @end_label(edit pen, edit out)
+  if had_text and not standalone_lines { @label = :settled }
+}
+
 // Leaves the terminal with no link open. The link comes back with the next character in it.
 pub fn Links.suspend(edit self, edit out: List<u8>) {
   claim @is_suspended() and gains(old out, out, [])
@@ -135,7 +152,7 @@ fn Label.after(self, byte: u8, address: [u8]) -> Label {
     :empty if byte == ' ' => return :empty  // Indentation isn't part of the label.
     :empty => 0
     :start_of_address(matched) => matched
-    :different => return :different
+    :different | :settled => return self
   }
 
   if address.get(size) == byte { :start_of_address(size + 1) } else { :different }
