@@ -1,0 +1,64 @@
+// Some terminals draw bold text in colors 0 to 7 as its bright twin, 8 to 15, but only if the color
+// was set in its short form.
+
+import restyle { Attributes, Palette, Rgb, Target, rewrite }
+
+fn without_inverse(palette: Palette) -> Target {
+  Target { palette, attributes: Attributes { bold: true } }
+}
+
+test "with 256 colors, bold text on its bright twin keeps its long form" {
+  target = Target(each(:ansi256, :true_color))
+  text = each("\x1b[1;38;5;0;48;5;8ma", "\x1b[100m\x1b[38:5:0m\x1b[1ma")
+  expect rewrite(text, target) == "\x1b[1;38;5;0;100ma\x1b[0m"
+  expect rewrite("\x1b[1;7;38;5;7;107ma", target) == "\x1b[1;7;38;5;7;107ma\x1b[0m"
+}
+
+// White has a contrast of 3.2 to 1 on this gray, and on this red.
+test "with fewer, it gets a color that can be read" {
+  expect rewrite("\x1b[1;38;5;0;48;5;8ma", Target(:ansi16)) == "\x1b[1;37;100ma\x1b[0m"
+  expect rewrite("\x1b[1;38;5;1;48;5;9ma", Target(:ansi16)) == "\x1b[1;37;101ma\x1b[0m"
+}
+
+test "a swap for inverse doesn't put bold text on its bright twin in a short form" {
+  text = "\x1b[1;7;90;40ma"
+  expect rewrite(text, without_inverse(Palette.ansi16())) == "\x1b[1;37;100ma\x1b[0m"
+  expect rewrite(text, without_inverse(Palette.ansi256())) == "\x1b[1;38;5;0;100ma\x1b[0m"
+}
+
+test "a short form that the input asked for is kept" {
+  text = each("\x1b[1;30;100ma", "\x1b[1;30;48;5;8ma", "\x1b[1;38;5;0;100;30ma")
+  expect rewrite(text, Target(each(:ansi16, :ansi256))) == "\x1b[1;30;100ma\x1b[0m"
+}
+
+test "everywhere else, a long form is shortened" {
+  target = Target(each(:ansi16, :ansi256))
+  expect rewrite("\x1b[38;5;0;48;5;8ma", target) == "\x1b[30;100ma\x1b[0m"
+  expect rewrite("\x1b[1;38;5;0;48;5;7ma", target) == "\x1b[1;30;47ma\x1b[0m"
+  expect rewrite("\x1b[1;38;5;0;48;5;8ma", Target { ..target, attributes: Attributes {} })
+    == "\x1b[30;100ma\x1b[0m"
+  expect rewrite("\x1b[1;30ma\x1b[38;5;0mb", target) == "\x1b[1;30mab\x1b[0m"
+}
+
+test "the form changes along with the weight or the background" {
+  expect rewrite("\x1b[38;5;0;100ma\x1b[1mb\x1b[47mc\x1b[100md\x1b[30me", Target(:ansi256))
+    == "\x1b[30;100ma\x1b[1;38;5;0mb\x1b[30;47mc\x1b[38;5;0;100md\x1b[30me\x1b[0m"
+}
+
+test "the input's form is saved and restored with its style" {
+  target = Target { ..Target(:ansi256), has_other_codes: false }
+  expect rewrite("\x1b[1;38;5;0;100m\x1b7\x1b[30m\x1b8a", target) == "\x1b[1;38;5;0;100ma\x1b[0m"
+}
+
+test "true color stands in for the long form on a smaller palette" {
+  numbered = List.filled_by(16, number => Rgb(0x111111 * number))
+  palette = Palette(numbered, Rgb(0xffffff), Rgb(0), has_true_color: true)
+  expect rewrite("\x1b[1;38;5;1;101ma", without_inverse(palette))
+    == "\x1b[1;38;2;17;17;17;101ma\x1b[0m"
+}
+
+test "if no other color can be read on the twin, both become the defaults" {
+  numbered = [Rgb(0)] + List.filled(8, Rgb(0x808080))
+  palette = Palette(numbered, Rgb(0xffffff), Rgb(0))
+  expect rewrite("\x1b[1;38;5;0;100ma", without_inverse(palette)) == "\x1b[1ma\x1b[0m"
+}
