@@ -3,8 +3,8 @@
 import restyle { Attributes, Options, Restyler, Target, rewrite }
 import sim
 import ./screen {
-  Cell, Quirks, Screen, Settings, bare_switches, draw, erases, fills, is_style_code, line_ends,
-  link_in, repeat_code, resets, restores, state_codes, tokens,
+  Cell, Quirks, Screen, Settings, bare_switches, draw, erases, fills, is_bold_on_twin,
+  is_style_code, line_ends, link_in, repeat_code, resets, restores, state_codes, tokens,
 }
 import ./targets { full }
 import ./terminals { OwnPalette, Terminal }
@@ -17,15 +17,26 @@ const inert_codes: List<Text> = [
 
 fn any_parameter() -> Text {
   layer = sim.one_of([38, 48, 58])
-  match Sim.below(7) {
+  match Sim.below(8) {
     0 => "0"
     1 => "{sim.one_of([1, 2, 3, 4, 5, 7, 8, 9, 53])}"
     2 => "{sim.one_of([22, 23, 24, 25, 27, 28, 29, 39, 49, 55, 59])}"
     3 => "{sim.one_of([30, 40, 90, 100]) + Sim.below(8)}"
     4 => "{layer};5;{Sim.below(256)}"
     5 => "{layer};2;{sim.one_of([0, 200, 210])};{sim.one_of([0, 1, 210])};{sim.one_of([0, 210])}"
-    else => "4:{2 + Sim.below(4)}"
+    6 => "4:{2 + Sim.below(4)}"
+    else => any_twins()
   }
+}
+
+// One of colors 0 to 7 and its bright twin, in either form and on either side.
+fn any_twins() -> Text {
+  dark = Sim.below(8)
+  bright = dark + 8
+  start = sim.one_of(["", "1;", "1;", "1;7;"])
+  text = sim.one_of(["3{dark}", "38;5;{dark}", "38;5;{dark}", "9{dark}"])
+  background = sim.one_of(["10{dark}", "48;5;{bright}", "4{dark}"])
+  "{start}{text};{background}"
 }
 
 // Some of these addresses can be spelled by the text, in whole or in part.
@@ -263,8 +274,22 @@ test "a terminal shows each attribute and pair of colors that it has as it was w
 
     layers = ["text", "background"]
     is_swapped = written.has("inverse") and not has.inverse
-    if not is_swapped and layers.all(layer => terminal.keeps_color(written.get(layer))) {
+    needs_long_form = has.bold and is_bold_on_twin(written) and not written.has("lost_in_bold")
+    if is_swapped or (needs_long_form and terminal.color_count() < 256) { continue }
+    if layers.all(layer => terminal.keeps_color(written.get(layer))) {
       expect layers.all(layer => shown.get(layer) == written.get(layer))
+    }
+  }
+}
+
+test "bold text never gets a short form on its bright twin, unless it was written so" (
+  size: u8,
+  terminal: Terminal,
+  standalone_lines: Bool,
+) {
+  for (written, shown) in letters_before_and_after(size, terminal, standalone_lines) {
+    if shown.has("lost_in_bold") {
+      expect written.has("lost_in_bold") and shown.get("text") == written.get("text")
     }
   }
 }

@@ -1,7 +1,9 @@
 // A slow model of a terminal, written from ECMA-48 and xterm's manual. It shares nothing with the
 // package, and only reads codes that are well formed.
 
-// Each setting that's on, such as "bold" => "on" or "text" => "5;208".
+// Each setting that's on, such as "bold" => "on" or "text" => "5;208". A screen also has
+// "short_form" if its text color was set by 30 to 37, and a cell has "lost_in_bold" if that hides
+// it.
 pub type Settings = Map<Text, Text>
 
 // A character, a line end, an erase (K), the clearing of the alternate screen (J) or a fill with
@@ -151,7 +153,19 @@ pub fn Screen.seen(self) -> List<Cell> {
   })
 }
 
-fn Screen.put(edit self, byte: u8) { @cells.push(Cell { byte, settings: @settings, link: @link }) }
+fn Screen.put(edit self, byte: u8) {
+  var settings = copy @settings
+  is_short = settings.swap_remove("short_form") is not none
+  if is_short and is_bold_on_twin(settings) { settings["lost_in_bold"] = "on" }
+  @cells.push(Cell { byte, settings, link: @link })
+}
+
+// Whether text is bold in one of colors 0 to 7, on the color that a terminal may brighten that to.
+pub fn is_bold_on_twin(settings: Settings) -> Bool {
+  settings.has("bold") and [0, 1, 2, 3, 4, 5, 6, 7].any(number => {
+    settings.get("text") == "5;{number}" and settings.get("background") == "5;{number + 8}"
+  })
+}
 
 pub fn Screen.obey(edit self, token: Str) {
   if token[0] != 0x1b {
@@ -230,6 +244,8 @@ fn Screen.select(edit self, fields: [Str]) -> Int {
     if number == off { _ = @settings.swap_remove(name) }
   }
 
+  if number is 30..=37 { @settings["short_form"] = "on" }
+  if number is 38 | 39 | 90..=97 { _ = @settings.swap_remove("short_form") }
   for (name, base) in color_settings {
     if base < 50 and base <= number < base + 8 { @settings[name] = "5;{number - base}" }
     if base + 60 <= number < base + 68 { @settings[name] = "5;{number - base - 52}" }

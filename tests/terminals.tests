@@ -62,7 +62,7 @@ pub fn Terminal.target(self) -> Target {
   }
 }
 
-fn Terminal.color_count(self) -> Int {
+pub fn Terminal.color_count(self) -> Int {
   match @colors {
     :ready_made(depth, _) => [0, 8, 16, 256, 256][Int(depth)]
     :own(own) => own.size.count
@@ -105,7 +105,7 @@ pub fn Terminal.has(self, name: Str, value: Str) -> Bool {
     "text" | "background" => @has_color(value)
     "underline_color" => @attributes.underline_color and @has_color(value)
     "underline" => @attributes.underline and (value == "on" or @attributes.underline_shapes)
-    "bold" => @attributes.bold
+    "bold" | "lost_in_bold" => @attributes.bold
     "dim" => @attributes.dim
     "italic" => @attributes.italic
     "blink" => @attributes.blink
