@@ -1,7 +1,6 @@
 # Notes
 
 ## Open questions
-- **Should colors 0 to 7 keep their long forms?** They're shortened, so bold `38;5;0` on `48;5;8` becomes `1;30;100`. A terminal that brightens bold text only for the short forms would then hide it.
 - **Should an underline's color stand out from the background?** Taken as no, so a dark gray one can become black on black.
 - **Should codes that break ECMA-48's grammar be read?** Only screen's title is. A picture that's wrapped for tmux (`ESC P tmux;`) is lost, and the Linux console's `ESC ] R` takes in the text up to the next escape, as it does in tmux.
 - **Does an erase count as a visible character?** Codes such as "erase to end of line" paint cells with the current background. Taken as yes, for the background only, since otherwise a color would bleed or a colored bar would vanish.
@@ -18,10 +17,12 @@
 6. If I ask for lines that stand alone, each looks right by itself, and leaves no style or link open.
 7. On a target without other codes, a repeat gives just what its characters would have.
 8. Text never gets the link or the address of a link that it isn't in.
+9. Bold text never gets the short form of a color from 0 to 7 on its bright twin (that number plus 8), unless I wrote it so.
 
 ## Other rules
 - A space gets a style code only for a background, or where it has or would have inverse or a line under, through or over it. With one of those it gets its whole style.
-- Colors 0 to 15 in the input mean the target's own, where it has them, and are always written in their short forms. Higher numbers mean xterm's, unless the target has all 256.
+- Colors 0 to 15 in the input mean the target's own, where it has them, and are written in their short forms, apart from rule 9. Higher numbers mean xterm's, unless the target has all 256.
+- Where rule 9 forbids a short form, a target with all 256 colors gets the long one. Any other doesn't have that style in full, and gets a substitute for the text color: the same color if it has true color, or else the nearest with a contrast of 3 to 1, brightened or not. If there's none, the usual rules for substitutes apply.
 - A palette of 256 never uses its first 16 as substitutes.
 - Text whose color the target has may still be recolored, if its background's substitute would hide it. If no color can be read there, both become the defaults.
 - Text that was given its background's very code stays hidden, unless the target has no colors.

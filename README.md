@@ -54,6 +54,7 @@ There are ready-made palettes too (`Palette.no_color()`, `ansi8()`, `ansi16()`, 
 |-|-|
 | A background color | The nearest one, going mostly by hue |
 | A text color | The nearest one that can be read on the background |
+| The long form (`38;5;0`) of bold text on its bright twin (color 8), where the short form could hide it | Another text color that can be read there |
 | Italics, or a double or curly underline | A plain underline |
 | Inverse | The two colors swapped |
 | Another attribute | The text without it, so concealed text shows |

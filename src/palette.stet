@@ -128,8 +128,10 @@ internal fn Palette.has(self, color: Color) -> Bool {
 // Whether a color in the input means the same on this terminal. Past 15, the input's numbers are
 // xterm's, which a palette of 88 colors, say, uses for others.
 internal fn Palette.keeps(self, color: Color) -> Bool {
-  @has(color) and (color is not :numbered(16..=255) or @numbered.size == 256)
+  @has(color) and (color is not :numbered(16..=255) or @has_all_256())
 }
+
+internal fn Palette.has_all_256(self) -> Bool { @numbered.size == 256 }
 
 // How a color in the input was meant to look, given how the default does.
 internal fn Palette.intended(self, color: Color, default: Rgb) -> Rgb {

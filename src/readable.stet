@@ -53,6 +53,19 @@ pub fn fit_alone(palette: Palette, color: Color) -> Color {
   palette.nearest(palette.intended(color, palette.default_background), _ => true) else :default
 }
 
+// Replaces the text color of a pair that would vanish in bold, for a palette without long forms.
+pub fn recolor_for_bold(palette: Palette, pair: Pair) -> Pair {
+  require palette.has(pair.text) and palette.has(pair.background) and vanishes_in_bold(pair)
+
+  goal = drawn(palette, pair).text
+  if palette.has(:exact(goal)) { return Pair { ..pair, text: :exact(goal) } }
+
+  // Twins often have little contrast, so matching theirs is a last resort.
+  clear = palette.nearest(goal, text => is_clear_in_bold(palette, Pair { ..pair, text }))
+  text = clear else text_on(palette, pair, pair.background) else return defaults
+  Pair { ..pair, text }
+}
+
 // Returns the color most like the source's text that can be read on the new background.
 fn text_on(palette: Palette, source: Pair, background: Color) -> Color? {
   require palette.has(background)
@@ -71,8 +84,19 @@ fn is_readable(palette: Palette, pair: Pair, needed_contrast: Int) -> Bool {
   look.text != look.background and look.contrast() >= needed_contrast and not vanishes_in_bold(pair)
 }
 
+// Whether a pair has enough contrast both if the terminal brightens its text and if it doesn't.
+fn is_clear_in_bold(palette: Palette, pair: Pair) -> Bool {
+  brightened = match pair.text {
+    :numbered(number) if number < 8 and palette.has(:numbered(number + 8)) => :numbered(number + 8)
+    else => pair.text
+  }
+
+  is_readable(palette, pair, enough_contrast)
+    and is_readable(palette, Pair { ..pair, text: brightened }, enough_contrast)
+}
+
 // Many terminals draw bold text in colors 0 to 7 as 8 to 15.
-fn vanishes_in_bold(pair: Pair) -> Bool {
+pub fn vanishes_in_bold(pair: Pair) -> Bool {
   pair.text is :numbered(number) and number < 8 and pair.background == :numbered(number + 8)
 }
 

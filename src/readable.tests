@@ -22,6 +22,24 @@ test "a substitute isn't one that bold would turn into the background" {
   expect fitted.background == :numbered(9) and fitted.text is not :numbered(1 | 9)
 }
 
+test "bold text that's recolored on its twin can be read, brightened or not" {
+  (palette, dark) = (Palette.ansi16(each(:dark, :light)), u8(each(0..8)))
+  recolored = recolor_for_bold(palette, pair(:numbered(dark), :numbered(dark + 8)))
+  expect recolored.background == :numbered(dark + 8)
+
+  :numbered(number) = recolored.text else panic("the text has no number")
+  for text in [number, number | 8] {
+    expect drawn(palette, Pair { ..recolored, text: :numbered(text) }).contrast() >= 300
+  }
+}
+
+test "a twin is kept behind bold text that can only match the contrast that it had" {
+  numbered = [Rgb(0x707070), Rgb(0x606060)] + List.filled(7, Rgb(0x808080))
+  palette = Palette(numbered, Rgb(0xffffff), Rgb(0))
+  expect recolor_for_bold(palette, pair(:numbered(0), :numbered(8)))
+    == pair(:numbered(1), :numbered(8))
+}
+
 test "text that's hidden on purpose stays hidden" {
   spoiler = pair(exact(0x0000e0), exact(0x0000e0))
   expect fit(Palette.ansi16(), spoiler) == pair(:numbered(4), :numbered(4))

@@ -41,6 +41,7 @@ fn read_change(field: [u8], edit following: Fields) -> Change? {
     38 | 48 | 58 => {
       color = try if has_arguments { read_color(edit parts) } else { read_color(edit following) }
       match number {
+        38 if color is :numbered(dark) and dark < 8 => :long_text(dark)
         38 => :text(color)
         48 => :background(color)
         else => :underline_color(color)

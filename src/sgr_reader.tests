@@ -11,7 +11,7 @@ test "parameters apply from left to right" {
 
 test "an empty parameter is a zero" {
   expect apply(bold, each("", ";", "3;", "00")) == plain
-  expect apply(plain, "38;5;") == Style { text: :numbered(0) }
+  expect apply(plain, "38;5;") == Style { text: :numbered(0), has_long_text: true }
 }
 
 test "a color is read in each of its spellings" {

@@ -33,6 +33,7 @@ pub spec fn parameter_for(change: Change) -> [u8] {
     :strikethrough(on) => (if on { "9" } else { "29" }).bytes
     :overline(on) => (if on { "53" } else { "55" }).bytes
     :text(color) => color_parameter(color, 30)
+    :long_text(number) => "38;5;".bytes + signed_decimal(number)
     :background(color) => color_parameter(color, 40)
     :underline_color(:default) => "59".bytes
     :underline_color(:numbered(number)) => "58:5:".bytes + signed_decimal(number)

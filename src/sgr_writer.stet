@@ -60,7 +60,11 @@ fn Route.extend_to(edit self, goal: Style) {
   @add(:conceal(goal.conceal))
   @add(:strikethrough(goal.strikethrough))
   @add(:overline(goal.overline))
-  @add(:text(goal.text))
+  @add(match goal.text {
+    :numbered(number) if goal.has_long_text => :long_text(number)
+    else => :text(goal.text)
+  })
+
   @add(:background(goal.background))
   @add(:underline_color(goal.underline_color))
 }
@@ -98,6 +102,7 @@ fn write_change(edit out: List<u8>, change: Change) {
     :strikethrough(on) => out.extend(if on { "9" } else { "29" })
     :overline(on) => out.extend(if on { "53" } else { "55" })
     :text(color) => write_color(edit out, color, 30)
+    :long_text(number) => out.extend("38;5;{number}")
     :background(color) => write_color(edit out, color, 40)
     :underline_color(:default) => out.extend("59")
     :underline_color(:numbered(number)) => out.extend("58:5:{number}")

@@ -17,8 +17,9 @@ test "a reset is used where it's briefer" { expect code("1;3;4;31", "32") == "\x
 
 test "dim is set again after bold is turned off" { expect code("1;2;31", "2;31") == "\x1b[22;2m" }
 
-test "the first 16 colors take their short forms" {
-  expect code("0", "38;5;7;48;5;8") == "\x1b[37;100m"
+test "the first 16 colors take their short forms, unless the style has long text" {
+  expect code("0", "37;48;5;8") == "\x1b[37;100m"
+  expect code("37", "38;5;7;48;5;7") == "\x1b[38;5;7;47m"
   expect code("0", "38;5;15;48;5;16") == "\x1b[97;48;5;16m"
 }
 

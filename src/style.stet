@@ -5,6 +5,9 @@ import ./rgb { Rgb }
 // A color as a code names it. The default is one color for text, and another for a background.
 pub type Color = default | numbered(u8) | exact(Rgb)
 
+// The colors that have a bright twin, whose number is 8 more.
+pub type DarkColor = u8 where it < 8
+
 // These are in the order of their codes, from 4:0 to 4:5.
 pub type Underline = off | single | double | curly | dotted | dashed
 
@@ -21,7 +24,11 @@ pub data Style {
   conceal: Bool = false,
   strikethrough: Bool = false,
   overline: Bool = false,
-}
+
+  // Whether the text is a dark color that's spelled as in 38;5;0, and not as in 30. Some terminals
+  // brighten bold text only for the short form.
+  has_long_text: Bool = false,
+} where not has_long_text or text is :numbered(0..=7)
 
 pub const plain = Style {}
 
@@ -39,6 +46,7 @@ pub type Change =
   | strikethrough(Bool)
   | overline(Bool)
   | text(Color)
+  | long_text(DarkColor)
   | background(Color)
   | underline_color(Color)
 
@@ -55,7 +63,8 @@ pub fn Style.after(self, change: Change) -> Style {
     :conceal(conceal) => Style { ..self, conceal }
     :strikethrough(strikethrough) => Style { ..self, strikethrough }
     :overline(overline) => Style { ..self, overline }
-    :text(text) => Style { ..self, text }
+    :text(text) => Style { ..self, text, has_long_text: false }
+    :long_text(number) => Style { ..self, text: :numbered(number), has_long_text: true }
     :background(background) => Style { ..self, background }
     :underline_color(underline_color) => Style { ..self, underline_color }
   }

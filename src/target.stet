@@ -122,7 +122,15 @@ internal fn Target.adapt(self, source: Style) -> Style {
   }
 
   has = @attributes
-  pair = readable.fit(@palette, @colors_to_fit(source))
+  fitted = readable.fit(@palette, @colors_to_fit(source))
+  needs_long_text = @would_hide_bold(source, fitted)
+  has_long_text = needs_long_text and @palette.has_all_256()
+  pair = if needs_long_text and not has_long_text {
+    readable.recolor_for_bold(@palette, fitted)
+  } else {
+    fitted
+  }
+
   underline = has.underline_for(source)
   shows_underline_color = has.underline_color and underline != :off
   Style {
@@ -142,7 +150,14 @@ internal fn Target.adapt(self, source: Style) -> Style {
     conceal: source.conceal and has.conceal,
     strikethrough: source.strikethrough and has.strikethrough,
     overline: source.overline and has.overline,
+    has_long_text,
   }
+}
+
+// Whether the short form of this pair's text could hide it, where the input didn't ask for that.
+fn Target.would_hide_bold(self, source: Style, pair: Pair) -> Bool {
+  is_as_asked = pair.text == source.text and not source.has_long_text
+  source.bold and @attributes.bold and readable.vanishes_in_bold(pair) and not is_as_asked
 }
 
 // Where the terminal can't invert, the colors are swapped for it.
