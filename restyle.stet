@@ -113,8 +113,8 @@ pub fn Restyler.finish(take self) -> Text {
 }
 
 inline fn Restyler.step(edit self, byte: u8, edit out: List<u8>) {
-  // What a byte does can't depend on what its chunk has written so far. The helpers for a code and
-  // a line's end aren't given `out`, so that this holds whatever they do.
+  // What a byte does can't depend on what its chunk has written so far. `follow_code` and
+  // `end_line` aren't given `out`, so that this holds whatever they do.
   claim if (old self).stepped(byte) is some(alone) {
     identical(self, alone.0) and out == old out + alone.1
   }
@@ -144,11 +144,6 @@ inline fn Restyler.step(edit self, byte: u8, edit out: List<u8>) {
       out.append(preparation)
       proof reads_in_parts(:text, out, @scanner.code)
       if is_sent { out.extend(@scanner.code) }
-    }
-    :end_of_long_code => {
-      ending = @drop_long_code()
-      proof reads_in_parts(:text, out, ending)
-      out.append(ending)
     }
   }
 }
@@ -206,8 +201,9 @@ fn Restyler.leave_plain(edit self, edit out: List<u8>) {
 
 // Returns what has to come before the code that was just read, and whether the code is passed on.
 fn Restyler.follow_code(edit self) -> (List<u8>, Bool) {
-  proved require has_no_inner_controls(@scanner.code)
+  proved require @scanner.is_too_long or has_no_inner_controls(@scanner.code)
 
+  claim not (result.1 and @scanner.is_too_long)
   claim gains(
     [],
     result.0,
@@ -215,6 +211,12 @@ fn Restyler.follow_code(edit self) -> (List<u8>, Bool) {
   )
 
   var out = List<u8>(), is_sent = false
+  if @scanner.is_too_long {
+    // It's dropped, but a link still ends the open one, which its text would otherwise join.
+    if codes.is_link(@scanner.code) { @switch_link(none, edit out) }
+    return (out, is_sent)
+  }
+
   match codes.meaning(@scanner.code) {
     :style(parameters) => @pen.apply(parameters)
     :link(link) => @switch_link(link, edit out)
@@ -232,20 +234,6 @@ fn Restyler.follow_code(edit self) -> (List<u8>, Bool) {
   }
 
   (out, is_sent)
-}
-
-// A link that's over the limit still ends the open one, which its text would otherwise join.
-// Returns what that writes.
-fn Restyler.drop_long_code(edit self) -> List<u8> {
-  claim gains(
-    [],
-    result,
-    if @links.current == old @links.current { [] } else { (old @links).owed_text() },
-  )
-
-  var out = List<u8>()
-  if codes.is_link(@scanner.code) { @switch_link(none, edit out) }
-  out
 }
 
 fn Restyler.switch_link(edit self, take link: Link?, edit out: List<u8>) {

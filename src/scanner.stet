@@ -21,15 +21,14 @@ type State =
   | string_ending  // after ESC in a string
 
 // What a byte turned out to be. A literal is part of a character, or a control such as a tab.
-// A long code is one that's over the limit.
-pub type Event = literal | consumed | end_of_code | end_of_long_code
+pub type Event = literal | consumed | end_of_code
 
 pub type Scanner {
   max_code_size: Size,
   state: State = :text,
   opener: u8 = 0,  // the byte after the code's ESC
-  is_too_long: Bool = false,
-  pub readonly code: List<u8> = [],  // a code that has ended, or a long one's start
+  pub readonly is_too_long: Bool = false,
+  pub readonly code: List<u8> = [],  // after :end_of_code, all of it unless it's too long
 }
   claim @code.size <= @max_code_size
 
@@ -39,7 +38,7 @@ pub inline fn Scanner.step(edit self, byte: u8) -> Event {
   claim @place() == next_place((old self).place(), byte)
   claim (result == :literal) == is_text((old self).place(), byte)
   claim if (old self).is_sound() { @is_sound() }
-  claim if (old self).is_sound() and result == :end_of_code {
+  claim if (old self).is_sound() and result == :end_of_code and not @is_too_long {
     is_whole(@code) and text_of(@code) == [] and has_no_inner_controls(@code)
   }
 
@@ -135,7 +134,7 @@ fn Scanner.continue_with(edit self, byte: u8, state: State) -> Event {
 fn Scanner.end_with(edit self, byte: u8) -> Event {
   @keep(byte)
   @state = :text
-  if @is_too_long { :end_of_long_code } else { :end_of_code }
+  :end_of_code
 }
 
 fn Scanner.keep(edit self, byte: u8) {

@@ -4,7 +4,8 @@ fn scanned(input: Str, max_code_size: Size = 100) -> Text {
   for byte in input.bytes {
     match scanner.step(byte) {
       :literal => out.push(byte)
-      :consumed | :end_of_long_code => {}
+      :consumed => {}
+      :end_of_code if scanner.is_too_long => {}
       :end_of_code => out.extend(concat(["<", scanner.code.replace("\x1b", "^"), ">"]))
     }
   }
