@@ -50,7 +50,7 @@ pub type Change =
   | background(Color)
   | underline_color(Color)
 
-pub fn Style.after(self, change: Change) -> Style {
+pub inline fn Style.after(self, change: Change) -> Style {
   match change {
     :reset => plain
     :bold => Style { ..self, bold: true }
