@@ -21,6 +21,9 @@ pub fn fit(palette: Palette, source: Pair) -> Pair {
   // A background is the one that an erase gets, unless it's given up.
   claim result.background == fit_alone(palette, source.background) or result == defaults
 
+  // No substitute is one that bold would hide.
+  claim if vanishes_in_bold(result) { result == source }
+
   // Text never gets its background's color, going by either their codes or their looks.
   claim if source.text != source.background {
     result.text != result.background or result == defaults

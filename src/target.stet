@@ -96,8 +96,27 @@ internal fn Target.adapt(self, source: Style) -> Style {
     result.underline_color == source.underline_color
   }
 
-  claim if @attributes.inverse or not source.inverse {
+  spec is_swapped = source.inverse and not @attributes.inverse
+  spec lacks_long_text = is_bold_on_twin(source)
+    and source.has_long_text
+    and @attributes.bold
+    and @palette.has(source.background)
+    and not @palette.has_all_256()
+  claim if not is_swapped and not lacks_long_text {
     colors_of(result) == readable.fit(@palette, colors_of(source))
+  } else if not is_swapped {
+    result.background == source.background
+      or (result.text, result.background) == (:default, :default)
+  }
+
+  // Bold text gets a short form on its bright twin only if the input wrote it so.
+  claim if is_bold_on_twin(result) and not result.has_long_text {
+    colors_of(result) == colors_of(source) and not source.has_long_text
+  }
+
+  // The long form is written nowhere else, and only to a terminal that knows it.
+  claim if result.has_long_text {
+    is_bold_on_twin(result) and (source.has_long_text or is_swapped) and @palette.has_all_256()
   }
 
   // Text never gets its background's color, going by either their codes or their looks.
@@ -191,6 +210,14 @@ fn Attributes.underline_for(self, source: Style) -> Underline {
 }
 
 spec fn colors_of(look: Style) -> Pair { Pair { text: look.text, background: look.background } }
+
+spec fn is_bold_on_twin(look: Style) -> Bool {
+  look.bold
+    and look.text is :numbered(text)
+    and look.background is :numbered(background)
+    and text < 8
+    and background == text + 8
+}
 
 spec fn Target.drawn(self, look: Style) -> Look { readable.drawn(@palette, colors_of(look)) }
 
