@@ -1,22 +1,32 @@
 // The rules about a whole stream, proved of the calls that a user makes.
 
 import ./restyle { Options, Restyler, Target, bytewise, bytewise_resumes, passes_text_on }
-import ./src/grammar { is_whole, reads_in_parts, text_from, text_of }
-import ./src/text_order { may_join, only_adds_addresses }
+import ./src/grammar { is_whole, reads_in_parts, text_of }
+import ./src/text_order {
+  Reader, adds_nothing_with_links, may_add_address, may_join, only_adds_addresses, reader_for,
+}
 
 pub fn rewrite_chunks(chunks: [[u8]], target: Target, options: Options) -> List<u8> {
-  spec text = text_of(joined_end_to_end(chunks))
+  spec stream = joined_end_to_end(chunks)
+  spec reader = reader_for(target, options.max_code_size)
 
   // The text comes out whole and in order, and only a terminal without links has any added.
-  claim only_adds_addresses(text, text_of(result))
-  claim if target.has_links { text_of(result) == text }
+  claim any end: Reader { only_adds_addresses(reader, stream, text_of(result), end) }
+  claim if target.has_links { text_of(result) == reader.text_in(stream) }
 
   // No code is left unfinished, to swallow what's printed next.
   claim is_whole(result)
 
   var restyler = Restyler(target, options)
   body = feed_chunks(edit restyler, chunks)
+  spec (last, address) = (restyler.reader(), restyler.owed_text())
   ending = restyler.finish()
+  proof may_add_address(last, address)
+  proof may_join(reader, stream, text_of(body), last, [], address, last.after_adding(address))
+  prove if target.has_links { text_of(body) == reader.text_in(stream) } by {
+    adds_nothing_with_links(reader, stream, text_of(body), last)
+  }
+
   proof reads_in_parts(:text, body, ending)
   concat([body, ending])
 }
@@ -51,13 +61,19 @@ fn feed_chunks(edit restyler: Restyler, chunks: [[u8]]) -> List<u8> {
     invariant passes_text_on(old restyler, restyler, joined_end_to_end(chunks[..at]), output)
 
     spec earlier = joined_end_to_end(chunks[..at])
-    spec start = (old restyler).place()
-    spec chunk_text = text_from(restyler.place(), chunk)
+    spec (start, middle) = ((old restyler).reader(), restyler.reader())
     written = restyler.feed_bytes(chunk)
     proof bytewise_resumes(old restyler, earlier, chunk)
-    proof reads_in_parts(start, earlier, chunk)
     proof reads_in_parts(:text, output, written)
-    proof may_join(text_from(start, earlier), text_of(output), chunk_text, text_of(written))
+    proof may_join(
+      start,
+      earlier,
+      text_of(output),
+      middle,
+      chunk,
+      text_of(written),
+      restyler.reader(),
+    )
     output.append(written)
   }
 

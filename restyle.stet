@@ -8,7 +8,7 @@ must only panic explicitly
 import system
 import ./src/codes { Effect }
 import ./src/grammar {
-  Place, gains, is_text, is_whole, next_place, place_after, reads_in_parts, text_from, text_of,
+  Place, gains, is_text, is_whole, next_place, place_after, reads_in_parts, repeat_count, text_of,
 }
 import ./src/links { Link, Links, is_clean }
 import ./src/palette
@@ -17,7 +17,9 @@ import ./src/repeats { LastCharacter, no_character }
 import ./src/rgb
 import ./src/scanner { Scanner, has_no_inner_controls, is_control }
 import ./src/target as targets
-import ./src/text_order { may_add_address, only_adds_addresses }
+import ./src/text_order {
+  Reader, is_address, may_add_address, may_join, may_read_byte, only_adds_addresses,
+}
 
 part proofs/bytewise, proofs/text
 
@@ -49,6 +51,7 @@ pub unique type Restyler {
   repeatable: LastCharacter = no_character,
 }
   claim @scanner.is_sound()
+  claim @scanner.place() == :text or @repeatable == @repeatable.closed()
 
 // Rewrites a whole text at once.
 pub fn rewrite(text: Str, target: Target, options: Options = Options {}) -> Text {
@@ -93,9 +96,10 @@ pub fn Restyler.feed_bytes(edit self, chunk: [u8]) -> List<u8> {
 
     invariant passes_text_on(old self, self, chunk[..at], out)
 
-    spec text = text_from((old self).place(), chunk[..at])
-    proof may_add_address(text, text_of(out), @links.owed_text())
+    spec (before, text) = (self, text_of(out))
     @step(byte, edit out)
+    spec address = address_between(before, self, byte)
+    proof may_go_on((old self).reader(), chunk[..at], text, before.reader(), address, byte)
   }
 
   out
@@ -119,21 +123,12 @@ inline fn Restyler.step(edit self, byte: u8, edit out: List<u8>) {
     identical(self, alone.0) and out == old out + alone.1
   }
 
-  // The text gains the byte if it's text, and first any address that's owed, if its label ends
-  // here.
-  spec place = (old self).place()
-  spec address = (old @links).owed_text()
-  claim if is_text(place, byte) {
-    gains(old out, out, if is_line_end(byte) { address + [byte] } else { [byte] })
-  } else {
-    gains(old out, out, if @links.current == old @links.current { [] } else { address })
-  }
-
-  claim @scanner.place() == next_place(place, byte)
+  claim passes_byte_on(old self, self, byte, old out, out)
 
   // No character skips its style, and no line's end spreads a background that the input lacks.
-  claim if is_text(place, byte) and byte > ' ' and byte != 0x7f { @pen.shows_source() }
-  claim if is_text(place, byte) and byte is '\n'..='\r' { @pen.may_scroll() }
+  spec text = (old self).reader().text_for(byte)
+  claim if text.last() is some(last) and last > ' ' and last != 0x7f { @pen.shows_source() }
+  claim if text.last() is some('\n'..='\r') { @pen.may_scroll() }
 
   match @scanner.step(byte) {
     :literal => @write_literal(byte, edit out)
@@ -149,6 +144,8 @@ inline fn Restyler.step(edit self, byte: u8, edit out: List<u8>) {
 }
 
 inline fn Restyler.write_literal(edit self, byte: u8, edit out: List<u8>) {
+  proved require is_control(byte) or @scanner.place() == :text
+
   claim if byte != 0x1b {
     gains(old out, out, if is_line_end(byte) { (old @links).owed_text() + [byte] } else { [byte] })
   }
@@ -174,8 +171,15 @@ inline fn Restyler.prepare_for_visible(edit self, byte: u8, edit out: List<u8>) 
 
 // Writes the characters that a repeat would draw.
 fn Restyler.spell_out_repeat(edit self, count: Size, edit out: List<u8>) {
-  character = @repeatable.decoded() else return
-  for byte in "{character}".repeat(count).bytes {
+  claim gains(old out, out, @repeatable.bytes().repeat(count))
+  claim @links.current == old @links.current
+  claim if @repeatable.bytes().repeat(count).last() is some(last) { @pen.is_ready_for(last) }
+
+  characters = @repeatable.repeated(count)
+  for at, byte in characters {
+    invariant gains(old out, out, characters[..at]) and @links.current == old @links.current
+    invariant at == 0 or @pen.is_ready_for(characters[at - 1])
+
     @prepare_for_visible(byte, edit out)
     out.push(byte)
   }
@@ -204,11 +208,18 @@ fn Restyler.follow_code(edit self) -> (List<u8>, Bool) {
   proved require @scanner.is_too_long or has_no_inner_controls(@scanner.code)
 
   claim not (result.1 and @scanner.is_too_long)
-  claim gains(
-    [],
-    result.0,
-    if @links.current == old @links.current { [] } else { (old @links).owed_text() },
-  )
+
+  // It may end a link, whose address then leaves nothing to repeat, or it may write out a repeat.
+  spec is_written_out = not (old @scanner).is_too_long and not (old @pen).target.has_other_codes
+  spec count = if is_written_out { repeat_count((old @scanner).code) } else { 0 }
+  claim if @links.current != old @links.current and (old @links).owes_address() {
+    gains([], result.0, (old @links).owed_text()) and @repeatable == no_character
+  } else {
+    gains([], result.0, @repeatable.bytes().repeat(count)) and @repeatable == old @repeatable
+  }
+
+  spec repeated = (old @repeatable).bytes().repeat(count)
+  claim if repeated.last() is some(last) { last >= ' ' and @pen.is_ready_for(last) }
 
   var out = List<u8>(), is_sent = false
   if @scanner.is_too_long {

@@ -9,16 +9,69 @@ internal spec fn passes_text_on(
   input: [u8],
   output: [u8],
 ) -> Bool {
-  text = text_from(before.place(), input)
-  is_whole(output)
-    and only_adds_addresses(text, text_of(output))
-    and (not before.links.is_supported or text_of(output) == text)
-    and after.place() == place_after(before.place(), input)
-    and after.links.is_supported == before.links.is_supported
+  is_whole(output) and only_adds_addresses(before.reader(), input, text_of(output), after.reader())
 }
 
-// Where the input so far has ended, which may be inside a code.
-internal spec fn Restyler.place(self) -> Place { @scanner.place() }
+// How far the input has been read.
+internal spec fn Restyler.reader(self) -> Reader {
+  Reader {
+    gets_addresses: not @links.is_supported,
+    writes_repeats: not @pen.target.has_other_codes,
+    max_code_size: @scanner.max_code_size,
+    place: @scanner.place(),
+    sequence: @scanner.sequence(),
+    last: @repeatable,
+  }
+}
 
 // The address that has yet to be spelled out, if any.
 internal spec fn Restyler.owed_text(self) -> [u8] { @links.owed_text() }
+
+// Whether the output gains what a byte stands for, and first any address that's written for it.
+spec fn passes_byte_on(
+  before: Restyler,
+  after: Restyler,
+  byte: u8,
+  output: [u8],
+  grown: [u8],
+) -> Bool {
+  address = address_between(before, after, byte)
+  reader = before.reader().after_adding(address)
+  gains(output, grown, address + reader.text_for(byte)) and after.reader() == reader.after(byte)
+}
+
+// An address that's owed is written where its line or its link ends.
+spec fn address_between(before: Restyler, after: Restyler, byte: u8) -> [u8] {
+  ends_label = if is_text(before.scanner.place(), byte) {
+    is_line_end(byte)
+  } else {
+    after.links.current != before.links.current
+  }
+
+  if ends_label { before.owed_text() } else { [] }
+}
+
+proof fn may_go_on(
+  start: Reader,
+  stream: [u8],
+  output: [u8],
+  reader: Reader,
+  address: [u8],
+  byte: u8,
+) {
+  require only_adds_addresses(start, stream, output, reader)
+  require address.is_empty() or (reader.gets_addresses and is_address(address))
+
+  spec next = reader.after_adding(address)
+  claim only_adds_addresses(
+    start,
+    stream + [byte],
+    output + address + next.text_for(byte),
+    next.after(byte),
+  )
+
+  may_add_address(reader, address)
+  may_join(start, stream, output, reader, [], address, next)
+  may_read_byte(next, byte)
+  may_join(start, stream, output + address, next, [byte], next.text_for(byte), next.after(byte))
+}

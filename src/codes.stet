@@ -1,5 +1,6 @@
 // What a whole escape code means for the style of the text around it.
 
+import ./grammar { repeat_count }
 import ./links { Link, is_clean }
 import ./repeats
 import ./scanner { has_no_inner_controls }
@@ -33,6 +34,11 @@ const link_start = "\x1b]8;"
 
 pub fn meaning(code: [u8]) -> Meaning {
   claim if has_no_inner_controls(code) and result is :link(link) { is_clean(link) }
+  claim if result is :other(:repeats(count)) {
+    count == repeat_count(code)
+  } else {
+    repeat_count(code) == 0
+  }
 
   if code.strip_prefix("\x1b[?") is some(rest) { return :other(private_effect(rest)) }
   if code.strip_prefix("\x1b[") is some(rest) { return sequence_meaning(rest) }

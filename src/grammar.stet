@@ -64,6 +64,29 @@ pub spec fn has_no_controls(bytes: [u8]) -> Bool {
   every byte in bytes { byte >= 0x20 }
 }
 
+// Follows a code that begins with ESC [. This is none outside one, and once it's over the limit.
+pub spec fn next_sequence(place: Place, sequence: [u8]?, byte: u8, limit: Int) -> [u8]? {
+  if next_place(place, byte) != :sequence { return none }
+  if place != :sequence { return sequence_with([0x1b], byte, limit) }
+  if byte is 0x00..=0x1f | 0x7f { sequence } else { sequence_with(sequence, byte, limit) }
+}
+
+pub spec fn sequence_with(sequence: [u8]?, byte: u8, limit: Int) -> [u8]? {
+  before = try sequence
+  if before.size < limit { before + [byte] } else { none }
+}
+
+// How many characters a code draws. A repeat is ESC [, numbers and b, and its first number counts.
+pub spec fn repeat_count(code: [u8]) -> Int {
+  claim 0 <= result <= 1000
+
+  if code.size < 3 or code[0] != 0x1b or code[1] != '[' or code[code.size - 1] != 'b' { return 0 }
+  numbers = code[2..code.size - 1]
+  if any byte in numbers { byte is not '0'..=';' } { return 0 }
+  first = numbers[..numbers.find_where(byte => byte > '9') else numbers.size]
+  min(max(value_of_digits(first, 10), 1), 1000)
+}
+
 pub proof fn reads_in_parts(start: Place, first: [u8], second: [u8]) {
   spec middle = place_after(start, first)
   claim place_after(start, first + second) == place_after(middle, second)

@@ -85,7 +85,7 @@ pub fn Links.owes_address(self) -> Bool {
 }
 
 pub spec fn Links.owed_text(self) -> [u8] {
-  claim result.is_empty() or is_address(result)
+  claim if @owes_address() { is_address(result) } else { result.is_empty() }
 
   link = @current else return []
   if @owes_address() {

@@ -4,7 +4,9 @@
 // A code is held back until it's whole, and one that's broken off is dropped. If part of one were
 // passed on, it could join with what follows, and swallow text or make a different code.
 
-import ./grammar { Place, is_text, is_whole, next_place, place_after, text_of }
+import ./grammar {
+  Place, is_text, is_whole, next_place, next_sequence, place_after, sequence_with, text_of,
+}
 
 const bell = 0x07
 const cancel = 0x18
@@ -24,7 +26,7 @@ type State =
 pub type Event = literal | consumed | end_of_code
 
 pub type Scanner {
-  max_code_size: Size,
+  pub readonly max_code_size: Size,
   state: State = :text,
   opener: u8 = 0,  // the byte after the code's ESC
   pub readonly is_too_long: Bool = false,
@@ -42,6 +44,22 @@ pub inline fn Scanner.step(edit self, byte: u8) -> Event {
     is_whole(@code) and text_of(@code) == [] and has_no_inner_controls(@code)
   }
 
+  // A code that begins with ESC [ is held just as the grammar reads it.
+  spec before = (old self).sequence()
+  claim if (old self).is_sound() {
+    @sequence() == next_sequence((old self).place(), before, byte, @max_code_size)
+  }
+
+  claim if (old self).is_sound() and result == :end_of_code {
+    if sequence_with(before, byte, @max_code_size) is some(whole) {
+      not @is_too_long and @code == whole
+    } else {
+      @is_too_long or not @code.starts_with("\x1b[")
+    }
+  }
+
+  claim if result == :consumed and byte == 'b' { before is none }
+
   if @state == :text and byte != escape { :literal } else { @step_in_code(byte) }
 }
 
@@ -56,12 +74,25 @@ pub spec fn Scanner.place(self) -> Place {
   }
 }
 
+pub spec fn Scanner.sequence(self) -> [u8]? {
+  if @state == :parameters and not @is_too_long { @code[..] } else { none }
+}
+
 // Whether the part of a code that's held would by itself bring a terminal to the same place.
 pub spec fn Scanner.is_sound(self) -> Bool {
-  if @state == :text or @is_too_long { return true }
+  if @state == :text { return true }
+  if @is_too_long {
+    return @code.size == @max_code_size and (@state != :opened or @code.is_empty())
+  }
+
   end = if @state == :string_ending { @code.size - 1 } else { @code.size }
   place_after(:text, @code) == @place()
     and text_of(@code) == []
+    and (if @state == :opened {
+      @code == [escape]
+    } else {
+      @code.size >= 2 and (@code[1] == '[') == (@state == :parameters)
+    })
     and every at in 1..end { @code[at] >= ' ' }
 }
 

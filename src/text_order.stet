@@ -1,14 +1,81 @@
 // The rule that text comes out whole and in order, with only addresses added, as claims state it.
 
-// Whether `output` is `input` with any number of addresses put in.
-pub spec fn only_adds_addresses(input: [u8], output: [u8]) -> Bool {
-  decreases output.size
+import ./grammar { Place, is_text, next_place, next_sequence, repeat_count, sequence_with }
+import ./repeats { LastCharacter, no_character }
+import ./target { Target }
 
-  last = output.last() else return input.is_empty()
-  (input.last() == last and only_adds_addresses(input[..input.size - 1], output[..output.size - 1]))
-    or any at in 0..output.size {
-      is_address(output[at..]) and only_adds_addresses(input, output[..at])
-    }
+// Reads the text in a stream, counting the characters of each repeat that's written out.
+pub spec data Reader {
+  gets_addresses: Bool,
+  writes_repeats: Bool,
+  max_code_size: Int,
+  place: Place = :text,
+  sequence: [u8]? = none,
+  last: LastCharacter = no_character,
+}
+
+pub spec fn reader_for(target: Target, max_code_size: Int) -> Reader {
+  Reader {
+    gets_addresses: not target.has_links,
+    writes_repeats: not target.has_other_codes,
+    max_code_size,
+  }
+}
+
+// The text that this byte of the stream stands for.
+pub spec fn Reader.text_for(self, byte: u8) -> [u8] {
+  if is_text(@place, byte) { return [byte] }
+  code = sequence_with(@sequence, byte, @max_code_size) else return []
+  if @writes_repeats { @last.bytes().repeat(repeat_count(code)) } else { [] }
+}
+
+pub spec fn Reader.after(self, byte: u8) -> Reader {
+  Reader {
+    ..self,
+    place: next_place(@place, byte),
+    sequence: next_sequence(@place, @sequence, byte, @max_code_size),
+    last: if not is_text(@place, byte) {
+      @last.closed()
+    } else {
+      match byte {
+        '\n'..='\r' => no_character
+        0x00..=0x1f | 0x7f => @last.closed()
+        else => @last.after(byte)
+      }
+    },
+  }
+}
+
+// An address leaves nothing to repeat.
+pub spec fn Reader.after_adding(self, address: [u8]) -> Reader {
+  if address.is_empty() { self } else { Reader { ..self, last: no_character } }
+}
+
+pub spec fn Reader.text_in(self, stream: [u8]) -> [u8] {
+  decreases stream.size
+
+  first = stream.first() else return []
+  @text_for(first) + @after(first).text_in(stream[1..])
+}
+
+// Whether `output` is the text in `stream` with any number of addresses put in, if the target gets
+// those, and reading it leads from `start` to `end`.
+pub spec fn only_adds_addresses(start: Reader, stream: [u8], output: [u8], end: Reader) -> Bool {
+  decreases stream.size + output.size
+
+  goes_on_with_text = if stream.first() is some(first) {
+    text = start.text_for(first)
+    text.is_prefix_of(output)
+      and only_adds_addresses(start.after(first), stream[1..], output[text.size..], end)
+  } else {
+    output.is_empty() and start == end
+  }
+
+  goes_on_with_text
+    or (start.gets_addresses and any size in 0..output.size + 1 {
+      is_address(output[..size])
+        and only_adds_addresses(start.after_adding(output[..size]), stream, output[size..], end)
+    })
 }
 
 // Whether this is a space, and then printable ASCII in parentheses.
@@ -20,35 +87,56 @@ pub spec fn is_address(text: [u8]) -> Bool {
     and every at in 1..text.size { '!' <= text[at] <= '~' }
 }
 
-pub proof fn may_add_address(input: [u8], output: [u8], address: [u8]) {
-  require only_adds_addresses(input, output), address.is_empty() or is_address(address)
+pub proof fn may_add_address(reader: Reader, address: [u8]) {
+  require address.is_empty() or (reader.gets_addresses and is_address(address))
 
-  claim only_adds_addresses(input, output + address)
+  claim only_adds_addresses(reader, [], address, reader.after_adding(address))
 }
 
-pub proof fn may_keep_byte(input: [u8], output: [u8], byte: u8) {
-  require only_adds_addresses(input, output)
-
-  claim only_adds_addresses(input + [byte], output + [byte])
+pub proof fn may_read_byte(reader: Reader, byte: u8) {
+  claim only_adds_addresses(reader, [byte], reader.text_for(byte), reader.after(byte))
 }
 
-pub proof fn may_join(input: [u8], output: [u8], more_input: [u8], more_output: [u8]) {
-  require only_adds_addresses(input, output), only_adds_addresses(more_input, more_output)
-  decreases more_output.size
+pub proof fn may_join(
+  start: Reader,
+  stream: [u8],
+  output: [u8],
+  middle: Reader,
+  more_stream: [u8],
+  more_output: [u8],
+  end: Reader,
+) {
+  require only_adds_addresses(start, stream, output, middle)
+  require only_adds_addresses(middle, more_stream, more_output, end)
+  decreases stream.size + output.size
 
-  claim only_adds_addresses(input + more_input, output + more_output)
+  claim only_adds_addresses(start, stream + more_stream, output + more_output, end)
 
-  last = more_output.last() else return
-  address_start = range_list(0, more_output.size).find_where(
-    at => is_address(more_output[at..]) and only_adds_addresses(more_input, more_output[..at])
+  address_size = range_list(0, output.size + 1).find_where(
+    size => start.gets_addresses
+      and is_address(output[..size])
+      and only_adds_addresses(start.after_adding(output[..size]), stream, output[size..], middle)
   )
-  if address_start is some(at) {
-    may_join(input, output, more_input, more_output[..at])
-    may_add_address(input + more_input, output + more_output[..at], more_output[at..])
-  } else {
-    (earlier_input, earlier_output) =
-      (more_input[..more_input.size - 1], more_output[..more_output.size - 1])
-    may_join(input, output, earlier_input, earlier_output)
-    may_keep_byte(input + earlier_input, output + earlier_output, last)
+  if address_size is some(size) {
+    next = start.after_adding(output[..size])
+    may_join(next, stream, output[size..], middle, more_stream, more_output, end)
+    prove (output + more_output)[..size] == output[..size]
+    prove (output + more_output)[size..] == output[size..] + more_output
+  } else if stream.first() is some(first) {
+    size = start.text_for(first).size
+    may_join(start.after(first), stream[1..], output[size..], middle, more_stream, more_output, end)
+    prove (stream + more_stream)[1..] == stream[1..] + more_stream
+    prove (output + more_output)[size..] == output[size..] + more_output
   }
+}
+
+pub proof fn adds_nothing_with_links(start: Reader, stream: [u8], output: [u8], end: Reader) {
+  require only_adds_addresses(start, stream, output, end), not start.gets_addresses
+  decreases stream.size
+
+  claim output == start.text_in(stream)
+
+  first = stream.first() else return
+  size = start.text_for(first).size
+  adds_nothing_with_links(start.after(first), stream[1..], output[size..], end)
 }
