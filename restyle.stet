@@ -17,9 +17,7 @@ import ./src/repeats { LastCharacter, no_character }
 import ./src/rgb
 import ./src/scanner { Scanner, has_no_inner_controls, is_control }
 import ./src/target as targets
-import ./src/text_order {
-  Reader, is_address, may_add_address, may_join, may_read_byte, only_adds_addresses,
-}
+import ./src/text_order { Reader, is_address, may_join, only_adds_addresses }
 
 part proofs/bytewise, proofs/text
 

@@ -70,8 +70,6 @@ proof fn may_go_on(
     next.after(byte),
   )
 
-  may_add_address(reader, address)
   may_join(start, stream, output, reader, [], address, next)
-  may_read_byte(next, byte)
   may_join(start, stream, output + address, next, [byte], next.text_for(byte), next.after(byte))
 }

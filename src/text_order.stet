@@ -93,10 +93,6 @@ pub proof fn may_add_address(reader: Reader, address: [u8]) {
   claim only_adds_addresses(reader, [], address, reader.after_adding(address))
 }
 
-pub proof fn may_read_byte(reader: Reader, byte: u8) {
-  claim only_adds_addresses(reader, [byte], reader.text_for(byte), reader.after(byte))
-}
-
 pub proof fn may_join(
   start: Reader,
   stream: [u8],
@@ -121,7 +117,6 @@ pub proof fn may_join(
     next = start.after_adding(output[..size])
     may_join(next, stream, output[size..], middle, more_stream, more_output, end)
     prove (output + more_output)[..size] == output[..size]
-    prove (output + more_output)[size..] == output[size..] + more_output
   } else if stream.first() is some(first) {
     size = start.text_for(first).size
     may_join(start.after(first), stream[1..], output[size..], middle, more_stream, more_output, end)
