@@ -20,3 +20,13 @@ picture() {
 
 test "$(picture | "$demo" | cksum)" = "$(picture | cksum)"
 test "$(picture | "$demo" --colors plain)" = ab
+
+# The most that repeats can draw is 100 MB for these 175 KB.
+actual=$({ printf '😀'; yes "$(printf '\033[1000b')" | head -n 25000 | tr -d '\n'; } \
+  | "$demo" --colors plain | cksum)
+test "$actual" = "$(yes '😀' | head -n 25000001 | tr -d '\n' | cksum)"
+
+# A link that's never closed has its long address written once, and not a million times.
+address=$(head -c 4000 /dev/zero | tr '\0' x)
+actual=$({ printf '\033]8;;%s\007' "$address"; yes a | head -n 1000000; } | "$demo" | cksum)
+test "$actual" = "$({ echo "a ($address)"; yes a | head -n 999999; } | cksum)"
