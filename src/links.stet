@@ -73,8 +73,7 @@ pub fn Links.prepare_for_repeat(edit self, byte: u8, edit out: List<u8>) {
   if @label is :start_of_address(_) { @label = :different }
 }
 
-// Whether the open link has text so far that isn't just its address, and none on a line that has
-// already shown it.
+// Whether the open link has text that needs its address after it.
 pub fn Links.owes_address(self) -> Bool {
   link = @current else return false
   match @label {
