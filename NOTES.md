@@ -1,12 +1,7 @@
 # Notes
 
 ## Open questions
-- **Should an underline's color stand out from the background?** Taken as no, so a dark gray one can become black on black.
-- **Should codes that break ECMA-48's grammar be read?** Only screen's title is. A picture that's wrapped for tmux (`ESC P tmux;`) is lost, and the Linux console's `ESC ] R` takes in the text up to the next escape, as it does in tmux.
-- **Does an erase count as a visible character?** Codes such as "erase to end of line" paint cells with the current background. Taken as yes, for the background only, since otherwise a color would bleed or a colored bar would vanish.
-- **When must a line reset?** Taken as: at the end of the stream; at a line's end, if scrolling would spread a background that the input has ended, or that stands in for inverse; and, for lines that stand alone, at each line's end and before a code that saves, restores or resets the terminal's style.
-- **What does a repeat code draw after another code?** ECMA-48 leaves it open, and tmux draws nothing. Taken as the line's last character, in the style that's set. If an address has been written since, the repeat is dropped, as it would draw the address's parenthesis.
-- **Should a pair that the target supports be mended if it's hard to read,** such as black on a default background that's black? Taken as no. It would look the same without this package, and the caller may only have guessed the theme. Nor are the input's own codes that change the palette followed.
+- **Should every substitute for bold text be readable when it's brightened?** Taken as no. Only the one that rule 9 calls for is picked that way. The others just avoid their own twin, so bold text may get color 0 on bright blue, which is faint as color 8.
 
 ## Rules that must always hold
 1. My text comes out whole and in order. All that's added to it is the address of a link that the terminal can't open.
@@ -20,25 +15,30 @@
 9. Bold text never gets the short form of a color from 0 to 7 on its bright twin (that number plus 8), unless I wrote it so.
 
 ## Other rules
+- An erase, such as "erase to end of line", counts as a visible character for its background only.
+- A line must reset at the end of the stream, and at its own end if scrolling would spread a background that the input has ended or that stands in for inverse. One that stands alone always resets at its end, and before a code that saves, restores or resets the terminal's style.
 - A space gets a style code only for a background, or where it has or would have inverse or a line under, through or over it. With one of those it gets its whole style.
 - Colors 0 to 15 in the input mean the target's own, where it has them, and are written in their short forms, apart from rule 9. Higher numbers mean xterm's, unless the target has all 256.
 - Where rule 9 forbids a short form, a target with all 256 colors gets the long one. Any other doesn't have that style in full, and gets a substitute for the text color: the same color if it has true color, or else the nearest with a contrast of 3 to 1, brightened or not. If there's none, the usual rules for substitutes apply.
 - A palette of 256 never uses its first 16 as substitutes.
 - Text whose color the target has may still be recolored, if its background's substitute would hide it. If no color can be read there, both become the defaults.
+- A pair that the target supports isn't mended if it's hard to read, such as black on a default background that's black, apart from rule 9. The input's own codes that change the palette aren't followed.
+- An underline's color needn't stand out from the background, so a dark gray one can become black on black.
 - Text that was given its background's very code stays hidden, unless the target has no colors.
 - A carriage return, a vertical tab and a form feed end a line, as a line feed does.
 - A link's address follows its text on the first line that has some, or on each such line if lines stand alone, unless that line's text is the address. A link that's closed and opened again is a new link.
 - An address is in the style that's set where it's written. Its spaces and non-ASCII bytes are percent-encoded. A link whose text is empty or only spaces gets no address.
 - Style parameters that are unknown or out of range, such as fonts, are dropped, as is xterm's style stack. Rapid blink becomes blink.
 - A code that's broken off, unfinished or over `max_code_size` is dropped. As on a terminal, a title or a picture that never ends takes in the text up to the next escape. Controls inside one are dropped.
-- A link's code that's finished but over `max_code_size` ends the open link, and its own text has none.
+- A link's code that's finished but over `max_code_size` ends the open link, and its own text has none. One that's broken off leaves the open link as it was.
 - A code that fills a rectangle with a character gets the style that the character would, but no link.
 - Switching to the alternate screen counts as an erase, since xterm clears it. In a line that stands alone, it's cleared with the default background.
 - The terminal is trusted to obey the VT100's save, restore and reset (`ESC 7`, `ESC 8` and `ESC c`), but no others. After another kind that may have changed its style, or a restore that may not match the latest save, the next character gets its whole style afresh.
 - A terminal reset ends the link, and forgets the style that was saved with the cursor, but not the one that was saved for the alternate screen.
-- `ESC k` opens a title, as it does in screen and tmux, though other terminals would print its words.
+- `ESC k` opens a title, as it does in screen and tmux, though other terminals would print its words. No other code that breaks ECMA-48's grammar is read.
 - Only codes that begin with ESC are read. Their 8-bit forms count as text, and don't end a title.
 - Dropped cursor moves aren't replaced by spaces.
+- A repeat draws the line's last character in the style that's set, even after another code.
 - A repeat is dropped if its line has no character yet, or if an address was the last text written.
 - A repeat that's written out draws the line's last code point, not counting controls. The count is the code's first number, where none or 0 means 1. The repeat is dropped if that character isn't valid UTF-8, as when a code or a control comes between its bytes.
 - Where a repeat is passed on as a code, a link's text that has one never counts as being its address.

@@ -54,20 +54,33 @@ There are ready-made palettes too (`Palette.no_color()`, `ansi8()`, `ansi16()`, 
 |-|-|
 | A background color | The nearest one, going mostly by hue |
 | A text color | The nearest one that can be read on the background |
-| The long form (`38;5;0`) of bold text on its bright twin (color 8), where the short form could hide it | Another text color that can be read there |
+| The long form of a color from 0 to 7, for bold text on its bright twin | A text color that can be read there |
 | Italics, or a double or curly underline | A plain underline |
 | Inverse | The two colors swapped |
 | Another attribute | The text without it, so concealed text shows |
 | Links | `text (address)`, unless the text is the address |
 | Other codes (`has_other_codes: false`) | The characters that a repeat code draws, and nothing for the rest. Otherwise cursor moves, titles and pictures pass through |
 
-For input that you don't trust, turn `has_other_codes` off, and set `Options.max_code_size`, since a code is held in memory until it ends. That also limits a link's address, which is written again for each line of its text that stands alone. Even then this isn't a sanitizer: controls such as backspace, carriage return and U+009B, which some terminals take for `ESC [`, pass through.
+Some terminals brighten bold text whose color has the short form, and so draw `1;30;100` as gray on gray. That's only written if the input asked for it. Otherwise a target with all 256 colors gets the long form, `1;38;5;0;100`.
+
+## Limits
+- A repeat that's written out draws at most 1,000 characters.
+- A picture that's wrapped for tmux (`ESC P tmux;`) is lost. So is the text after the Linux console's `ESC ] R`, up to the next escape.
+- A background that stands in for inverse may spread where a long line wraps, since the package doesn't know the screen's width.
+
+For input that you don't trust, turn `has_other_codes` off, and set `Options.max_code_size`, since a code is held in memory until it ends. Even then this isn't a sanitizer: controls such as backspace, carriage return and U+009B, which some terminals take for `ESC [`, pass through.
+
+Hostile input can still multiply the output, and a chunk's output is held in memory, so feed it in small chunks.
+- **Repeats** can make it 666 times as large, as six bytes can ask for 999 characters of four bytes. So 40 KB can give 27 MB.
+- **Lines that stand alone** each get their link again. A line of two bytes can gain about `max_code_size` bytes, or three times that where an address is spelled out and percent-encoded. With a limit of 4,096, 40 KB can give 220 MB, and with none the output can grow with the square of the input.
+- If you leave `has_other_codes` on for a target with links, a link's code is also written again after each save or restore.
 
 ## What's proved
 These hold for any bytes, even a damaged stream, and for every target and option. They're about what `feed_bytes` and `finish` return, and proved.stet states them.
 - The output doesn't depend on where chunks are cut.
-- The text comes out whole and in order. The text is each byte that isn't part of an escape code, as src/grammar.stet defines it, so it leaves out what a repeat code draws.
-- A terminal with links gets no other text. One without gets only additions of the form ` (address)`, in printable ASCII. That each is the right address, and comes once after its link's text, is only tested.
+- The text comes out whole and in order. The text is each byte that isn't part of an escape code, as src/grammar.stet defines it.
+- For a target without other codes, the text also has each repeat's characters, in the right number. A repeat within `max_code_size` draws the line's last character whole if that's valid UTF-8, unless an address was written after it. That it draws nothing after other bytes is only tested.
+- A terminal with links gets no other text. One without gets only additions of the form ` (address)`, in printable ASCII. That text gets the right link or address, and that an address comes once, is only tested.
 - The output never ends inside an escape code.
 
 `feed` is proved to return the same bytes, decoded as UTF-8. That the decoding changes nothing when the input is all text is only tested, and so is `rewrite`, which calls `feed` and `finish`.
@@ -76,11 +89,12 @@ These hold for every target and every style:
 - Text and a background that differed never get the same color, going by their codes or by the palette's values for them.
 - The style that's picked has only colors and attributes that the target has.
 - It keeps each attribute that the target has, and gains none but the underline that stands in for italics. An underline's color is kept only while there's an underline.
-- A pair of colors that the palette has is kept, unless it's swapped to stand in for inverse. With true color, that swap looks just as inverse would. Which of the input's numbers mean the palette's own colors is only tested.
+- Bold text gets the short form of a color from 0 to 7 on its bright twin only if the input's style has just that. Such a color's long form is picked only for bold text on its twin, on a target with all 256 colors.
+- A pair of colors that the palette has is kept, unless it's swapped to stand in for inverse, or it's bold text in a long form on its twin and the palette has under 256 colors. With true color, the swap looks just as inverse would. Which of the input's numbers mean the palette's own colors is only tested.
 - Every pair, swapped or not, gets a contrast of at least 3 to 1, or else as much as the original pair or the terminal's default pair has.
 - A palette of your own has just the colors that you gave it.
 - The changes that are picked for a style code lead to exactly the style that's wanted.
-- Each character that isn't a space or a control is written with the picked style set. A line ends with no background but the input's own, or its substitute.
+- Each character that isn't a space or a control is written with the picked style set. Of a repeat that's written out, that's claimed of the last. A line ends with no background but the input's own, or its substitute.
 - Preparing for a character writes no style code if it would look right without one. Which styles show on a space is only tested, and so is that no other code is needless.
 
 The last two go by the package's own record of the terminal's style. That the record is right is only tested.
@@ -90,8 +104,11 @@ The proofs cover the calls that return. Two things are checked at run time, and 
 ## What's only tested
 The proofs about styles stop short of what a code's bytes mean to a terminal. So these are tested on generated streams and targets, with a separate model of a terminal. The streams have resets, saves, the alternate screen, erases, fills, scrolls, titles and repeats, and the targets include callers' own palettes.
 - A terminal is sent only what it has, shows the attributes and the pairs of colors that it has as they were written, and doesn't merge text with a background that differed.
+- Bold text isn't sent in a short form on its bright twin, unless the input's code was.
+- On a target without other codes, a repeat gives the very bytes that its characters would have.
+- A link's code that's over `max_code_size` ends the open link. Where lines don't stand alone, an address comes out no more often than it went in.
 - The output for a target that lacks nothing looks the same, and leaves the terminal plain, if the terminal ignores a soft reset or any save and restore but the VT100's, or keeps saved styles as tmux or xterm does.
 - Each style code is needed by what comes straight after it, whether or not lines stand alone. After a restore or a reset that terminals may differ on, one code may set the whole style as a precaution.
 - Each line that stands alone looks right by itself, and leaves nothing open.
 
-The formula for contrast is compared with WCAG's, for every level of each channel and for generated pairs. Before it's rounded down to hundredths, it's within 0.031%. All 256 of xterm's colors, and the ready-made palettes, are compared with xterm's definitions. Generated palettes test that a background is given up only if no substitute can be read on it. Which substitute is nearest is tested by examples.
+The formula for contrast is compared with WCAG's, for every level of each channel and for generated pairs. Before it's rounded down to hundredths, it's within 0.031%. All 256 of xterm's colors, and the ready-made palettes, are compared with xterm's definitions. Generated palettes test that a background is given up only if no substitute can be read on it. Which substitute is nearest is tested by examples, and so is the one for bold text on its twin.
