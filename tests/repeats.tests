@@ -48,6 +48,10 @@ test "the characters count toward a link's text being its address" {
   expect plain("\x1b]8;;http://www.a\x1b\\http://w\x1b[2b.a\x1b]8;;\x1b\\") == "http://www.a"
 }
 
+test "the address of a link that's left open comes after the characters" {
+  expect plain("\x1b]8;; \x1b\\!\x1b[0b") == "!! (%20)"
+}
+
 test "a repeat is dropped at the start of a line, and after an address" {
   expect plain("\x1b[3ba\n\x1b[3bb") == "a\nb"
   expect plain("\x1b]8;;x:a\x07-\x1b]8;;\x07\x1b[5b") == "- (x:a)"
@@ -85,5 +89,5 @@ test "any character is repeated as often as the code says" (
   if Int(character) is 0..=31 | 127 { return }  // These are controls.
   start = concat([before, "\x18{character}"])   // CAN ends any code that's open.
   copies = "{character}".repeat(Int(count).clamp(1, 1000))
-  expect plain_bytewise(concat([start, "\x1b[{count}b"])) == concat([plain_bytewise(start), copies])
+  expect plain_bytewise(concat([start, "\x1b[{count}b"])) == plain_bytewise(concat([start, copies]))
 }
