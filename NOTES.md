@@ -1,7 +1,9 @@
 # Notes
 
 ## Open questions
-- **Should every substitute for bold text be readable when it's brightened?** Taken as no. Only the one that rule 9 calls for is picked that way. The others just avoid their own twin, so bold text may get color 0 on bright blue, which is faint as color 8.
+- **Does an erase pass its stretch's mark on to what follows?** Taken as no, since it shows none. So with no color, `\e[44ma\e[K\e[46mb` has both letters inverse: `b` is compared with the erase, though it's drawn next to `a`.
+- **What's halfway, for faded text?** Taken as halfway in WCAG's luminance, which contrast goes by too. On a dark theme with 256 colors that's (168,168,168). Halfway in red, green and blue would be darker.
+- **Should text that's hidden on purpose stay hidden under a mark?** Taken as no. A mark is drawn in the text's color, so it would be hidden too.
 
 ## Rules that must always hold
 1. My text comes out whole and in order. All that's added to it is the address of a link that the terminal can't open.
@@ -13,6 +15,9 @@
 7. On a target without other codes, a repeat gives just what its characters would have.
 8. Text never gets the link or the address of a link that it isn't in.
 9. Bold text never gets the short form of a color from 0 to 7 on its bright twin (that number plus 8), unless I wrote it so.
+10. With emphasis kept, a background that my terminal lacks stays apart from the default and from the character before it, by color or by mark, if it was apart and any choice allows.
+11. Keeping emphasis never hides text, or changes a style that my terminal has in full.
+12. With that option off, emphasis changes nothing.
 
 ## Other rules
 - An erase, such as "erase to end of line", counts as a visible character for its background only.
@@ -20,11 +25,12 @@
 - A space gets a style code only for a background, or where it has or would have inverse or a line under, through or over it. With one of those it gets its whole style.
 - Colors 0 to 15 in the input mean the target's own, where it has them, and are written in their short forms, apart from rule 9. Higher numbers mean xterm's, unless the target has all 256.
 - Where rule 9 forbids a short form, a target with all 256 colors gets the long one. Any other doesn't have that style in full, and gets a substitute for the text color: the same color if it has true color, or else the nearest with a contrast of 3 to 1, brightened or not. If there's none, the usual rules for substitutes apply.
+- Other substitutes for bold text just avoid their own twin, and needn't be readable when they're brightened.
 - A palette of 256 never uses its first 16 as substitutes.
 - Text whose color the target has may still be recolored, if its background's substitute would hide it. If no color can be read there, both become the defaults.
 - A pair that the target supports isn't mended if it's hard to read, such as black on a default background that's black, apart from rule 9. The input's own codes that change the palette aren't followed.
 - An underline's color needn't stand out from the background, so a dark gray one can become black on black.
-- Text that was given its background's very code stays hidden, unless the target has no colors.
+- Text that was given its background's very code stays hidden, unless the target has no colors or its stretch gets a mark.
 - A carriage return, a vertical tab and a form feed end a line, as a line feed does.
 - A link's address follows its text on the first line that has some, or on each such line if lines stand alone, unless that line's text is the address. A link that's closed and opened again is a new link.
 - An address is in the style that's set where it's written. Its spaces and non-ASCII bytes are percent-encoded. A link whose text is empty or only spaces gets no address.
@@ -42,3 +48,12 @@
 - A repeat is dropped if its line has no character yet, or if an address was the last text written.
 - A repeat that's written out draws the line's last code point, not counting controls. The count is the code's first number, where none or 0 means 1. The repeat is dropped if that character isn't valid UTF-8, as when a code or a control comes between its bytes.
 - Where a repeat is passed on as a code, a link's text that has one never counts as being its address.
+
+With emphasis kept:
+- Two codes that the target lacks are one background if they mean the same red, green and blue.
+- An address, a repeat and a fill count as characters in a stretch. An erase or a fill that the target isn't sent doesn't count.
+- A stretch for which no choice will do is remembered too, as having got the usual substitute.
+- A text color can be read on a background if it has a contrast of 3 to 1 there, or as much as the terminal's default pair has. Where no substitute can, text gets the default color, or with true color black or white, so that its stretch keeps its background.
+- At a line's end, a background is left on only if the next line would start with it.
+- An underline that's only a mark is a plain one, in the text's color.
+- Faded text's gray is one of the target's substitutes, or with true color, any neutral gray. Bold text passes over one that rule 9 forbids. Text whose colors are swapped to stand in for inverse gets no gray.
