@@ -49,7 +49,7 @@ fn xterm_color(number: u8) -> Rgb {
 }
 
 // These five have xterm's colors.
-pub fn Palette.no_color() -> Palette { standard([], :dark) }
+pub fn Palette.no_color(theme: Theme = :dark) -> Palette { standard([], theme) }
 pub fn Palette.ansi8(theme: Theme = :dark) -> Palette { standard(xterm[..8], theme) }
 pub fn Palette.ansi16(theme: Theme = :dark) -> Palette { standard(xterm[..16], theme) }
 pub fn Palette.ansi256(theme: Theme = :dark) -> Palette { standard(xterm, theme) }

@@ -47,14 +47,15 @@ test "the other 240 are xterm's cube, with blue changing fastest, and then its g
 test "each ready-made palette has its share of xterm's colors, and its theme's defaults" {
   (theme, text, background) = each((Theme.dark, 7, 0), (Theme.light, 0, 15))
   palettes = [
+    Palette.no_color(theme),
     Palette.ansi8(theme),
     Palette.ansi16(theme),
     Palette.ansi256(theme),
     Palette.true_color(theme),
   ]
   for index, palette in palettes {
-    expect palette.numbered == xterm[..[8, 16, 256, 256][index]]
-    expect palette.has_true_color == (index == 3)
+    expect palette.numbered == xterm[..[0, 8, 16, 256, 256][index]]
+    expect palette.has_true_color == (index == 4)
     expect palette.default_text == xterm[text] and palette.default_background == xterm[background]
   }
 }

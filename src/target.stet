@@ -62,11 +62,11 @@ pub data Target {
 pub fn Target.new(support: ColorSupport, theme: Theme = :dark) -> Target {
   match support {
     :plain => Target {
-      palette: Palette.no_color(),
+      palette: Palette.no_color(theme),
       attributes: Attributes {},
       has_other_codes: false,
     }
-    :no_color => Target { palette: Palette.no_color(), attributes: Attributes.basic() }
+    :no_color => Target { palette: Palette.no_color(theme), attributes: Attributes.basic() }
     :ansi16 => Target { palette: Palette.ansi16(theme), attributes: Attributes.basic() }
     :ansi256 => Target { palette: Palette.ansi256(theme), attributes: Attributes.common() }
     :true_color => Target { palette: Palette.true_color(theme), attributes: Attributes.common() }

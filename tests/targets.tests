@@ -14,9 +14,9 @@ test "each kind of terminal gets the colors that it has" {
   expect rewrite(text, Target(:plain)) == "a"
 }
 
-test "each kind of terminal with colors goes by its theme" {
+test "each kind of terminal goes by its theme" {
   theme = each(Theme.all)
-  palette = Target(each(:ansi16, :ansi256, :true_color), theme).palette
+  palette = Target(each(:plain, :no_color, :ansi16, :ansi256, :true_color), theme).palette
   expect palette.default_text == theme.text and palette.default_background == theme.background
 }
 

@@ -41,7 +41,7 @@ pub data Terminal { colors: Colors, attributes: Attributes, has_links: Bool, has
 
 pub fn Terminal.target(self) -> Target {
   palette = match @colors {
-    :ready_made(:no_color, _) => Palette.no_color()
+    :ready_made(:no_color, theme) => Palette.no_color(theme)
     :ready_made(:ansi8, theme) => Palette.ansi8(theme)
     :ready_made(:ansi16, theme) => Palette.ansi16(theme)
     :ready_made(:ansi256, theme) => Palette.ansi256(theme)
