@@ -36,6 +36,9 @@ pub data Options {
   // An escape code is held in memory until it ends, and one of more bytes than this is dropped.
   // There's no limit unless you set one, since a picture is a single code.
   max_code_size: Size = system.default_decode_limit,
+
+  // Keeps highlights and faded text visible, where the target lacks their colors or attributes.
+  keep_emphasis: Bool = false,
 }
 
 // Rewrites one stream. Feed it each chunk, and then call `finish`.
@@ -63,7 +66,7 @@ pub fn Restyler.new(take target: Target, options: Options = Options {}) -> Resty
     standalone_lines: options.standalone_lines,
     scanner: Scanner(options.max_code_size),
     links: Links(target.has_links),
-    pen: Pen(target),
+    pen: Pen(target, options.keep_emphasis),
   }
 }
 

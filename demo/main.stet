@@ -11,6 +11,7 @@ data Arguments {
   theme: Theme = :dark,            // its background
   links: Bool,                     // it has hyperlinks
   standalone: Bool,                // make each line stand alone
+  emphasis: Bool,                  // keep highlights and faded text visible
 }
 
 Arguments is cli.Cli { colors as "--colors", theme as "--theme" }
@@ -18,7 +19,8 @@ Arguments is cli.Cli { colors as "--colors", theme as "--theme" }
 fn main() -> u8 {
   arguments = cli.read<Arguments>("demo") catch e { return cli.report(e) }
   target = Target { ..Target(arguments.colors, arguments.theme), has_links: arguments.links }
-  var restyler = Restyler(target, Options { standalone_lines: arguments.standalone })
+  options = Options { standalone_lines: arguments.standalone, keep_emphasis: arguments.emphasis }
+  var restyler = Restyler(target, options)
   while io.read_stdin_chunk() is some(chunk) { io.write_stdout(restyler.feed_bytes(chunk)) }
   io.write_stdout(restyler.finish())
   0

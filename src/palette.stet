@@ -169,3 +169,17 @@ internal fn Palette.nearest(self, goal: Rgb, suits: pure fn(Color) -> Bool) -> C
 
   :numbered(try best)
 }
+
+// The substitutes that are gray, and with true color, every neutral gray too.
+internal fn Palette.grays(self) -> List<Color> {
+  var grays = List<Color>()
+  for substitute in @substitutes {
+    if @numbered[substitute.number].is_gray() { grays.push(:numbered(substitute.number)) }
+  }
+
+  if @has_true_color {
+    for level in 0..256 { grays.push(:exact(Rgb(0x010101 * level))) }
+  }
+
+  grays
+}

@@ -1,6 +1,7 @@
 // Follows the style that the input asks for, and catches the terminal up only when it would show.
 
 import ./codes { SaveKind }
+import ./emphasis
 import ./grammar { gains }
 import ./readable
 import ./saves { Save, Saves }
@@ -11,6 +12,7 @@ import ./target { Target }
 
 pub type Pen {
   pub readonly target: Target,
+  keeps_emphasis: Bool,
 
   // The input's side:
   source: Style = plain,       // what it has set
@@ -23,12 +25,12 @@ pub type Pen {
   is_caught_up: Bool = true,  // saves comparing those two for each character
   saves: Saves = Saves(),
 }
-  claim @wanted == @target.adapt(@source)
+  claim @wanted == stand_in(@target, @keeps_emphasis, @source)
   claim @target.supports(@shown else plain) and @target.supports(@wanted)
   claim @is_caught_up == (@shown == @wanted)
   claim if @saves.latest is some(save) { @target.supports(save.shown else plain) }
 
-pub fn Pen.new(take target: Target) -> Pen { Pen { target } }
+pub fn Pen.new(take target: Target, keeps_emphasis: Bool) -> Pen { Pen { target, keeps_emphasis } }
 
 // Takes in a style code from the input.
 pub fn Pen.apply(edit self, parameters: [u8]) { @want(sgr_reader.apply(@source, parameters)) }
@@ -49,7 +51,7 @@ pub fn Pen.is_ready_for(self, byte: u8) -> Bool {
 }
 
 // Whether the terminal was last told just the style that stands in for the input's.
-pub spec fn Pen.shows_source(self) -> Bool { @shown == @target.adapt(@source) }
+pub spec fn Pen.shows_source(self) -> Bool { @shown == stand_in(@target, @keeps_emphasis, @source) }
 
 // A terminal fills the line that scrolls in with its current background, so one that the input
 // has ended, or that only stands in for inverse, can't be left on.
@@ -118,7 +120,7 @@ fn Pen.return_to(edit self, source: Style, shown: Style?) {
 fn Pen.want(edit self, source: Style) {
   if source == @source { return }
   @source = source
-  @wanted = @target.adapt(source)
+  @wanted = stand_in(@target, @keeps_emphasis, source)
   @is_caught_up = @shown == @wanted
 }
 
@@ -134,6 +136,10 @@ fn Pen.note_shown(edit self, shown: Style?) {
 
   @shown = shown
   @is_caught_up = @shown == @wanted
+}
+
+fn stand_in(target: Target, keeps_emphasis: Bool, source: Style) -> Style {
+  if keeps_emphasis { emphasis.adapt(target, source) } else { target.adapt(source) }
 }
 
 fn looks_same(byte: u8, a: Style, b: Style) -> Bool {

@@ -69,6 +69,38 @@ pub fn recolor_for_bold(palette: Palette, pair: Pair) -> Pair {
   Pair { ..pair, text }
 }
 
+// Picks the gray that's nearest to halfway between the default text color and this background.
+pub fn gray_on(palette: Palette, background: Color, is_bold: Bool) -> Color? {
+  require palette.has(background)
+
+  usual = drawn(palette, Pair { text: :default, background })
+  var best: Color? = none, least = Int.max_value()
+  for text in palette.grays() {
+    gray = palette.drawn(text, usual.text)
+    distance = usual.off_halfway(gray)
+    if distance < least
+        and usual.may_fade_to(gray)
+        and not (is_bold and vanishes_in_bold(Pair { text, background })) {
+      best = text
+      least = distance
+    }
+  }
+
+  best
+}
+
+// Whether a gray lies strictly between these two in brightness, and can still be read.
+fn Look.may_fade_to(self, gray: Rgb) -> Bool {
+  (text, background) = (@text.brightness(), @background.brightness())
+  min(text, background) < gray.brightness() < max(text, background)
+    and contrast(gray, @background) >= enough_contrast
+}
+
+// This is twice the distance in brightness, which keeps it whole.
+fn Look.off_halfway(self, gray: Rgb) -> Int {
+  (2 * gray.brightness() - @text.brightness() - @background.brightness()).abs()
+}
+
 // Returns the color most like the source's text that can be read on the new background.
 fn text_on(palette: Palette, source: Pair, background: Color) -> Color? {
   require palette.has(background)

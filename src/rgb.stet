@@ -31,8 +31,15 @@ pub fn contrast(a: Rgb, b: Rgb) -> Int {
 }
 
 // WCAG's relative luminance with its 5% for glare, where white's luminance is 655,350,000.
-fn Rgb.brightness(self) -> Int {
+internal fn Rgb.brightness(self) -> Int {
   2126 * Int(light[@red]) + 7152 * Int(light[@green]) + 722 * Int(light[@blue]) + 500 * 65_535
+}
+
+// How far a gray's red, green and blue may be from each other.
+const gray_spread = 32
+
+internal fn Rgb.is_gray(self) -> Bool {
+  max(@red, max(@green, @blue)) - min(@red, min(@green, @blue)) <= gray_spread
 }
 
 // A color in Oklab, where distances match how different colors look. Chroma is the distance from

@@ -185,7 +185,7 @@ internal fn Target.swaps_colors(self, source: Style) -> Bool {
 }
 
 // In a swap, a default has no code on the other side, so it goes by its look.
-fn Target.colors_to_fit(self, source: Style) -> Pair {
+internal fn Target.colors_to_fit(self, source: Style) -> Pair {
   as_written = Pair { text: source.text, background: source.background }
   if not @swaps_colors(source) { return as_written }
   text = spelled_out(source.background, @palette.default_background)
