@@ -16,6 +16,7 @@ import ./src/pen { Pen }
 import ./src/repeats { LastCharacter, no_character }
 import ./src/rgb
 import ./src/scanner { Scanner, has_no_inner_controls, is_control }
+import ./src/stretches { Stretches }
 import ./src/target as targets
 import ./src/text_order { Reader, is_address, may_join, only_adds_addresses }
 
@@ -28,6 +29,7 @@ pub type PaletteError = palette.PaletteError
 pub type Theme = palette.Theme
 pub type Rgb = rgb.Rgb
 pub type HexColor = rgb.HexColor
+pub type Gap = stretches.Gap
 
 pub data Options {
   // Ends each line plain and styles the next afresh, so that lines can be paged or given prefixes.
@@ -39,6 +41,9 @@ pub data Options {
 
   // Keeps highlights and faded text visible, where the target lacks their colors or attributes.
   keep_emphasis: Bool = false,
+
+  // With emphasis kept, two colors count as apart if their red, green or blue differ by this much.
+  emphasis_gap: Gap = 32,
 }
 
 // Rewrites one stream. Feed it each chunk, and then call `finish`.
@@ -66,7 +71,7 @@ pub fn Restyler.new(take target: Target, options: Options = Options {}) -> Resty
     standalone_lines: options.standalone_lines,
     scanner: Scanner(options.max_code_size),
     links: Links(target.has_links),
-    pen: Pen(target, options.keep_emphasis),
+    pen: Pen(target, if options.keep_emphasis { Stretches(options.emphasis_gap) } else { none }),
   }
 }
 
@@ -195,6 +200,7 @@ fn Restyler.end_line(edit self) -> List<u8> {
   var out = List<u8>()
   @repeatable = no_character
   @links.end_line(@standalone_lines, edit @pen, edit out)
+  @pen.end_stretch()
   if @standalone_lines { @leave_plain(edit out) } else { @pen.prepare_for_line_end(edit out) }
   out
 }
@@ -273,6 +279,7 @@ fn Restyler.prepare_for_effect(edit self, effect: Effect, edit out: List<u8>) {
       @links.suspend(edit out)
       if @standalone_lines {
         @pen.lift(edit out)
+        if effect == :saves(:screen) { _ = @pen.follow_erase() }
       } else if effect == :saves(:screen) {
         @pen.prepare_for_erase(edit out)  // The alternate screen is cleared on the way in.
       }

@@ -1,12 +1,34 @@
 // The style that stands in for the input's where emphasis is kept.
 
 import ./readable
-import ./style { Style }
+import ./style { Color, Style }
 import ./target { Target }
 
-pub fn adapt(target: Target, source: Style) -> Style {
-  look = target.adapt(source)
+// What stands in for a background.
+pub type Choice =
+  | as_usual  // what it would get without emphasis
+  | color(Color)
+
+pub fn adapt(target: Target, source: Style, choice: Choice) -> Style {
+  look = match choice {
+    :as_usual => target.adapt(source)
+    :color(background) => on_background(target, source, background)
+  }
+
   if is_faded(target, source) { with_gray(target, look) } else { look }
+}
+
+// The color that an erase with this background gets.
+pub fn for_erase(target: Target, background: Color, choice: Choice) -> Color {
+  match choice {
+    :as_usual => readable.fit_alone(target.palette, background)
+    :color(color) => color
+  }
+}
+
+fn on_background(target: Target, source: Style, background: Color) -> Style {
+  fitted = readable.fit_on(target.palette, target.colors_to_fit(source), background)
+  target.with_colors(source, fitted)
 }
 
 // Whether text in the default color is dim or struck, and the target can't show that.

@@ -170,6 +170,15 @@ internal fn Palette.nearest(self, goal: Rgb, suits: pure fn(Color) -> Bool) -> C
   :numbered(try best)
 }
 
+// Returns any color that the terminal has and `suits` accepts, the default first. Black and white
+// stand for all of true color, since no other has more contrast.
+internal fn Palette.first_text(self, suits: pure fn(Color) -> Bool) -> Color? {
+  if suits(:default) { return :default }
+  if @has_true_color and suits(:exact(Rgb(0x000000))) { return :exact(Rgb(0x000000)) }
+  if @has_true_color and suits(:exact(Rgb(0xffffff))) { return :exact(Rgb(0xffffff)) }
+  :numbered((try @substitutes.first_where(each => suits(:numbered(each.number)))).number)
+}
+
 // The substitutes that are gray, and with true color, every neutral gray too.
 internal fn Palette.grays(self) -> List<Color> {
   var grays = List<Color>()

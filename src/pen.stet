@@ -1,18 +1,17 @@
 // Follows the style that the input asks for, and catches the terminal up only when it would show.
 
 import ./codes { SaveKind }
-import ./emphasis
+import ./emphasis { Choice }
 import ./grammar { gains }
-import ./readable
 import ./saves { Save, Saves }
 import ./sgr_reader
 import ./sgr_writer
-import ./style { Style, plain }
+import ./stretches { Cell, Stretches }
+import ./style { Color, Style, plain }
 import ./target { Target }
 
 pub type Pen {
   pub readonly target: Target,
-  keeps_emphasis: Bool,
 
   // The input's side:
   source: Style = plain,       // what it has set
@@ -20,17 +19,26 @@ pub type Pen {
   with_screen: Style? = none,
 
   // The terminal's side:
-  wanted: Style = plain,      // what stands in for the source
-  shown: Style? = plain,      // what it has, or none after a code that terminals differ on
-  is_caught_up: Bool = true,  // saves comparing those two for each character
+  wanted: Style = plain,  // what stands in for the source
+  shown: Style? = plain,  // what it has, or none after a code that terminals differ on
+  is_caught_up: Bool,     // saves comparing those two, and following, for each character
   saves: Saves = Saves(),
+
+  // For keeping emphasis:
+  stretches: Stretches?,       // none if it isn't kept
+  choice: Choice = :as_usual,  // what the next character's background gets
+  is_followed: Bool,           // whether that character would tell the stretches nothing new
 }
-  claim @wanted == stand_in(@target, @keeps_emphasis, @source)
+  claim @choice == choice_for(@target, @stretches, @target.colors_to_fit(@source).background)
+  claim @wanted == stand_in(@target, @stretches is not none, @source, @choice)
   claim @target.supports(@shown else plain) and @target.supports(@wanted)
-  claim @is_caught_up == (@shown == @wanted)
+  claim @is_caught_up == (@shown == @wanted and @is_followed)
   claim if @saves.latest is some(save) { @target.supports(save.shown else plain) }
 
-pub fn Pen.new(take target: Target, keeps_emphasis: Bool) -> Pen { Pen { target, keeps_emphasis } }
+pub fn Pen.new(take target: Target, take stretches: Stretches?) -> Pen {
+  is_followed = stretches is none
+  Pen { target, stretches, is_followed, is_caught_up: is_followed }
+}
 
 // Takes in a style code from the input.
 pub fn Pen.apply(edit self, parameters: [u8]) { @want(sgr_reader.apply(@source, parameters)) }
@@ -42,7 +50,9 @@ pub inline fn Pen.prepare_for(edit self, byte: u8, edit out: List<u8>) {
   claim @shown is some(shown) and out == old out + sgr_writer.code_between(old @shown, shown)
   claim gains(old out, out, [])
 
-  if not @is_caught_up and not @is_ready_for(byte) { @show(@wanted, edit out) }
+  if @is_caught_up { return }
+  if not @is_followed { @follow_character() }
+  if not @is_ready_for(byte) { @show(@wanted, edit out) }
 }
 
 // Whether this character would look right if it were written now.
@@ -51,7 +61,11 @@ pub fn Pen.is_ready_for(self, byte: u8) -> Bool {
 }
 
 // Whether the terminal was last told just the style that stands in for the input's.
-pub spec fn Pen.shows_source(self) -> Bool { @shown == stand_in(@target, @keeps_emphasis, @source) }
+pub spec fn Pen.shows_source(self) -> Bool {
+  @shown == stand_in(@target, @stretches is not none, @source, @choice)
+}
+
+pub fn Pen.end_stretch(edit self) { @follow(none) }
 
 // A terminal fills the line that scrolls in with its current background, so one that the input
 // has ended, or that only stands in for inverse, can't be left on.
@@ -67,14 +81,32 @@ pub fn Pen.prepare_for_line_end(edit self, edit out: List<u8>) {
 pub spec fn Pen.may_scroll(self) -> Bool {
   shown = @shown else return false
   shown.background == :default
-    or (@source.background != :default
-      and shown.background == readable.fit_alone(@target.palette, @source.background))
+    or (@source.background != :default and shown.background == @erase_background())
 }
 
 // Erased cells are visible blanks, which take the background and nothing else.
 pub fn Pen.prepare_for_erase(edit self, edit out: List<u8>) {
-  background = readable.fit_alone(@target.palette, @source.background)
+  background = @follow_erase()
   @show(Style { ..(@shown else plain), background }, edit out)
+}
+
+// Counts an erase as part of a stretch, and returns its background.
+pub fn Pen.follow_erase(edit self) -> Color {
+  choice = choice_for(@target, @stretches, @source.background)
+  background = emphasis.for_erase(@target, @source.background, choice)
+  if @stretches is not none {
+    @follow(Cell(@target.palette, @source.background, choice, background))
+  }
+
+  background
+}
+
+spec fn Pen.erase_background(self) -> Color {
+  emphasis.for_erase(
+    @target,
+    @source.background,
+    choice_for(@target, @stretches, @source.background),
+  )
 }
 
 pub fn Pen.save(edit self, kind: SaveKind) {
@@ -120,8 +152,28 @@ fn Pen.return_to(edit self, source: Style, shown: Style?) {
 fn Pen.want(edit self, source: Style) {
   if source == @source { return }
   @source = source
-  @wanted = stand_in(@target, @keeps_emphasis, source)
+  @choice = choice_for(@target, @stretches, @target.colors_to_fit(source).background)
+  @wanted = stand_in(@target, @stretches is not none, source, @choice)
+  @is_followed = @stretches is none
+  @is_caught_up = @shown == @wanted and @is_followed
+}
+
+fn Pen.follow_character(edit self) {
+  background = @target.colors_to_fit(@source).background
+  @follow(Cell(@target.palette, background, @choice, @wanted.background))
+  @is_followed = true
   @is_caught_up = @shown == @wanted
+}
+
+// Takes in a cell, or with none a line's end, which may change what the next character gets.
+fn Pen.follow(edit self, cell: Cell?) {
+  edit stretches = @stretches else return
+  stretches.follow(cell)
+  choice = stretches.choice_for(@target, @target.colors_to_fit(@source).background)
+  if choice != @choice { @wanted = emphasis.adapt(@target, @source, choice) }
+  @choice = choice
+  @is_followed = false
+  @is_caught_up = false
 }
 
 fn Pen.show(edit self, next: Style, edit out: List<u8>) {
@@ -135,11 +187,15 @@ fn Pen.note_shown(edit self, shown: Style?) {
   proved require @target.supports(shown else plain)
 
   @shown = shown
-  @is_caught_up = @shown == @wanted
+  @is_caught_up = @shown == @wanted and @is_followed
 }
 
-fn stand_in(target: Target, keeps_emphasis: Bool, source: Style) -> Style {
-  if keeps_emphasis { emphasis.adapt(target, source) } else { target.adapt(source) }
+fn choice_for(target: Target, stretches: Stretches?, background: Color) -> Choice {
+  if stretches is some(kept) { kept.choice_for(target, background) } else { :as_usual }
+}
+
+fn stand_in(target: Target, keeps_emphasis: Bool, source: Style, choice: Choice) -> Style {
+  if keeps_emphasis { emphasis.adapt(target, source, choice) } else { target.adapt(source) }
 }
 
 fn looks_same(byte: u8, a: Style, b: Style) -> Bool {

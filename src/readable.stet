@@ -47,6 +47,26 @@ pub fn fit(palette: Palette, source: Pair) -> Pair {
   Pair { text, background }
 }
 
+// Like `fit`, on a background that's been chosen, and so can't be given up.
+pub fn fit_on(palette: Palette, source: Pair, background: Color) -> Pair {
+  require palette.has(background)
+
+  is_hidden_on_purpose = source.text == source.background
+  if is_hidden_on_purpose { return Pair { text: background, background } }
+  text = text_on(palette, source, background)
+    else any_text_on(palette, background)
+    else panic("a background is only chosen if some text can be read on it")
+  Pair { text, background }
+}
+
+// Returns a color that any text could be read in, on this background.
+pub fn any_text_on(palette: Palette, background: Color) -> Color? {
+  require palette.has(background)
+
+  needed = min(enough_contrast, drawn(palette, defaults).contrast())
+  palette.first_text(text => is_readable(palette, Pair { text, background }, needed))
+}
+
 // Picks a color for a background or an underline, which needn't stand out from anything.
 pub fn fit_alone(palette: Palette, color: Color) -> Color {
   claim palette.has(result)

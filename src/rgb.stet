@@ -35,6 +35,14 @@ internal fn Rgb.brightness(self) -> Int {
   2126 * Int(light[@red]) + 7152 * Int(light[@green]) + 722 * Int(light[@blue]) + 500 * 65_535
 }
 
+// The most that two colors differ in red, in green or in blue.
+internal fn Rgb.distance(self, other: Rgb) -> Int {
+  red = (Int(@red) - other.red).abs()
+  green = (Int(@green) - other.green).abs()
+  blue = (Int(@blue) - other.blue).abs()
+  max(red, max(green, blue))
+}
+
 // How far a gray's red, green and blue may be from each other.
 const gray_spread = 32
 

@@ -140,8 +140,14 @@ internal fn Target.adapt(self, source: Style) -> Style {
     @drawn(result) == Look { text: meant.background, background: meant.text }
   }
 
+  @with_colors(source, readable.fit(@palette, @colors_to_fit(source)))
+}
+
+// Adapts the rest of a style, given the colors that were picked for it.
+internal fn Target.with_colors(self, source: Style, fitted: Pair) -> Style {
+  require @palette.has(fitted.text) and @palette.has(fitted.background)
+
   has = @attributes
-  fitted = readable.fit(@palette, @colors_to_fit(source))
   needs_long_text = @would_hide_bold(source, fitted)
   has_long_text = needs_long_text and @palette.has_all_256()
   pair = if needs_long_text and not has_long_text {

@@ -1,0 +1,66 @@
+// Chooses what stands in for a background that the target lacks, where emphasis is kept.
+//
+// A stretch is a run of characters on one line, with one background in the input. Its choice is
+// made at its first character, since nothing is held back to see what follows.
+
+import ./emphasis { Choice }
+import ./palette { Palette }
+import ./readable
+import ./rgb { Rgb }
+import ./style { Color }
+import ./target { Target }
+
+// Two colors are apart if their red, green or blue differ by at least this.
+pub type Gap = Int where 1 <= it <= 255
+
+pub type Stretches {
+  gap: Gap,
+  previous: Cell? = none,  // on this line
+}
+
+// The background of a character or an erase, in the input and on the terminal.
+pub data Cell { meant: Rgb, is_lacked: Bool, choice: Choice, drawn: Rgb }
+
+pub fn Cell.new(palette: Palette, background: Color, choice: Choice, written: Color) -> Cell {
+  require palette.has(written)
+
+  Cell {
+    meant: palette.intended(background, palette.default_background),
+    is_lacked: not palette.keeps(background),
+    choice,
+    drawn: palette.drawn(written, palette.default_background),
+  }
+}
+
+pub fn Stretches.new(gap: Gap) -> Stretches { Stretches { gap } }
+
+// Takes in a cell that was written, or with none, a line's end.
+pub fn Stretches.follow(edit self, cell: Cell?) { @previous = cell }
+
+// What a character with this background would get if it came next.
+pub fn Stretches.choice_for(self, target: Target, background: Color) -> Choice {
+  palette = target.palette
+  if palette.keeps(background) { return :as_usual }
+
+  meant = palette.intended(background, palette.default_background)
+  if @previous is some(cell) and cell.is_lacked and cell.meant == meant { return cell.choice }
+
+  if palette.nearest(meant, color => @will_do(target, meant, :color(color))) is some(color) {
+    return :color(color)
+  }
+
+  :as_usual
+}
+
+fn Stretches.will_do(self, target: Target, meant: Rgb, choice: Choice) -> Bool {
+  :color(color) = choice else return false
+  usual = target.palette.default_background
+  drawn = target.palette.drawn(color, usual)
+  keeps_highlight = not @are_apart(meant, usual) or @are_apart(drawn, usual)
+  keeps_edge = @previous is not some(cell)
+    or not @are_apart(meant, cell.meant)
+    or @are_apart(drawn, cell.drawn)
+  keeps_highlight and keeps_edge and readable.any_text_on(target.palette, color) is not none
+}
+
+fn Stretches.are_apart(self, a: Rgb, b: Rgb) -> Bool { a.distance(b) >= @gap }
