@@ -90,12 +90,12 @@ pub fn Pen.prepare_for_erase(edit self, edit out: List<u8>) {
   @show(Style { ..(@shown else plain), background }, edit out)
 }
 
-// Counts an erase as part of a stretch, and returns its background.
+// Counts an erase as part of a stretch, though it shows no mark, and returns its background.
 pub fn Pen.follow_erase(edit self) -> Color {
   choice = choice_for(@target, @stretches, @source.background)
   background = emphasis.for_erase(@target, @source.background, choice)
   if @stretches is not none {
-    @follow(Cell(@target.palette, @source.background, choice, background))
+    @follow(Cell { ..Cell(@target.palette, @source.background, choice, background), mark: none })
   }
 
   background

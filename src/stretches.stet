@@ -3,7 +3,7 @@
 // A stretch is a run of characters on one line, with one background in the input. Its choice is
 // made at its first character, since nothing is held back to see what follows.
 
-import ./emphasis { Choice }
+import ./emphasis { Choice, Mark, has_mark }
 import ./palette { Palette }
 import ./readable
 import ./rgb { Rgb }
@@ -19,7 +19,7 @@ pub type Stretches {
 }
 
 // The background of a character or an erase, in the input and on the terminal.
-pub data Cell { meant: Rgb, is_lacked: Bool, choice: Choice, drawn: Rgb }
+pub data Cell { meant: Rgb, is_lacked: Bool, choice: Choice, drawn: Rgb, mark: Mark? }
 
 pub fn Cell.new(palette: Palette, background: Color, choice: Choice, written: Color) -> Cell {
   require palette.has(written)
@@ -29,6 +29,7 @@ pub fn Cell.new(palette: Palette, background: Color, choice: Choice, written: Co
     is_lacked: not palette.keeps(background),
     choice,
     drawn: palette.drawn(written, palette.default_background),
+    mark: choice.as_mark(),
   }
 }
 
@@ -49,18 +50,32 @@ pub fn Stretches.choice_for(self, target: Target, background: Color) -> Choice {
     return :color(color)
   }
 
+  // The default background is the usual substitute only on a target with no color.
+  if palette.has_no_color() and @will_do(target, meant, :color(:default)) {
+    return :color(:default)
+  }
+
+  if @will_do(target, meant, :mark(:inverse)) { return :mark(:inverse) }
+  if @will_do(target, meant, :mark(:underline)) { return :mark(:underline) }
   :as_usual
 }
 
 fn Stretches.will_do(self, target: Target, meant: Rgb, choice: Choice) -> Bool {
-  :color(color) = choice else return false
-  usual = target.palette.default_background
-  drawn = target.palette.drawn(color, usual)
-  keeps_highlight = not @are_apart(meant, usual) or @are_apart(drawn, usual)
-  keeps_edge = @previous is not some(cell)
-    or not @are_apart(meant, cell.meant)
-    or @are_apart(drawn, cell.drawn)
-  keeps_highlight and keeps_edge and readable.any_text_on(target.palette, color) is not none
+  palette = target.palette
+  usual = palette.default_background
+  match choice {
+    :as_usual => false
+    :color(color) => @keeps_apart(usual, meant, palette.drawn(color, usual), none)
+      and readable.any_text_on(palette, color) is not none
+    :mark(mark) => has_mark(target, mark) and @keeps_apart(usual, meant, usual, mark)
+  }
+}
+
+// Whether what was apart from the default background, or from the cell before, would stay so.
+fn Stretches.keeps_apart(self, usual: Rgb, meant: Rgb, drawn: Rgb, mark: Mark?) -> Bool {
+  if @are_apart(meant, usual) and not @are_apart(drawn, usual) and mark is none { return false }
+  cell = @previous else return true
+  not @are_apart(meant, cell.meant) or @are_apart(drawn, cell.drawn) or mark != cell.mark
 }
 
 fn Stretches.are_apart(self, a: Rgb, b: Rgb) -> Bool { a.distance(b) >= @gap }
