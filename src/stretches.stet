@@ -13,9 +13,12 @@ import ./target { Target }
 // Two colors are apart if their red, green or blue differ by at least this.
 pub type Gap = Int where 1 <= it <= 255
 
+const remembered_count = 16
+
 pub type Stretches {
   gap: Gap,
-  previous: Cell? = none,  // on this line
+  previous: Cell? = none,   // on this line
+  recent: List<Cell> = [],  // the latest on each background that the target lacks, oldest first
 }
 
 // The background of a character or an erase, in the input and on the terminal.
@@ -36,7 +39,14 @@ pub fn Cell.new(palette: Palette, background: Color, choice: Choice, written: Co
 pub fn Stretches.new(gap: Gap) -> Stretches { Stretches { gap } }
 
 // Takes in a cell that was written, or with none, a line's end.
-pub fn Stretches.follow(edit self, cell: Cell?) { @previous = cell }
+pub fn Stretches.follow(edit self, cell: Cell?) {
+  @previous = cell
+  latest = cell else return
+  if not latest.is_lacked { return }
+  @recent.retain(earlier => earlier.meant != latest.meant)
+  if @recent.size == remembered_count { _ = @recent.remove(0) }
+  @recent.push(latest)
+}
 
 // What a character with this background would get if it came next.
 pub fn Stretches.choice_for(self, target: Target, background: Color) -> Choice {
@@ -45,6 +55,11 @@ pub fn Stretches.choice_for(self, target: Target, background: Color) -> Choice {
 
   meant = palette.intended(background, palette.default_background)
   if @previous is some(cell) and cell.is_lacked and cell.meant == meant { return cell.choice }
+
+  if @recent.first_where(cell => cell.meant == meant) is some(last)
+      and @will_do(target, meant, last.choice) {
+    return last.choice
+  }
 
   if palette.nearest(meant, color => @will_do(target, meant, :color(color))) is some(color) {
     return :color(color)

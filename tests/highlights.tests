@@ -90,3 +90,35 @@ test "faded text's gray goes by the chosen background" {
   expect rewrite("{line}\x1b[2ma{word}b", target, keep)
     == "\x1b[38;5;145;48;5;22ma\x1b[38;5;252;48;5;28mb\x1b[0m"
 }
+
+test "a background gets what it got last time" {
+  text = "{line}a{word}b{line}c\x1b[K\x1b[0m\n{word}d"
+  expect rewrite(text, Target(:ansi256), keep).ends_with("\n\x1b[48;5;28md\x1b[0m")
+  expect rewrite(text, Target(:ansi16), keep).ends_with("\n\x1b[30;102md\x1b[0m")
+  expect rewrite(text, Target(:no_color), keep).ends_with("\n\x1b[4;27md\x1b[0m")
+}
+
+test "what it got last time is replaced if it won't do" {
+  expect rewrite("{word}a\n{line}b{word}c\n{word}d", Target(:ansi256), keep)
+    == "\x1b[48;5;22ma\nb\x1b[48;5;28mc\nd\x1b[0m"
+}
+
+test "the 16 most recently used backgrounds are remembered" {
+  (count, color) = each((14, 28), (15, 22))
+  others =
+    List.filled_by(count, level => "{gray(level)}x\x1b[4{level % 8}my{gray(level)}z").join("")
+  text = "{line}a{word}b{line}c\x1b[K{others}\x1b[0m\n{word}d"
+  expect rewrite(text, Target(:ansi256), keep).ends_with("\n\x1b[48;5;{color}md\x1b[0m")
+}
+
+test "a background is used by a character on it, and not by its code alone" {
+  (use, color) = each(("x", 28), ("\x1b[K", 28), ("", 22))
+  others = List.filled_by(15, level => "{gray(level)}x").join("")
+  text = "{line}a{word}b{others}\n{word}{use}{gray(20)}x\x1b[0m\n{word}d"
+  expect rewrite(text, Target(:ansi256), keep).ends_with("\n\x1b[48;5;{color}md\x1b[0m")
+}
+
+test "two codes for one color are one background" {
+  expect rewrite("\x1b[44ma\x1b[48;5;22mb\n\x1b[48;2;0;95;0mc", Target(:no_color), keep)
+    == "\x1b[7ma\x1b[4;27mb\nc\x1b[0m"
+}
