@@ -1,6 +1,6 @@
 // Checks the rules in NOTES.md on generated streams, by drawing them on a model of a terminal.
 
-import restyle { Attributes, Options, Restyler, Target, rewrite }
+import restyle { Attributes, Gap, Options, Restyler, Target, rewrite }
 import sim
 import ./screen {
   Cell, Quirks, Screen, Settings, bare_switches, draw, erases, fills, is_bold_on_twin,
@@ -74,6 +74,11 @@ fn any_damaged_stream(size: u8) -> Text {
     .join("")
 }
 
+// Runs the test twice, since the rules hold whether or not emphasis is kept.
+fn each_option(emphasis_gap: Gap, standalone_lines: Bool = false) -> Options {
+  Options { standalone_lines, keep_emphasis: each(false, true), emphasis_gap }
+}
+
 // A line that stands alone is left plain before it switches screens, and so clears with no color.
 fn meant_look(written: Screen, standalone_lines: Bool) -> List<Cell> {
   written.seen().map(cell => if standalone_lines and cell.byte == 'J' {
@@ -87,11 +92,12 @@ test "text keeps its order, and never gets its background's color" (
   size: u8,
   terminal: Terminal,
   standalone_lines: Bool,
+  gap: Gap,
 ) {
   stream = any_stream(size)
   target = Target { ..terminal.target(), has_links: true }
   before = draw(stream).characters()
-  after = draw(rewrite(stream, target, Options { standalone_lines }))
+  after = draw(rewrite(stream, target, each_option(gap, standalone_lines)))
     .seen()
     .filter(cell => not cell.is_erase())
   expect after.map(cell => cell.byte) == before.map(cell => cell.byte)
@@ -136,8 +142,9 @@ test "each address comes once, straight after its text, and nothing else is adde
   size: u8,
   terminal: Terminal,
   standalone_lines: Bool,
+  gap: Gap,
 ) {
-  (stream, options) = (any_stream(size), Options { standalone_lines })
+  (stream, options) = (any_stream(size), each_option(gap, standalone_lines))
   spelled = with_links_spelled_out(stream, standalone_lines)
   for target in [Target(:plain), Target { ..terminal.target(), has_links: false }] {
     expect draw(rewrite(stream, target, options)).text() == draw(spelled).text()
@@ -213,9 +220,10 @@ test "without other codes, a repeat gives just what its characters would have" (
   size: u8,
   terminal: Terminal,
   standalone_lines: Bool,
+  gap: Gap,
 ) {
   target = Target { ..terminal.target(), has_other_codes: false }
-  options = Options { standalone_lines }
+  options = each_option(gap, standalone_lines)
   stream = any_stream(size)
   var restyler = Restyler(target, options), expected = "", last = ""
   for token in tokens(stream) {
@@ -245,8 +253,8 @@ test "text that's cut between characters comes out as whole characters" (
   expect by_text.finish() == by_bytes.finish()
 }
 
-test "a terminal is sent only what it has" (size: u8, terminal: Terminal) {
-  for cell in draw(rewrite(any_stream(size), terminal.target())).cells {
+test "a terminal is sent only what it has" (size: u8, terminal: Terminal, gap: Gap) {
+  for cell in draw(rewrite(any_stream(size), terminal.target(), each_option(gap))).cells {
     expect cell.settings.all((name, value) => terminal.has(name, value))
     expect terminal.has_links or cell.link == ""
     expect terminal.has_other_codes or not cell.is_erase()
@@ -259,7 +267,7 @@ test "a terminal shows each attribute and pair of colors that it has as it was w
   standalone_lines: Bool,
 ) {
   has = terminal.attributes
-  for (written, shown) in letters_before_and_after(size, terminal, standalone_lines) {
+  for (written, shown) in letters_before_and_after(size, terminal, Options { standalone_lines }) {
     for name in [
       "bold", "dim", "italic", "blink", "inverse", "conceal", "strikethrough", "overline",
     ] {
@@ -286,8 +294,10 @@ test "bold text never gets a short form on its bright twin, unless it was writte
   size: u8,
   terminal: Terminal,
   standalone_lines: Bool,
+  gap: Gap,
 ) {
-  for (written, shown) in letters_before_and_after(size, terminal, standalone_lines) {
+  options = each_option(gap, standalone_lines)
+  for (written, shown) in letters_before_and_after(size, terminal, options) {
     if shown.has("lost_in_bold") {
       expect written.has("lost_in_bold") and shown.get("text") == written.get("text")
     }
@@ -298,10 +308,11 @@ test "text never looks like its background, though a caller's palette repeats co
   size: u8,
   own: OwnPalette,
   attributes: Attributes,
+  gap: Gap,
 ) {
   terminal = Terminal { colors: :own(own), attributes, has_links: true, has_other_codes: true }
   exact = Terminal { ..terminal, colors: :own(OwnPalette { ..own, has_true_color: true }) }
-  for (written, shown) in letters_before_and_after(size, terminal, standalone_lines: false) {
+  for (written, shown) in letters_before_and_after(size, terminal, each_option(gap)) {
     // The model doesn't know how xterm's numbers look.
     is_known = ["text", "background"].all(layer => exact.keeps_color(written.get(layer)))
     if is_known and not is_hidden(written, own) { expect not is_hidden(shown, own) }
@@ -316,12 +327,12 @@ fn is_hidden(settings: Settings, own: OwnPalette) -> Bool {
 fn letters_before_and_after(
   size: u8,
   terminal: Terminal,
-  standalone_lines: Bool,
+  options: Options,
 ) -> List<(Settings, Settings)> {
   stream = any_stream(size)
   target = Target { ..terminal.target(), has_links: true }
   before = draw(stream).characters().filter(cell => cell.byte > ' ')
-  output = rewrite(stream, target, Options { standalone_lines })
+  output = rewrite(stream, target, options)
   after = draw(output).characters().filter(cell => cell.byte > ' ')
   List.filled_by(before.size, index => (before[index].settings, after[index].settings))
 }
@@ -330,9 +341,10 @@ fn letters_before_and_after(
 test "a line ends with no background but the one that the input has" (
   size: u8,
   terminal: Terminal,
+  gap: Gap,
 ) {
   stream = any_stream(size)
-  after = backgrounds_at_line_ends(rewrite(stream, terminal.target()))
+  after = backgrounds_at_line_ends(rewrite(stream, terminal.target(), each_option(gap)))
   for index, written in backgrounds_at_line_ends(stream) {
     if terminal.keeps_color(written) { expect after[index] is none or after[index] == written }
   }
@@ -350,9 +362,13 @@ test "no damage gets an escape through to a plain target" (size: u8, noise: [u8]
   expect not restyler.finish().has(0x1b)
 }
 
-test "a terminal that lacks nothing shows what was written" (size: u8, standalone_lines: Bool) {
+test "a terminal that lacks nothing shows what was written" (
+  size: u8,
+  standalone_lines: Bool,
+  gap: Gap,
+) {
   stream = any_stream(size)
-  screen = draw(rewrite(stream, full(), Options { standalone_lines }))
+  screen = draw(rewrite(stream, full(), each_option(gap, standalone_lines)))
   expect screen.seen() == meant_look(draw(stream), standalone_lines)
   expect screen.is_plain()
 }
@@ -400,9 +416,14 @@ fn Doubt.follow(edit self, code: Str, before: Screen) {
   }
 }
 
-test "each style code is needed by what comes straight after it" (size: u8, terminal: Terminal) {
+test "each style code is needed by what comes straight after it" (
+  size: u8,
+  terminal: Terminal,
+  gap: Gap,
+) {
   standalone_lines = each(false, true)
-  output = tokens(rewrite(any_stream(size), terminal.target(), Options { standalone_lines }))
+  options = each_option(gap, standalone_lines)
+  output = tokens(rewrite(any_stream(size), terminal.target(), options))
   var screen = Screen {}, doubt = Doubt {}
   for index, code in output {
     screen.cells.clear()
@@ -440,20 +461,24 @@ fn with_links_reopened(stream: Str) -> Text {
   reopened
 }
 
-test "a line that stands alone looks as it did among the others" (size: u8, terminal: Terminal) {
-  stream = any_stream(size)
-  output = rewrite(stream, terminal.target(), Options { standalone_lines: true })
+test "a line that stands alone looks as it did among the others" (
+  size: u8,
+  terminal: Terminal,
+  gap: Gap,
+) {
+  (stream, options) = (any_stream(size), each_option(gap))
+  output = rewrite(stream, terminal.target(), Options { ..options, standalone_lines: true })
   screens = output.split_in(ascii_set("\n\x0b\x0c\r")).map(line => draw(line))
   expect screens.all(screen => screen.is_plain())
 
-  together = rewrite(with_links_reopened(stream), terminal.target())
+  together = rewrite(with_links_reopened(stream), terminal.target(), options)
   flowing = meant_look(draw(together), standalone_lines: true)
   expect screens.flat_map(screen => screen.seen())
     == flowing.filter(cell => cell.byte is not '\n'..='\r')
 }
 
-test "rewriting the output changes nothing more" (size: u8, terminal: Terminal) {
-  options = Options { standalone_lines: true }
+test "rewriting the output changes nothing more" (size: u8, terminal: Terminal, gap: Gap) {
+  options = each_option(gap, standalone_lines: true)
   output = rewrite(any_damaged_stream(size), terminal.target(), options)
   again = rewrite(output, terminal.target(), options)
 
