@@ -45,7 +45,7 @@ fn any_link() -> Text {
   "\x1b]8;{link}{sim.one_of(["\x1b\\", "\x07"])}"
 }
 
-fn any_piece() -> Text {
+pub fn any_piece() -> Text {
   match Sim.below(12) {
     0..=2 => sim.one_of(["a", "a", "bc", "é", " ", " ", "\t"])
     3 | 4 => "\x1b[{any_parameter()}m"

@@ -91,13 +91,47 @@ pub fn Terminal.keeps_color(self, setting: Text?) -> Bool {
 // How a color that the palette has looks, as 0xRRGGBB.
 pub fn OwnPalette.look(self, setting: Text?, default: Shade) -> Int {
   color = setting else return default.hex
-  if number_of(color) is some(number) { return @shades[number % 5].hex }
+  if number_of(color) is some(number) { @shades[number % 5].hex } else { hex_of(color) }
+}
+
+fn hex_of(color: Str) -> Int {
   var hex = 0
   for level in color.trim_prefix("2;").split(';') {
     hex = hex * 256 + (level.to_int() else panic("a level that isn't a number"))
   }
 
   hex
+}
+
+// Of 256 colors, the first 16 are never substitutes.
+pub fn Terminal.substitutes(self) -> List<Text> {
+  first = if @color_count() == 256 { 16 } else { 0 }
+  List.filled_by(@color_count() - first, index => "5;{first + index}")
+}
+
+// How a color in the output looks.
+pub fn Terminal.drawn(self, setting: Text?, default: Rgb) -> Rgb {
+  color = setting else return default
+  if @colors is :own(own) { Rgb(own.look(color, own.text)) } else { as_in_xterm(color) }
+}
+
+// How a color in the input was meant to look.
+pub fn Terminal.meant(self, setting: Text?, default: Rgb) -> Rgb {
+  color = setting else return default
+  if @keeps_color(color) { @drawn(color, default) } else { as_in_xterm(color) }
+}
+
+const xterm_first_16 = [
+  0x000000, 0xcd0000, 0x00cd00, 0xcdcd00, 0x0000ee, 0xcd00cd, 0x00cdcd, 0xe5e5e5,
+  0x7f7f7f, 0xff0000, 0x00ff00, 0xffff00, 0x5c5cff, 0xff00ff, 0x00ffff, 0xffffff,
+]
+
+fn as_in_xterm(color: Str) -> Rgb {
+  number = number_of(color) else return Rgb(hex_of(color))
+  if number < 16 { return Rgb(xterm_first_16[number]) }
+  if number >= 232 { return Rgb(0x010101 * (10 * number - 2312)) }
+  (cell, levels) = (number - 16, [0, 95, 135, 175, 215, 255])
+  Rgb(0x10000 * levels[cell / 36] + 0x100 * levels[cell / 6 % 6] + levels[cell % 6])
 }
 
 pub fn Terminal.has(self, name: Str, value: Str) -> Bool {

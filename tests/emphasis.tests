@@ -1,0 +1,287 @@
+// Checks emphasis on generated streams, against a slow model that's written from the ticket.
+
+import restyle { Attributes, Gap, Options, Palette, Rgb, Target, rewrite }
+import sim
+import ./rules { any_piece }
+import ./screen { Cell, Settings, draw, is_bold_on_twin }
+import ./terminals { Terminal }
+
+// A few backgrounds come back often, and there are enough others to push them out of memory.
+fn any_highlighted_stream(size: u8) -> Text {
+  List
+    .filled_by(8 + size % 96, _ => match Sim.below(6) {
+      0 => "\x1b[48;2;0;{sim.one_of([0, 31, 32, 40, 95, 96])};0m{sim.one_of(["a", " ", "\x1b[K"])}"
+      1 => "\x1b[48;5;{Sim.below(256)}ma"
+      2 => "\x1b[{sim.one_of([0, 2, 9, 39, 42, 44, 107])}ma"
+      else => any_piece()
+    })
+    .join("")
+}
+
+// A cell of the input, and what it became with emphasis off and on.
+data Outcome { written: Cell, usual: Settings, shown: Settings }
+
+fn outcomes(size: u8, terminal: Terminal, gap: Gap) -> List<Outcome> {
+  stream = any_highlighted_stream(size)
+  target = Target { ..terminal.target(), has_links: true }
+  written = draw(stream).cells.filter(cell => terminal.has_other_codes or not cell.is_erase())
+  usual = draw(rewrite(stream, target)).seen()
+  shown = draw(rewrite(stream, target, Options { keep_emphasis: true, emphasis_gap: gap })).seen()
+  List.filled_by(written.size, at => Outcome {
+    written: written[at],
+    usual: usual[at].settings,
+    shown: shown[at].settings,
+  })
+}
+
+fn Outcome.is_erase(self) -> Bool { @written.byte is 'J' | 'K' }
+fn Outcome.is_letter(self) -> Bool { @written.byte > ' ' and @written.byte is not 'J' | 'K' | 'S' }
+
+// The input's text color and background, which are swapped if that stands in for inverse.
+fn Outcome.colors(self, terminal: Terminal) -> (Text?, Text?) {
+  settings = @written.settings
+  (text, background) = (settings.get("text"), settings.get("background"))
+  if @is_erase() or not settings.has("inverse") or terminal.attributes.inverse {
+    return (text, background)
+  }
+
+  palette = terminal.target().palette
+  new_text = background else exact(palette.default_background)
+  new_background = text else exact(palette.default_text)
+  if new_text == new_background { (text, background) } else { (new_text, new_background) }
+}
+
+fn exact(color: Rgb) -> Text { "2;{color.red};{color.green};{color.blue}" }
+
+fn levels(color: Rgb) -> [Int; 3] { [Int(color.red), Int(color.green), Int(color.blue)] }
+
+fn are_apart(a: Rgb, b: Rgb, gap: Gap) -> Bool {
+  [0, 1, 2].any(channel => (levels(a)[channel] - levels(b)[channel]).abs() >= gap)
+}
+
+// WCAG's luminance with its 5% for glare, rounded as the package rounds it.
+const light: List<Int> = List.filled_by(256, level => {
+  share = F64(level) / 255.0
+  linear = if share <= 0.04045 { share / 12.92 } else { ((share + 0.055) / 1.055).pow(2.4) }
+  (linear * 65_535.0).round().to_int_clamped(0, 65_535)
+})
+
+fn brightness(color: Rgb) -> Int {
+  2126 * light[color.red] + 7152 * light[color.green] + 722 * light[color.blue] + 500 * 65_535
+}
+
+fn contrast(a: Rgb, b: Rgb) -> Int {
+  100 * max(brightness(a), brightness(b)) / min(brightness(a), brightness(b))
+}
+
+// A background as it's written, where none is the default, and the name of its mark, if any.
+data Choice { color: Text? = none, mark: Text = "" }
+
+data Neighbor { meant: Rgb, drawn: Rgb, mark: Text }
+
+type Model {
+  terminal: Terminal,
+  gap: Gap,
+  text: Rgb,
+  background: Rgb,
+  before: Neighbor? = none,
+  stretch: Rgb? = none,             // its background, if the target lacks that
+  used: List<(Rgb, Choice?)> = [],  // every use so far, with none for "as today"
+}
+
+fn Model.new(terminal: Terminal, gap: Gap) -> Model {
+  palette = terminal.target().palette
+  Model { terminal, gap, text: palette.default_text, background: palette.default_background }
+}
+
+// Returns what a cell should get, or none if it's written as it is without emphasis.
+fn Model.next(edit self, outcome: Outcome) -> Choice? {
+  if outcome.written.byte is '\n'..='\r' {
+    @before = none
+    @stretch = none
+  }
+
+  if outcome.written.byte < ' ' { return none }
+  setting = outcome.colors(@terminal).1
+  meant = @terminal.meant(setting, @background)
+  is_lacked = not @terminal.keeps_color(setting)
+  var choice: Choice? = none
+  if is_lacked {
+    choice = if @stretch == meant { @last_time(meant) } else { @choose(meant) }
+    @used.push((meant, choice))
+  }
+
+  got = choice else Choice { color: outcome.usual.get("background") }
+  mark = if outcome.is_erase() { "" } else { got.mark }
+  @before = Neighbor { meant, drawn: @terminal.drawn(got.color, @background), mark }
+  @stretch = if is_lacked { meant } else { none }
+  choice
+}
+
+fn Model.last_time(self, meant: Rgb) -> Choice? {
+  var since = Set<Rgb>()
+  for _, (background, choice) in reverse @used {
+    if background == meant {
+      return if since.size < 16 { choice } else { none }
+    }
+
+    since.add(background)
+  }
+
+  none
+}
+
+fn Model.choose(self, meant: Rgb) -> Choice? {
+  if @last_time(meant) is some(choice) and @will_do(meant, choice) { return choice }
+
+  var choices = List<Choice>()
+  if @terminal.has("background", exact(meant)) {
+    choices.push(Choice { color: exact(meant) })
+  } else if @terminal.color_count() == 0 {
+    choices.push(Choice {})
+  }
+
+  colors = @terminal.substitutes().filter(color => @will_do(meant, Choice { color }))
+  if @nearest(meant, colors.filter(color => @bears_text(color))) is some(color) {
+    choices.push(Choice { color })
+  }
+
+  for mark in ["inverse", "underline"] {
+    if @terminal.has(mark, "on") { choices.push(Choice { mark }) }
+  }
+
+  choices.first_where(choice => @will_do(meant, choice))
+}
+
+fn Model.will_do(self, meant: Rgb, choice: Choice) -> Bool {
+  drawn = @terminal.drawn(choice.color, @background)
+  is_highlight = are_apart(meant, @background, @gap)
+  if is_highlight and choice.mark == "" and not are_apart(drawn, @background, @gap) { return false }
+  if @before is some(before) and are_apart(meant, before.meant, @gap) {
+    return are_apart(drawn, before.drawn, @gap) or choice.mark != before.mark
+  }
+
+  true
+}
+
+fn Model.bears_text(self, color: Text) -> Bool {
+  behind = @terminal.drawn(color, @background)
+  floor = min(300, contrast(@text, @background))
+  if @terminal.has("text", "2;0;0;0") { return true }
+  if @text != behind and contrast(@text, behind) >= floor { return true }
+  @terminal.substitutes().any(text => {
+    drawn = @terminal.drawn(text, @text)
+    drawn != behind and contrast(drawn, behind) >= floor and not is_twin(text, color)
+  })
+}
+
+fn is_twin(text: Text, background: Text?) -> Bool {
+  is_bold_on_twin(Map.of_pairs([
+    ("bold", "on"),
+    ("text", text),
+    ("background", background else ""),
+  ]))
+}
+
+// The nearest is the one that a terminal with just these colors gets without emphasis.
+fn Model.nearest(self, meant: Rgb, colors: [Text]) -> Text? {
+  palette = Palette(
+    colors.map(color => @terminal.drawn(color, @text)),
+    @text,
+    @background,
+  ) catch _ {
+    panic("the defaults differ")
+  }
+
+  output = rewrite("\x1b[48;{exact(meant)}m\x1b[K", Target { palette, attributes: Attributes {} })
+  number = (try draw(output).cells[0].settings.get("background")).trim_prefix("5;").to_int()
+  colors[try number]
+}
+
+test "each stretch gets the first choice that will do" (size: u8, terminal: Terminal, own: Gap) {
+  gap = each(32, own)
+  var model = Model(terminal, gap)
+  for outcome in outcomes(size, terminal, gap) {
+    (usual, shown) = (outcome.usual, outcome.shown)
+    choice = model.next(outcome) else Choice { color: usual.get("background") }
+    expect shown.get("background") == choice.color
+    if outcome.is_erase() { continue }
+
+    for (mark, other) in [("inverse", "underline"), ("underline", "inverse")] {
+      is_second = choice.mark == other and usual.has(other) and terminal.has(mark, "on")
+      expect shown.has(mark) == (usual.has(mark) or choice.mark == mark or is_second)
+    }
+  }
+}
+
+fn is_faded(outcome: Outcome, terminal: Terminal) -> Bool {
+  outcome.colors(terminal).0 is none and ["dim", "strikethrough"].any(name => {
+    outcome.written.settings.has(name) and not terminal.has(name, "on")
+  })
+}
+
+// Returns the grays that faded text could get, as they're written.
+fn Model.grays(self, shown: Settings) -> List<Text> {
+  behind = @terminal.drawn(shown.get("background"), @background)
+  neutral = List.filled_by(256, level => exact(Rgb(0x010101 * level)))
+  colors = @terminal.substitutes() + neutral.filter(color => @terminal.has("text", color))
+  colors.filter(color => {
+    gray = @terminal.drawn(color, @text)
+    (from_text, from_behind) =
+      (brightness(gray) - brightness(@text), brightness(gray) - brightness(behind))
+    levels(gray).all(a => levels(gray).all(b => a - b <= 32))
+      and from_text.sign() * from_behind.sign() == -1
+      and contrast(gray, behind) >= 300
+      and not (shown.has("bold") and is_twin(color, shown.get("background")))
+  })
+}
+
+test "faded text gets the gray that's nearest to halfway" (size: u8, terminal: Terminal) {
+  model = Model(terminal, 32)
+  for outcome in outcomes(size, terminal, 32) {
+    if not outcome.is_letter() or not is_faded(outcome, terminal) { continue }
+    behind = terminal.drawn(outcome.shown.get("background"), model.background)
+    ends = brightness(model.text) + brightness(behind)
+    grays = model.grays(outcome.shown)
+    best = grays.min_by(gray => (2 * brightness(terminal.drawn(gray, model.text)) - ends).abs())
+    if best is some(gray) {
+      expect outcome.shown.get("text") == gray
+    } else if outcome.shown.get("background") == outcome.usual.get("background") {
+      expect outcome.shown.get("text") == outcome.usual.get("text")
+    }
+  }
+}
+
+test "emphasis hides no text, and changes nothing but what stands in for a loss" (
+  size: u8,
+  terminal: Terminal,
+  gap: Gap,
+) {
+  model = Model(terminal, gap)
+  for outcome in outcomes(size, terminal, gap).filter(outcome => outcome.is_letter()) {
+    (usual, shown) = (outcome.usual, outcome.shown)
+    if not model.hides(usual) { expect not model.hides(shown) }
+
+    var free: List<Text> = if is_faded(outcome, terminal) { ["text"] } else { [] }
+    if not terminal.keeps_color(outcome.colors(terminal).1) {
+      // On the usual substitute, text gets its usual color too.
+      if not shown.has("background") or shown.get("background") != usual.get("background") {
+        free += ["text", "background"]
+      }
+
+      for mark in ["inverse", "underline"] {
+        if not usual.has(mark) { free.push(mark) }
+      }
+    }
+
+    for name in usual.keys() + shown.keys() {
+      expect free.has(name) or shown.get(name) == usual.get(name)
+    }
+  }
+}
+
+fn Model.hides(self, settings: Settings) -> Bool {
+  settings.has("lost_in_bold")
+    or @terminal.drawn(settings.get("text"), @text)
+      == @terminal.drawn(settings.get("background"), @background)
+}
