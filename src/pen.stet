@@ -50,9 +50,7 @@ pub inline fn Pen.prepare_for(edit self, byte: u8, edit out: List<u8>) {
   claim @shown is some(shown) and out == old out + sgr_writer.code_between(old @shown, shown)
   claim gains(old out, out, [])
 
-  if @is_caught_up { return }
-  if not @is_followed { @follow_character() }
-  if not @is_ready_for(byte) { @show(@wanted, edit out) }
+  if not @is_caught_up { @catch_up(byte, edit out) }
 }
 
 // Whether this character would look right if it were written now.
@@ -65,7 +63,9 @@ pub spec fn Pen.shows_source(self) -> Bool {
   @shown == stand_in(@target, @stretches is not none, @source, @choice)
 }
 
-pub fn Pen.end_stretch(edit self) { @follow(none) }
+pub fn Pen.end_stretch(edit self) {
+  if @stretches is not none { @follow(none) }
+}
 
 // A terminal fills the line that scrolls in with its current background, so one that the input
 // has ended, or that only stands in for inverse, can't be left on.
@@ -152,10 +152,20 @@ fn Pen.return_to(edit self, source: Style, shown: Style?) {
 fn Pen.want(edit self, source: Style) {
   if source == @source { return }
   @source = source
-  @choice = choice_for(@target, @stretches, @target.colors_to_fit(source).background)
-  @wanted = stand_in(@target, @stretches is not none, source, @choice)
-  @is_followed = @stretches is none
+  if @stretches is some(stretches) {
+    @choice = stretches.choice_for(@target, @target.colors_to_fit(source).background)
+    @wanted = emphasis.adapt(@target, source, @choice)
+    @is_followed = false
+  } else {
+    @wanted = @target.adapt(source)
+  }
+
   @is_caught_up = @shown == @wanted and @is_followed
+}
+
+fn Pen.catch_up(edit self, byte: u8, edit out: List<u8>) {
+  if not @is_followed { @follow_character() }
+  if not @is_ready_for(byte) { @show(@wanted, edit out) }
 }
 
 fn Pen.follow_character(edit self) {
@@ -194,7 +204,7 @@ fn choice_for(target: Target, stretches: Stretches?, background: Color) -> Choic
   if stretches is some(kept) { kept.choice_for(target, background) } else { :as_usual }
 }
 
-fn stand_in(target: Target, keeps_emphasis: Bool, source: Style, choice: Choice) -> Style {
+spec fn stand_in(target: Target, keeps_emphasis: Bool, source: Style, choice: Choice) -> Style {
   if keeps_emphasis { emphasis.adapt(target, source, choice) } else { target.adapt(source) }
 }
 

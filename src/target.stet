@@ -144,8 +144,8 @@ internal fn Target.adapt(self, source: Style) -> Style {
 }
 
 // Adapts the rest of a style, given the colors that were picked for it.
-internal fn Target.with_colors(self, source: Style, fitted: Pair) -> Style {
-  require @palette.has(fitted.text) and @palette.has(fitted.background)
+internal inline fn Target.with_colors(self, source: Style, fitted: Pair) -> Style {
+  proved require @palette.has(fitted.text) and @palette.has(fitted.background)
 
   has = @attributes
   needs_long_text = @would_hide_bold(source, fitted)
