@@ -16,7 +16,7 @@ import ./src/pen { Pen }
 import ./src/repeats { LastCharacter, no_character }
 import ./src/rgb
 import ./src/scanner { Scanner, has_no_inner_controls, is_control }
-import ./src/stretches { Stretches }
+import ./src/stretches
 import ./src/target as targets
 import ./src/text_order { Reader, is_address, may_join, only_adds_addresses }
 
@@ -67,11 +67,13 @@ pub fn rewrite(text: Str, target: Target, options: Options = Options {}) -> Text
 }
 
 pub fn Restyler.new(take target: Target, options: Options = Options {}) -> Restyler {
+  claim result.pen.keeps_emphasis() == options.keep_emphasis
+
   Restyler {
     standalone_lines: options.standalone_lines,
     scanner: Scanner(options.max_code_size),
     links: Links(target.has_links),
-    pen: Pen(target, if options.keep_emphasis { Stretches(options.emphasis_gap) } else { none }),
+    pen: Pen(target, if options.keep_emphasis { options.emphasis_gap } else { none }),
   }
 }
 

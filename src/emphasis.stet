@@ -1,8 +1,9 @@
 // The style that stands in for the input's where emphasis is kept.
 
-import ./readable
+import ./readable { Pair }
+import ./rgb { contrast }
 import ./style { Color, Style }
-import ./target { Target }
+import ./target { Target, colors_of, is_bold_on_twin }
 
 // What stands in for a background.
 pub type Choice =
@@ -23,11 +24,83 @@ pub fn has_mark(target: Target, mark: Mark) -> Bool {
   }
 }
 
+// Whether the target can show this choice, with text that can be read on it.
+pub spec fn offers(target: Target, choice: Choice) -> Bool {
+  match choice {
+    :as_usual => true
+    :color(color) => target.palette.has(color)
+      and (color == :default) == target.palette.has_no_color()
+      and readable.any_text_on(target.palette, color) is not none
+    :mark(mark) => has_mark(target, mark)
+  }
+}
+
 pub fn adapt(target: Target, source: Style, choice: Choice) -> Style {
+  proved require offers(target, choice)
+  proved require choice == :as_usual
+    or not target.palette.keeps(target.colors_to_fit(source).background)
+
+  claim target.supports(result)
+
+  // Only the colors and the marks can differ from the usual style.
+  spec usual = target.adapt(source)
+  claim Style { ..without_colors(result), inverse: usual.inverse, underline: usual.underline }
+    == without_colors(usual)
+
+  claim result.background == match choice {
+    :as_usual => usual.background
+    :color(color) => color
+    :mark(_) => :default
+  }
+
+  // A line may end with it, since it's the one that an erase gets.
+  claim result.background == :default
+    or target.swaps_colors(source)
+    or (source.background != :default
+      and result.background == for_erase(target, source.background, choice))
+
+  // A mark always shows, and brings the other only if it would have shown anyway.
+  spec has = target.attributes
+  spec is_underlined = usual.underline != :off
+  claim result.inverse
+    == (usual.inverse
+      or choice == :mark(:inverse)
+      or (choice == :mark(:underline) and is_underlined and has.inverse))
+
+  spec needs_underline =
+    choice == :mark(:underline) or (choice == :mark(:inverse) and usual.inverse and has.underline)
+  claim result.underline
+    == if needs_underline and not is_underlined { :single } else { usual.underline }
+
+  // Faded text gets its gray if there is one, and other text on its usual background is as usual.
+  spec fades = target.colors_to_fit(source).text == :default
+    and ((source.dim and not has.dim) or (source.strikethrough and not has.strikethrough))
+  claim if fades
+      and readable.gray_on(target.palette, result.background, result.bold) is some(gray) {
+    result.text == gray
+  } else if choice == :as_usual {
+    result == usual
+  }
+
+  // Given the colors to do it with, a swap for inverse is left as it is.
+  claim if target.swaps_colors(source)
+      and target.palette.has(:exact(target.palette.default_text))
+      and target.palette.keeps(source.text)
+      and target.palette.keeps(source.background) {
+    result == usual
+  }
+
+  // Text is as readable as the usual style promises, and shows wherever it does there.
+  claim if is_bold_on_twin(result) or result.has_long_text { result == usual }
+  claim keeps_readable(target, source, colors_of(result))
+  claim if shows_text(target, colors_of(usual)) { shows_text(target, colors_of(result)) }
+
+  adapted = target.adapt(source)
   look = match choice {
-    :as_usual => target.adapt(source)
-    :color(background) => on_background(target, source, background)
-    :mark(mark) => with_mark(target, on_background(target, source, :default), mark)
+    :as_usual => adapted
+    :color(background) => with_colors(adapted, colors_on(target, source, background))
+    :mark(mark) =>
+      with_mark(target, with_colors(adapted, colors_on(target, source, :default)), mark)
   }
 
   if is_faded(target, source) { with_gray(target, look) } else { look }
@@ -35,6 +108,8 @@ pub fn adapt(target: Target, source: Style, choice: Choice) -> Style {
 
 // The color that an erase with this background gets.
 pub fn for_erase(target: Target, background: Color, choice: Choice) -> Color {
+  claim if offers(target, choice) { target.palette.has(result) }
+
   match choice {
     :as_usual => readable.fit_alone(target.palette, background)
     :color(color) => color
@@ -42,9 +117,21 @@ pub fn for_erase(target: Target, background: Color, choice: Choice) -> Color {
   }
 }
 
-fn on_background(target: Target, source: Style, background: Color) -> Style {
-  fitted = readable.fit_on(target.palette, target.colors_to_fit(source), background)
-  target.with_colors(source, fitted)
+fn colors_on(target: Target, source: Style, background: Color) -> Pair {
+  proved require target.palette.has(background)
+  proved require readable.any_text_on(target.palette, background) is not none
+  proved require not target.palette.keeps(target.colors_to_fit(source).background)
+
+  claim target.palette.has(result.text) and result.background == background
+  claim not readable.vanishes_in_bold(result)
+  claim keeps_readable(target, source, result)
+  claim shows_text(target, result) or (source.text == source.background and background != :default)
+
+  readable.fit_on(target.palette, target.colors_to_fit(source), background)
+}
+
+fn with_colors(look: Style, pair: Pair) -> Style {
+  Style { ..look, text: pair.text, background: pair.background, has_long_text: false }
 }
 
 // A character that shows the mark's attribute anyway gets the other mark's too.
@@ -67,8 +154,37 @@ fn is_faded(target: Target, source: Style) -> Bool {
 }
 
 fn with_gray(target: Target, look: Style) -> Style {
-  require target.palette.has(look.background)
+  proved require target.supports(look)
+
+  claim target.supports(result)
+  claim if readable.gray_on(target.palette, look.background, look.bold) is some(text) {
+    result == Style { ..look, text, has_long_text: false }
+      and text != look.background
+      and not is_bold_on_twin(result)
+      and shows_text(target, colors_of(result))
+      and readable.drawn(target.palette, colors_of(result)).contrast() >= 300
+  } else {
+    result == look
+  }
 
   text = readable.gray_on(target.palette, look.background, look.bold) else return look
   Style { ..look, text, has_long_text: false }
+}
+
+spec fn without_colors(look: Style) -> Style {
+  Style { ..look, text: :default, has_long_text: false, background: :default }
+}
+
+spec fn shows_text(target: Target, pair: Pair) -> Bool {
+  readable.drawn(target.palette, pair).text != readable.drawn(target.palette, pair).background
+}
+
+// Text never gets its background's color, by code or by look, and keeps the floor on contrast.
+spec fn keeps_readable(target: Target, source: Style, pair: Pair) -> Bool {
+  palette = target.palette
+  meant = readable.intended(palette, colors_of(source))
+  defaults = contrast(palette.default_text, palette.default_background)
+  (source.text == source.background or pair.text != pair.background or pair.text == :default)
+    and (meant.text == meant.background or shows_text(target, pair))
+    and readable.drawn(palette, pair).contrast() >= min(300, min(meant.contrast(), defaults))
 }

@@ -155,7 +155,14 @@ internal fn Palette.drawn(self, color: Color, default: Rgb) -> Rgb {
 
 // Returns the color that's most like `goal`, of those that the terminal has and `suits` accepts.
 internal fn Palette.nearest(self, goal: Rgb, suits: pure fn(Color) -> Bool) -> Color? {
-  claim if result is some(color) { color != :default and @has(color) and suits(color) }
+  claim if result is some(color) {
+    color != :default and @has(color) and not @has_no_color() and suits(color)
+  }
+
+  claim if result is none {
+    not (@has_true_color and suits(:exact(goal)))
+      and every substitute in @substitutes { not suits(:numbered(substitute.number)) }
+  }
 
   if @has_true_color and suits(:exact(goal)) { return :exact(goal) }
   point = goal.point()
@@ -163,7 +170,7 @@ internal fn Palette.nearest(self, goal: Rgb, suits: pure fn(Color) -> Bool) -> C
   for substitute in @substitutes {
     number = substitute.number
     mismatch = point.mismatch(substitute.point)
-    if mismatch < least and suits(:numbered(number)) {
+    if (mismatch < least or best is none) and suits(:numbered(number)) {
       best = number
       least = mismatch
     }
@@ -172,9 +179,20 @@ internal fn Palette.nearest(self, goal: Rgb, suits: pure fn(Color) -> Bool) -> C
   :numbered(try best)
 }
 
+// Whether this is one of the colors that `nearest` tries.
+internal spec fn Palette.may_stand_in(self, color: Color, goal: Rgb) -> Bool {
+  match color {
+    :default => false
+    :numbered(number) => any substitute in @substitutes { substitute.number == number }
+    :exact(exact) => @has_true_color and exact == goal
+  }
+}
+
 // Returns any color that the terminal has and `suits` accepts, the default first. Black and white
 // stand for all of true color, since no other has more contrast.
 internal fn Palette.first_text(self, suits: pure fn(Color) -> Bool) -> Color? {
+  claim if result is some(color) { @has(color) and suits(color) } else { not suits(:default) }
+
   if suits(:default) { return :default }
   if @has_true_color and suits(:exact(Rgb(0x000000))) { return :exact(Rgb(0x000000)) }
   if @has_true_color and suits(:exact(Rgb(0xffffff))) { return :exact(Rgb(0xffffff)) }
@@ -183,6 +201,10 @@ internal fn Palette.first_text(self, suits: pure fn(Color) -> Bool) -> Color? {
 
 // The substitutes that are gray, and with true color, every neutral gray too.
 internal fn Palette.grays(self) -> List<Color> {
+  claim every gray in result {
+    gray != :default and @has(gray) and @drawn(gray, @default_text).is_gray()
+  }
+
   var grays = List<Color>()
   for substitute in @substitutes {
     if @numbered[substitute.number].is_gray() { grays.push(:numbered(substitute.number)) }

@@ -1,12 +1,12 @@
 // Follows the style that the input asks for, and catches the terminal up only when it would show.
 
 import ./codes { SaveKind }
-import ./emphasis { Choice }
+import ./emphasis { Choice, offers }
 import ./grammar { gains }
 import ./saves { Save, Saves }
 import ./sgr_reader
 import ./sgr_writer
-import ./stretches { Cell, Stretches }
+import ./stretches { Cell, Gap, Stretches }
 import ./style { Color, Style, plain }
 import ./target { Target }
 
@@ -29,23 +29,54 @@ pub type Pen {
   choice: Choice = :as_usual,  // what the next character's background gets
   is_followed: Bool,           // whether that character would tell the stretches nothing new
 }
-  claim @choice == choice_for(@target, @stretches, @target.colors_to_fit(@source).background)
-  claim @wanted == stand_in(@target, @stretches is not none, @source, @choice)
   claim @target.supports(@shown else plain) and @target.supports(@wanted)
   claim @is_caught_up == (@shown == @wanted and @is_followed)
+
+  // Without emphasis, a style is adapted just as the target says.
+  claim if @stretches is none { @choice == :as_usual and @wanted == @target.adapt(@source) }
+  claim if @stretches is some(stretches) {
+    stretches.suit(@target)
+      and @choice == stretches.choice_for(@target, @target.colors_to_fit(@source).background)
+      and @wanted == emphasis.adapt(@target, @source, @choice)
+      and (not @is_followed or stretches.previous == next_cell(@target, @source, @choice, @wanted))
+  }
+
+  claim @wanted.background == :default
+    or @target.swaps_colors(@source)
+    or (@source.background != :default
+      and @wanted.background == emphasis.for_erase(@target, @source.background, @choice))
+
+  // Emphasis doesn't touch a style that the target has in full.
+  claim if @target.supports(@source)
+      and @target.palette.keeps(@source.text)
+      and @target.palette.keeps(@source.background) {
+        @wanted == @target.adapt(@source)
+      }
+
+  claim every method { @keeps_emphasis() == (old self).keeps_emphasis() }
   claim if @saves.latest is some(save) { @target.supports(save.shown else plain) }
 
-pub fn Pen.new(take target: Target, take stretches: Stretches?) -> Pen {
-  is_followed = stretches is none
-  Pen { target, stretches, is_followed, is_caught_up: is_followed }
+// Emphasis is kept only if there's a gap.
+pub fn Pen.new(take target: Target, gap: Gap?) -> Pen {
+  claim result.keeps_emphasis() == (gap is not none)
+
+  is_followed = gap is none
+  Pen {
+    target,
+    stretches: gap.map(size => Stretches(size)),
+    is_followed,
+    is_caught_up: is_followed,
+  }
 }
+
+pub spec fn Pen.keeps_emphasis(self) -> Bool { @stretches is not none }
 
 // Takes in a style code from the input.
 pub fn Pen.apply(edit self, parameters: [u8]) { @want(sgr_reader.apply(@source, parameters)) }
 
 // Writes the code that a visible character needs, if any.
 pub inline fn Pen.prepare_for(edit self, byte: u8, edit out: List<u8>) {
-  claim @wanted == old @wanted and @is_ready_for(byte)
+  claim @wanted == old @wanted and @is_ready_for(byte) and @is_followed
   claim if (old self).is_ready_for(byte) { out == old out }
   claim @shown is some(shown) and out == old out + sgr_writer.code_between(old @shown, shown)
   claim gains(old out, out, [])
@@ -60,7 +91,12 @@ pub fn Pen.is_ready_for(self, byte: u8) -> Bool {
 
 // Whether the terminal was last told just the style that stands in for the input's.
 pub spec fn Pen.shows_source(self) -> Bool {
-  @shown == stand_in(@target, @stretches is not none, @source, @choice)
+  @shown
+    == if @stretches is none {
+      @target.adapt(@source)
+    } else {
+      emphasis.adapt(@target, @source, @choice)
+    }
 }
 
 pub fn Pen.end_stretch(edit self) {
@@ -81,7 +117,9 @@ pub fn Pen.prepare_for_line_end(edit self, edit out: List<u8>) {
 pub spec fn Pen.may_scroll(self) -> Bool {
   shown = @shown else return false
   shown.background == :default
-    or (@source.background != :default and shown.background == @erase_background())
+    or (@source.background != :default
+      and not @target.swaps_colors(@source)
+      and shown.background == emphasis.for_erase(@target, @source.background, @choice))
 }
 
 // Erased cells are visible blanks, which take the background and nothing else.
@@ -92,21 +130,13 @@ pub fn Pen.prepare_for_erase(edit self, edit out: List<u8>) {
 
 // Counts an erase as part of a stretch, though it shows no mark, and returns its background.
 pub fn Pen.follow_erase(edit self) -> Color {
-  choice = choice_for(@target, @stretches, @source.background)
+  claim @target.palette.has(result)
+
+  stretches = @stretches else return emphasis.for_erase(@target, @source.background, :as_usual)
+  choice = stretches.choice_for(@target, @source.background)
   background = emphasis.for_erase(@target, @source.background, choice)
-  if @stretches is not none {
-    @follow(Cell { ..Cell(@target.palette, @source.background, choice, background), mark: none })
-  }
-
+  @follow(Cell { ..Cell(@target.palette, @source.background, choice, background), mark: none })
   background
-}
-
-spec fn Pen.erase_background(self) -> Color {
-  emphasis.for_erase(
-    @target,
-    @source.background,
-    choice_for(@target, @stretches, @source.background),
-  )
 }
 
 pub fn Pen.save(edit self, kind: SaveKind) {
@@ -169,14 +199,27 @@ fn Pen.catch_up(edit self, byte: u8, edit out: List<u8>) {
 }
 
 fn Pen.follow_character(edit self) {
-  background = @target.colors_to_fit(@source).background
-  @follow(Cell(@target.palette, background, @choice, @wanted.background))
+  claim @wanted == old @wanted and @shown == old @shown
+
+  @follow(next_cell(@target, @source, @choice, @wanted))
   @is_followed = true
   @is_caught_up = @shown == @wanted
 }
 
 // Takes in a cell, or with none a line's end, which may change what the next character gets.
 fn Pen.follow(edit self, cell: Cell?) {
+  proved require offers(@target, cell?.choice else :as_usual)
+
+  claim if @stretches is some(stretches) { stretches.previous == cell }
+  claim identical(self, Pen {
+    ..old self,
+    stretches: @stretches,
+    choice: @choice,
+    wanted: @wanted,
+    is_followed: @is_followed,
+    is_caught_up: @is_caught_up,
+  })
+
   edit stretches = @stretches else return
   stretches.follow(cell)
   choice = stretches.choice_for(@target, @target.colors_to_fit(@source).background)
@@ -200,12 +243,10 @@ fn Pen.note_shown(edit self, shown: Style?) {
   @is_caught_up = @shown == @wanted and @is_followed
 }
 
-fn choice_for(target: Target, stretches: Stretches?, background: Color) -> Choice {
-  if stretches is some(kept) { kept.choice_for(target, background) } else { :as_usual }
-}
+fn next_cell(target: Target, source: Style, choice: Choice, wanted: Style) -> Cell {
+  proved require target.palette.has(wanted.background)
 
-spec fn stand_in(target: Target, keeps_emphasis: Bool, source: Style, choice: Choice) -> Style {
-  if keeps_emphasis { emphasis.adapt(target, source, choice) } else { target.adapt(source) }
+  Cell(target.palette, target.colors_to_fit(source).background, choice, wanted.background)
 }
 
 fn looks_same(byte: u8, a: Style, b: Style) -> Bool {

@@ -21,6 +21,10 @@ pub fn fit(palette: Palette, source: Pair) -> Pair {
   // A background is the one that an erase gets, unless it's given up.
   claim result.background == fit_alone(palette, source.background) or result == defaults
 
+  claim if source.text == source.background {
+    result.text == result.background and result.background == fit_alone(palette, source.background)
+  }
+
   // No substitute is one that bold would hide.
   claim if vanishes_in_bold(result) { result == source }
 
@@ -49,7 +53,19 @@ pub fn fit(palette: Palette, source: Pair) -> Pair {
 
 // Like `fit`, on a background that's been chosen, and so can't be given up.
 pub fn fit_on(palette: Palette, source: Pair, background: Color) -> Pair {
-  require palette.has(background)
+  proved require palette.has(background) and any_text_on(palette, background) is not none
+
+  claim result.background == background
+    and palette.has(result.text)
+    and not vanishes_in_bold(result)
+
+  spec floor = min(intended(palette, source).contrast(), drawn(palette, defaults).contrast())
+  claim if source.text == source.background {
+    result.text == background
+  } else {
+    drawn(palette, result).text != drawn(palette, result).background
+      and drawn(palette, result).contrast() >= min(300, floor)
+  }
 
   is_hidden_on_purpose = source.text == source.background
   if is_hidden_on_purpose { return Pair { text: background, background } }
@@ -70,7 +86,11 @@ pub fn any_text_on(palette: Palette, background: Color) -> Color? {
 // Picks a color for a background or an underline, which needn't stand out from anything.
 pub fn fit_alone(palette: Palette, color: Color) -> Color {
   claim palette.has(result)
-  claim if palette.keeps(color) { result == color }
+  claim if palette.keeps(color) {
+    result == color
+  } else {
+    (result == :default) == palette.has_no_color()
+  }
 
   if palette.keeps(color) { return color }
   palette.nearest(palette.intended(color, palette.default_background), _ => true) else :default
@@ -93,32 +113,41 @@ pub fn recolor_for_bold(palette: Palette, pair: Pair) -> Pair {
 pub fn gray_on(palette: Palette, background: Color, is_bold: Bool) -> Color? {
   require palette.has(background)
 
-  usual = drawn(palette, Pair { text: :default, background })
-  var best: Color? = none, least = Int.max_value()
-  for text in palette.grays() {
-    gray = palette.drawn(text, usual.text)
-    distance = usual.off_halfway(gray)
-    if distance < least
-        and usual.may_fade_to(gray)
-        and not (is_bold and vanishes_in_bold(Pair { text, background })) {
-      best = text
-      least = distance
+  claim if result is some(text) {
+    text != :default
+      and palette.has(text)
+      and palette.drawn(text, palette.default_text).is_gray()
+      and may_be_faded(palette, Pair { text, background }, is_bold)
+  }
+
+  // No gray that would do is nearer to halfway.
+  claim every text in palette.grays() {
+    if may_be_faded(palette, Pair { text, background }, is_bold) {
+      result is some(best)
+        and off_halfway(palette, Pair { text: best, background })
+          <= off_halfway(palette, Pair { text, background })
     }
   }
 
-  best
+  grays = palette.grays().filter(text => may_be_faded(palette, Pair { text, background }, is_bold))
+  grays.min_by(text => off_halfway(palette, Pair { text, background }))
 }
 
-// Whether a gray lies strictly between these two in brightness, and can still be read.
-fn Look.may_fade_to(self, gray: Rgb) -> Bool {
-  (text, background) = (@text.brightness(), @background.brightness())
-  min(text, background) < gray.brightness() < max(text, background)
-    and contrast(gray, @background) >= enough_contrast
+// Whether text lies strictly between the default and its background in brightness, and can be read.
+fn may_be_faded(palette: Palette, pair: Pair, is_bold: Bool) -> Bool {
+  look = drawn(palette, pair)
+  (usual, background) = (palette.default_text.brightness(), look.background.brightness())
+  min(usual, background) < look.text.brightness() < max(usual, background)
+    and look.contrast() >= enough_contrast
+    and not (is_bold and vanishes_in_bold(pair))
 }
 
 // This is twice the distance in brightness, which keeps it whole.
-fn Look.off_halfway(self, gray: Rgb) -> Int {
-  (2 * gray.brightness() - @text.brightness() - @background.brightness()).abs()
+fn off_halfway(palette: Palette, pair: Pair) -> Int {
+  look = drawn(palette, pair)
+  (
+    2 * look.text.brightness() - palette.default_text.brightness() - look.background.brightness()
+  ).abs()
 }
 
 // Returns the color most like the source's text that can be read on the new background.

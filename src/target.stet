@@ -140,14 +140,8 @@ internal fn Target.adapt(self, source: Style) -> Style {
     @drawn(result) == Look { text: meant.background, background: meant.text }
   }
 
-  @with_colors(source, readable.fit(@palette, @colors_to_fit(source)))
-}
-
-// Adapts the rest of a style, given the colors that were picked for it.
-internal inline fn Target.with_colors(self, source: Style, fitted: Pair) -> Style {
-  proved require @palette.has(fitted.text) and @palette.has(fitted.background)
-
   has = @attributes
+  fitted = readable.fit(@palette, @colors_to_fit(source))
   needs_long_text = @would_hide_bold(source, fitted)
   has_long_text = needs_long_text and @palette.has_all_256()
   pair = if needs_long_text and not has_long_text {
@@ -215,9 +209,11 @@ fn Attributes.underline_for(self, source: Style) -> Underline {
   if @underline_shapes { source.underline } else { :single }
 }
 
-spec fn colors_of(look: Style) -> Pair { Pair { text: look.text, background: look.background } }
+internal spec fn colors_of(look: Style) -> Pair {
+  Pair { text: look.text, background: look.background }
+}
 
-spec fn is_bold_on_twin(look: Style) -> Bool {
+internal spec fn is_bold_on_twin(look: Style) -> Bool {
   look.bold
     and look.text is :numbered(text)
     and look.background is :numbered(background)
