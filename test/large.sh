@@ -30,3 +30,20 @@ test "$actual" = "$(yes '😀' | head -n 25000001 | tr -d '\n' | cksum)"
 address=$(head -c 4000 /dev/zero | tr '\0' x)
 actual=$({ printf '\033]8;;%s\007' "$address"; yes a | head -n 1000000; } | "$demo" | cksum)
 test "$actual" = "$({ echo "a ($address)"; yes a | head -n 999999; } | cksum)"
+
+# With emphasis kept, each of a million lines of a diff gets the same marks.
+line=$(printf '\033[48;2;0;40;0ma\033[48;2;0;96;0mb\033[48;2;0;40;0mc\033[m')
+expected=$(printf '\033[7ma\033[4;27mb\033[24;7mc\033[0m')
+actual=$(yes "$line" | head -n 1000000 | "$demo" --colors no-color --emphasis --standalone | cksum)
+test "$actual" = "$(yes "$expected" | head -n 1000000 | cksum)"
+test "$(echo "$line" | "$demo" --colors no-color --emphasis --gap 64)" \
+  = "$(printf 'a\033[7mb\033[0mc')"
+
+# A line of 200,000 backgrounds, which are all different, keeps its text.
+gradient() {
+  awk 'BEGIN {
+    for (i = 0; i < 200000; i++) printf "\033[48;2;%d;%d;%dmx", i % 256, i / 256 % 256, i / 65536
+  }'
+}
+
+test "$(gradient | "$demo" --colors ansi256 --emphasis | tr -cd x | wc -c)" -eq 200000

@@ -55,6 +55,17 @@ test "a space and an erase count as characters" {
     == "\x1b[48;5;22m{blank}\x1b[48;5;28m{blank}\x1b[0m"
 }
 
+test "an address counts as characters in the style that it's written in" {
+  link = "\x1b]8;;x:a\x07a\x1b[0m\x1b]8;;\x07"
+  expect rewrite("{line}{link}{word}b", Target(:ansi256), keep)
+    == "\x1b[48;5;22ma\x1b[0m (x:a)\x1b[48;5;22mb\x1b[0m"
+}
+
+test "a line ends with a background only if the next would start with it" {
+  expect rewrite("{line}a{word}b\nc{line}\nd", Target(:ansi256), keep)
+    == "\x1b[48;5;22ma\x1b[48;5;28mb\nc\x1b[0m\n\x1b[48;5;22md\x1b[0m"
+}
+
 test "an erase that isn't sent doesn't come between two stretches" {
   target = Target { ..Target(:ansi256), has_other_codes: false }
   expect rewrite("{line}a\x1b[0m\x1b[K{word}b", target, keep)
