@@ -17,7 +17,7 @@
 9. Bold text never gets the short form of a color from 0 to 7 on its bright twin (that number plus 8), unless I wrote it so.
 10. With emphasis kept, a background that my terminal lacks stays apart from the default and from the character before it, by color or by mark, if it was apart and any choice allows.
 11. Keeping emphasis never hides text, or changes a style that my terminal has in full.
-12. With that option off, emphasis changes nothing.
+12. With that option off, nothing changes: no background is chosen, and no mark or gray is added.
 
 ## Other rules
 - An erase, such as "erase to end of line", counts as a visible character for its background only.

@@ -63,10 +63,36 @@ There are ready-made palettes too (`Palette.no_color()`, `ansi8()`, `ansi16()`, 
 
 Some terminals brighten bold text whose color has the short form, and so draw `1;30;100` as gray on gray. That's only written if the input asked for it. Otherwise a target with all 256 colors gets the long form, `1;38;5;0;100`.
 
+## Keeping emphasis
+A menu's selection or a diff's changed word can vanish when its background gets a substitute, and a dim hint can look like real text. Set `keep_emphasis` to keep them visible, or give the demo `--emphasis`.
+
+```stet
+import local/restyle { Options, Target, rewrite }
+
+test "a selection and a hint" {
+  options = Options { keep_emphasis: true }
+  expect rewrite("one \x1b[30;46mtwo", Target(:no_color), options) == "one \x1b[7mtwo\x1b[0m"
+  expect rewrite("git \x1b[2mstatus", Target(:ansi16), options) == "git \x1b[90mstatus\x1b[0m"
+}
+```
+
+Two colors are *apart* if their red, green or blue differ by at least `emphasis_gap` (the demo's `--gap`), which is from 1 to 255, and 32 by default. A *highlight* is a background that's apart from the target's default one, so give the theme even for a target with no color. A *stretch* is a run of characters on one line with one background, going by the swapped colors where those stand in for inverse. An erase counts as a character with the input's own background, and shows no mark.
+
+A background that the target has is written as usual. Any other stretch gets a color, or the default background with a *mark*, which is inverse or underline. A choice will do if a highlight gets a mark or a color that's apart from the default, and if a stretch that was apart from the character before it still is, by color or by mark. The stretch keeps the first of these that will do, and is written as usual if none will:
+1. What its background got last time. The 16 most recently used backgrounds that the target lacks are remembered.
+2. The usual substitute, and then the others, nearest first, passing over any on which no text can be read.
+3. Inverse, and then underline.
+
+A character that would show its mark's attribute anyway gets the other mark's too.
+
+Text in the default color that's dim or struck, where the target lacks that attribute, gets a gray if there's one that lies between that color and its background in brightness, with a contrast of 3 to 1. It gets the nearest to halfway. A gray's red, green and blue are within 32 of each other.
+
 ## Limits
 - A repeat that's written out draws at most 1,000 characters.
 - A picture that's wrapped for tmux (`ESC P tmux;`) is lost. So is the text after the Linux console's `ESC ] R`, up to the next escape.
 - A background that stands in for inverse may spread where a long line wraps, since the package doesn't know the screen's width.
+- To keep emphasis, nothing is held back to see what follows. So a stretch may merge with a later background that the target has, a highlight that's drawn only by an erase gets no mark, and pictures and gradients may get stripes.
+- Only marks are compared. So a marked stretch can look just like a neighbor that has the input's own inverse or underline, or like a stretch that an erase separates it from.
 
 For input that you don't trust, turn `has_other_codes` off, and set `Options.max_code_size`, since a code is held in memory until it ends. Even then this isn't a sanitizer: controls such as backspace, carriage return and U+009B, which some terminals take for `ESC [`, pass through.
 
@@ -85,12 +111,12 @@ These hold for any bytes, even a damaged stream, and for every target and option
 
 `feed` is proved to return the same bytes, decoded as UTF-8. That the decoding changes nothing when the input is all text is only tested, and so is `rewrite`, which calls `feed` and `finish`.
 
-These hold for every target and every style:
+These hold for every target and every style, whether or not emphasis is kept:
 - Text and a background that differed never get the same color, going by their codes or by the palette's values for them.
 - The style that's picked has only colors and attributes that the target has.
-- It keeps each attribute that the target has, and gains none but the underline that stands in for italics. An underline's color is kept only while there's an underline.
+- It keeps each attribute that the target has, and gains none but the underline that stands in for italics, and emphasis's marks. An underline's color is kept only while there's an underline.
 - Bold text gets the short form of a color from 0 to 7 on its bright twin only if the input's style has just that. Such a color's long form is picked only for bold text on its twin, on a target with all 256 colors.
-- A pair of colors that the palette has is kept, unless it's swapped to stand in for inverse, or it's bold text in a long form on its twin and the palette has under 256 colors. With true color, the swap looks just as inverse would. Which of the input's numbers mean the palette's own colors is only tested.
+- A pair of colors that the palette has is kept, unless it's swapped to stand in for inverse, or it's faded text that gets a gray, or it's bold text in a long form on its twin and the palette has under 256 colors. With true color, the swap looks just as inverse would. Which of the input's numbers mean the palette's own colors is only tested.
 - Every pair, swapped or not, gets a contrast of at least 3 to 1, or else as much as the original pair or the terminal's default pair has.
 - A palette of your own has just the colors that you gave it.
 - The changes that are picked for a style code lead to exactly the style that's wanted.
@@ -99,7 +125,14 @@ These hold for every target and every style:
 
 The last two go by the package's own record of the terminal's style. That the record is right is only tested.
 
-The proofs cover the calls that return. Two things are checked at run time, and would panic: that only a palette's own colors are looked up in it, and that what `finish` returns is UTF-8.
+These hold of emphasis:
+- With the option off, each style is picked as usual, with no chosen background, mark or gray.
+- With it on, so is a style that the target has in full. A background that the target has never gets a chosen color or a mark.
+- A new stretch on a background that the target lacks stays apart from the default and from the character before it, by color or by mark, if it was apart and any choice allows. It keeps that choice, and the style that's picked for its characters has it. This goes by the package's record of the character before. That the record is right is only tested. So are the order of the choices, what's remembered, and which colors count as substitutes that text can be read on.
+- Text that differs from its background without emphasis still does with it.
+- Faded text gets a gray if any of the palette's will do, and none is nearer to halfway. Listing those grays, and judging which will do, is only tested.
+
+The proofs cover the calls that return. Three things are checked at run time, and would panic: that only a palette's own colors are looked up in it, that some text can be read on a background that emphasis chose, and that what `finish` returns is UTF-8.
 
 ## What's only tested
 The proofs about styles stop short of what a code's bytes mean to a terminal. So these are tested on generated streams and targets, with a separate model of a terminal. The streams have resets, saves, the alternate screen, erases, fills, scrolls, titles and repeats, and the targets include callers' own palettes.
@@ -110,5 +143,7 @@ The proofs about styles stop short of what a code's bytes mean to a terminal. So
 - The output for a target that lacks nothing looks the same, and leaves the terminal plain, if the terminal ignores a soft reset or any save and restore but the VT100's, or keeps saved styles as tmux or xterm does.
 - Each style code is needed by what comes straight after it, whether or not lines stand alone. After a restore or a reset that terminals may differ on, one code may set the whole style as a precaution.
 - Each line that stands alone looks right by itself, and leaves nothing open.
+
+These are tested with emphasis kept too, apart from the one about `max_code_size` and addresses, the one about saves and restores, and that attributes and pairs show as they were written. In place of the last, the output is compared with the one without emphasis, and with a slow model that works out each stretch's choice and each gray.
 
 The formula for contrast is compared with WCAG's, for every level of each channel and for generated pairs. Before it's rounded down to hundredths, it's within 0.031%. All 256 of xterm's colors, and the ready-made palettes, are compared with xterm's definitions. Generated palettes test that a background is given up only if no substitute can be read on it. Which substitute is nearest is tested by examples, and so is the one for bold text on its twin.
