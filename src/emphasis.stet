@@ -127,7 +127,8 @@ fn colors_on(target: Target, source: Style, background: Color) -> Pair {
   claim keeps_readable(target, source, result)
   claim shows_text(target, result) or (source.text == source.background and background != :default)
 
-  readable.fit_on(target.palette, target.colors_to_fit(source), background)
+  prefers_base = target.adds_bold(source)
+  readable.fit_on(target.palette, target.colors_to_fit(source), background, prefers_base)
 }
 
 fn with_colors(look: Style, pair: Pair) -> Style {

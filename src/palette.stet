@@ -133,6 +133,8 @@ internal fn Palette.keeps(self, color: Color) -> Bool {
 
 internal fn Palette.has_all_256(self) -> Bool { @numbered.size == 256 }
 
+internal fn Palette.has_only_8(self) -> Bool { @numbered.size == 8 and not @has_true_color }
+
 internal fn Palette.has_no_color(self) -> Bool { @substitutes.is_empty() and not @has_true_color }
 
 // How a color in the input was meant to look, given how the default does.

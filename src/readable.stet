@@ -14,7 +14,8 @@ pub data Look { text: Rgb, background: Rgb }
 
 const defaults = Pair { text: :default, background: :default }
 
-pub fn fit(palette: Palette, source: Pair) -> Pair {
+// With `prefers_base`, bright text gets its base color wherever that can be read.
+pub fn fit(palette: Palette, source: Pair, prefers_base: Bool = false) -> Pair {
   claim palette.has(result.text) and palette.has(result.background)
   claim if palette.keeps(source.text) and palette.keeps(source.background) { result == source }
 
@@ -47,12 +48,12 @@ pub fn fit(palette: Palette, source: Pair) -> Pair {
   background = fit_alone(palette, source.background)
   is_hidden_on_purpose = source.text == source.background
   if is_hidden_on_purpose { return Pair { text: background, background } }
-  text = text_on(palette, source, background) else return defaults
+  text = text_on(palette, source, background, prefers_base) else return defaults
   Pair { text, background }
 }
 
 // Like `fit`, on a background that's been chosen, and so can't be given up.
-pub fn fit_on(palette: Palette, source: Pair, background: Color) -> Pair {
+pub fn fit_on(palette: Palette, source: Pair, background: Color, prefers_base: Bool) -> Pair {
   proved require palette.has(background) and any_text_on(palette, background) is not none
 
   claim result.background == background
@@ -69,7 +70,7 @@ pub fn fit_on(palette: Palette, source: Pair, background: Color) -> Pair {
 
   is_hidden_on_purpose = source.text == source.background
   if is_hidden_on_purpose { return Pair { text: background, background } }
-  text = text_on(palette, source, background)
+  text = text_on(palette, source, background, prefers_base)
     else any_text_on(palette, background)
     else panic("a background is only chosen if some text can be read on it")
   Pair { text, background }
@@ -105,7 +106,8 @@ pub fn recolor_for_bold(palette: Palette, pair: Pair) -> Pair {
 
   // Twins often have little contrast, so matching theirs is a last resort.
   clear = palette.nearest(goal, text => is_clear_in_bold(palette, Pair { ..pair, text }))
-  text = clear else text_on(palette, pair, pair.background) else return defaults
+  text =
+    clear else text_on(palette, pair, pair.background, prefers_base: false) else return defaults
   Pair { ..pair, text }
 }
 
@@ -151,13 +153,15 @@ fn off_halfway(palette: Palette, pair: Pair) -> Int {
 }
 
 // Returns the color most like the source's text that can be read on the new background.
-fn text_on(palette: Palette, source: Pair, background: Color) -> Color? {
+fn text_on(palette: Palette, source: Pair, background: Color, prefers_base: Bool) -> Color? {
   require palette.has(background)
 
   goal = intended(palette, source)
   needed = min(enough_contrast, min(goal.contrast(), drawn(palette, defaults).contrast()))
-  if palette.keeps(source.text) and is_readable(palette, Pair { ..source, background }, needed) {
-    return source.text
+  preferred = if prefers_base { source.text.base() } else { source.text }
+  if palette.keeps(preferred)
+      and is_readable(palette, Pair { text: preferred, background }, needed) {
+    return preferred
   }
 
   palette.nearest(goal.text, text => is_readable(palette, Pair { text, background }, needed))

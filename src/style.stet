@@ -8,6 +8,13 @@ pub type Color = default | numbered(u8) | exact(Rgb)
 // The colors that have a bright twin, whose number is 8 more.
 pub type DarkColor = u8 where it < 8
 
+pub fn Color.is_bright(self) -> Bool { self is :numbered(8..=15) }
+
+// The dark twin of a bright color. Any other is its own base.
+pub fn Color.base(self) -> Color {
+  if self is :numbered(number) and @is_bright() { :numbered(number - 8) } else { self }
+}
+
 // These are in the order of their codes, from 4:0 to 4:5.
 pub type Underline = off | single | double | curly | dotted | dashed
 

@@ -141,7 +141,8 @@ internal fn Target.adapt(self, source: Style) -> Style {
   }
 
   has = @attributes
-  fitted = readable.fit(@palette, @colors_to_fit(source))
+  adds_bold = @adds_bold(source)
+  fitted = readable.fit(@palette, @colors_to_fit(source), prefers_base: adds_bold)
   needs_long_text = @would_hide_bold(source, fitted)
   has_long_text = needs_long_text and @palette.has_all_256()
   pair = if needs_long_text and not has_long_text {
@@ -161,7 +162,7 @@ internal fn Target.adapt(self, source: Style) -> Style {
       :default
     },
     underline,
-    bold: source.bold and has.bold,
+    bold: (source.bold and has.bold) or adds_bold,
     dim: source.dim and has.dim,
     italic: source.italic and has.italic,
     blink: source.blink and has.blink,
@@ -171,6 +172,11 @@ internal fn Target.adapt(self, source: Style) -> Style {
     overline: source.overline and has.overline,
     has_long_text,
   }
+}
+
+// On eight colors, bold in the base color stands in for bright text.
+internal fn Target.adds_bold(self, source: Style) -> Bool {
+  @attributes.bold and @palette.has_only_8() and @colors_to_fit(source).text.is_bright()
 }
 
 // Whether the short form of this pair's text could hide it, where the input didn't ask for that.

@@ -268,9 +268,10 @@ test "a terminal shows each attribute and pair of colors that it has as it was w
 ) {
   has = terminal.attributes
   for (written, shown) in letters_before_and_after(size, terminal, Options { standalone_lines }) {
-    for name in [
-      "bold", "dim", "italic", "blink", "inverse", "conceal", "strikethrough", "overline",
-    ] {
+    is_swapped = written.has("inverse") and not has.inverse
+    base = terminal.base_for_bold(written.get(if is_swapped { "background" } else { "text" }))
+    expect shown.has("bold") == ((written.has("bold") and has.bold) or base is not none)
+    for name in ["dim", "italic", "blink", "inverse", "conceal", "strikethrough", "overline"] {
       expect shown.has(name) == (written.has(name) and terminal.has(name, "on"))
     }
 
@@ -281,7 +282,6 @@ test "a terminal shows each attribute and pair of colors that it has as it was w
     }
 
     layers = ["text", "background"]
-    is_swapped = written.has("inverse") and not has.inverse
     needs_long_form = has.bold and is_bold_on_twin(written) and not written.has("lost_in_bold")
     if is_swapped or (needs_long_form and terminal.color_count() < 256) { continue }
     if layers.all(layer => terminal.keeps_color(written.get(layer))) {

@@ -18,6 +18,7 @@ pub table PaletteSize | count: Int {
   empty               | 0
   one                 | 1
   four                | 4
+  eight               | 8
   nine                | 9
   sixteen             | 16
   seventeen           | 17
@@ -71,6 +72,13 @@ pub fn Terminal.color_count(self) -> Int {
 
 // Whether its numbers past 15 mean other colors than they do in the input.
 pub fn Terminal.renumbers(self) -> Bool { 16 < @color_count() < 256 }
+
+// The base color of text in this color, if the terminal shows it as bold for being bright.
+pub fn Terminal.base_for_bold(self, text: Text?) -> Text? {
+  number = try number_of(try text)
+  is_eight_with_bold = @attributes.bold and @color_count() == 8 and not @has_color("2;0;0;0")
+  if is_eight_with_bold and 8 <= number <= 15 { "5;{number - 8}" } else { none }
+}
 
 fn number_of(color: Str) -> Int? { (try color.strip_prefix("5;")).to_int() }
 
