@@ -26,7 +26,7 @@
 - Colors 0 to 15 in the input mean the target's own, where it has them, and are written in their short forms, apart from rule 9. Higher numbers mean xterm's, unless the target has all 256.
 - Where rule 9 forbids a short form, a target with all 256 colors gets the long one. Any other doesn't have that style in full, and gets a substitute for the text color: the same color if it has true color, or else the nearest with a contrast of 3 to 1, brightened or not. If there's none, the usual rules for substitutes apply.
 - Other substitutes for bold text just avoid their own twin, and needn't be readable when they're brightened.
-- Under rule 13, bright text gets its base color (its number less 8) if that can be read on the background that's written, and otherwise the usual substitute. Where colors are swapped to stand in for inverse, the swapped ones count. The added bold lasts as long as the bright color, whatever the input does with its own.
+- Under rule 13, bright text gets its base color (its number less 8) if that can be read on its background's substitute, and otherwise the color that it would get without bold. It can be read if it has a contrast of 3 to 1, or as much as the original pair or the terminal's default pair has. Where colors are swapped to stand in for inverse, the swapped ones count. The added bold lasts as long as the bright color, whatever the input does with its own.
 - A palette of 256 never uses its first 16 as substitutes.
 - Text whose color the target has may still be recolored, if its background's substitute would hide it. If no color can be read there, both become the defaults.
 - A pair that the target supports isn't mended if it's hard to read, such as black on a default background that's black, apart from rule 9. The input's own codes that change the palette aren't followed.

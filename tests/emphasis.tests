@@ -1,10 +1,11 @@
-// Checks emphasis on generated streams, against a slow model that's written from the ticket.
+// Checks emphasis and bright text on generated streams, against slow models that are written from
+// their tickets.
 
 import restyle { Attributes, Gap, Options, Palette, Rgb, Target, rewrite }
 import sim
 import ./rules { any_piece }
 import ./screen { Cell, Settings, draw, is_bold_on_twin }
-import ./terminals { Terminal }
+import ./terminals { OwnPalette, Terminal }
 
 // A few backgrounds come back often, and there are enough others to push them out of memory.
 fn any_highlighted_stream(size: u8) -> Text {
@@ -21,8 +22,7 @@ fn any_highlighted_stream(size: u8) -> Text {
 // A cell of the input, and what it became with emphasis off and on.
 data Outcome { written: Cell, usual: Settings, shown: Settings }
 
-fn outcomes(size: u8, terminal: Terminal, gap: Gap) -> List<Outcome> {
-  stream = any_highlighted_stream(size)
+fn outcomes(stream: Str, terminal: Terminal, gap: Gap) -> List<Outcome> {
   target = Target { ..terminal.target(), has_links: true }
   written = draw(stream).cells.filter(cell => terminal.has_other_codes or not cell.is_erase())
   usual = draw(rewrite(stream, target)).seen()
@@ -201,7 +201,7 @@ fn Model.nearest(self, meant: Rgb, colors: [Text]) -> Text? {
 test "each stretch gets the first choice that will do" (size: u8, terminal: Terminal, own: Gap) {
   gap = each(32, own)
   var model = Model(terminal, gap)
-  for outcome in outcomes(size, terminal, gap) {
+  for outcome in outcomes(any_highlighted_stream(size), terminal, gap) {
     (usual, shown) = (outcome.usual, outcome.shown)
     choice = model.next(outcome) else Choice { color: usual.get("background") }
     expect shown.get("background") == choice.color
@@ -238,7 +238,7 @@ fn Model.grays(self, shown: Settings) -> List<Text> {
 
 test "faded text gets the gray that's nearest to halfway" (size: u8, terminal: Terminal) {
   model = Model(terminal, 32)
-  for outcome in outcomes(size, terminal, 32) {
+  for outcome in outcomes(any_highlighted_stream(size), terminal, 32) {
     if not outcome.is_letter() or not is_faded(outcome, terminal) { continue }
     behind = terminal.drawn(outcome.shown.get("background"), model.background)
     ends = brightness(model.text) + brightness(behind)
@@ -258,7 +258,8 @@ test "emphasis hides no text, and changes nothing but what stands in for a loss"
   gap: Gap,
 ) {
   model = Model(terminal, gap)
-  for outcome in outcomes(size, terminal, gap).filter(outcome => outcome.is_letter()) {
+  for outcome in outcomes(any_highlighted_stream(size), terminal, gap)
+      .filter(outcome => outcome.is_letter()) {
     (usual, shown) = (outcome.usual, outcome.shown)
     if not model.hides(usual) { expect not model.hides(shown) }
 
@@ -284,4 +285,64 @@ fn Model.hides(self, settings: Settings) -> Bool {
   settings.has("lost_in_bold")
     or @terminal.drawn(settings.get("text"), @text)
       == @terminal.drawn(settings.get("background"), @background)
+}
+
+// Few generated terminals have eight colors and bold, so these are made to.
+fn with_eight_colors(terminal: Terminal) -> Terminal {
+  Terminal {
+    ..terminal,
+    attributes: Attributes { ..terminal.attributes, bold: true },
+    colors: match terminal.colors {
+      :ready_made(_, theme) => :ready_made(:ansi8, theme)
+      :own(own) => :own(OwnPalette { ..own, size: :eight, has_true_color: false })
+    },
+  }
+}
+
+// Whether text in this color can be read on the background that it's shown on.
+fn Model.can_read(self, color: Text, written: (Text?, Text?), shown: Settings) -> Bool {
+  original = contrast(@terminal.meant(written.0, @text), @terminal.meant(written.1, @background))
+  floor = min(300, min(original, contrast(@text, @background)))
+  drawn = @terminal.drawn(color, @text)
+  behind = @terminal.drawn(shown.get("background"), @background)
+  drawn != behind and contrast(drawn, behind) >= floor
+}
+
+// Returns what a letter should get, given what it gets on the same terminal without bold.
+fn Model.with_bold(self, outcome: Outcome, unbolded: Settings, choice: Choice?) -> Settings {
+  var expected = copy unbolded
+  if outcome.written.settings.has("bold") { expected["bold"] = "on" }
+  colors = outcome.colors(@terminal)
+  base = @terminal.base_for_bold(colors.0) else return expected
+  expected["bold"] = "on"
+
+  // Text that's hidden on purpose, or whose background was given up, keeps its color.
+  is_given_up = choice is none and colors.1 is not none and not unbolded.has("background")
+  if colors.0 != colors.1 and not is_given_up and @can_read(base, colors, unbolded) {
+    expected["text"] = base
+  }
+
+  expected
+}
+
+test "bright text gains bold, and its base color if that can be read, and nothing else changes" (
+  size: u8,
+  any_terminal: Terminal,
+  gap: Gap,
+) {
+  terminal = with_eight_colors(any_terminal)
+  without_bold = Terminal {
+    ..terminal,
+    attributes: Attributes { ..terminal.attributes, bold: false },
+  }
+
+  stream = any_highlighted_stream(size)
+  plainer = outcomes(stream, without_bold, gap)
+  var model = Model(terminal, gap)
+  for at, outcome in outcomes(stream, terminal, gap) {
+    choice = model.next(outcome)
+    if not outcome.is_letter() { continue }
+    expect outcome.usual == model.with_bold(outcome, plainer[at].usual, none)
+    expect outcome.shown == model.with_bold(outcome, plainer[at].shown, choice)
+  }
 }
