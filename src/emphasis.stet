@@ -53,6 +53,9 @@ pub fn adapt(target: Target, source: Style, choice: Choice) -> Style {
     :mark(_) => :default
   }
 
+  spec behind = for_erase(target, target.colors_to_fit(source).background, choice)
+  claim target.has_base_color(source, result, behind)
+
   // A line may end with it, since it's the one that an erase gets.
   claim result.background == :default
     or target.swaps_colors(source)
@@ -125,6 +128,7 @@ fn colors_on(target: Target, source: Style, background: Color) -> Pair {
   claim target.palette.has(result.text) and result.background == background
   claim not readable.vanishes_in_bold(result)
   claim keeps_readable(target, source, result)
+  claim target.has_base_color(source, with_colors(source, result), background)
   claim shows_text(target, result) or (source.text == source.background and background != :default)
 
   prefers_base = target.adds_bold(source)

@@ -26,6 +26,17 @@ pub fn fit(palette: Palette, source: Pair, prefers_base: Bool = false) -> Pair {
     result.text == result.background and result.background == fit_alone(palette, source.background)
   }
 
+  spec in_base = Pair {
+    text: source.text.base(),
+    background: fit_alone(palette, source.background),
+  }
+
+  claim if prefers_base
+      and not palette.keeps(source.text)
+      and may_replace(palette, source, in_base) {
+    result == in_base
+  }
+
   // No substitute is one that bold would hide.
   claim if vanishes_in_bold(result) { result == source }
 
@@ -59,6 +70,9 @@ pub fn fit_on(palette: Palette, source: Pair, background: Color, prefers_base: B
   claim result.background == background
     and palette.has(result.text)
     and not vanishes_in_bold(result)
+
+  spec in_base = Pair { text: source.text.base(), background }
+  claim if prefers_base and may_replace(palette, source, in_base) { result == in_base }
 
   spec floor = min(intended(palette, source).contrast(), drawn(palette, defaults).contrast())
   claim if source.text == source.background {
@@ -170,6 +184,18 @@ fn text_on(palette: Palette, source: Pair, background: Color, prefers_base: Bool
 fn is_readable(palette: Palette, pair: Pair, needed_contrast: Int) -> Bool {
   look = drawn(palette, pair)
   look.text != look.background and look.contrast() >= needed_contrast and not vanishes_in_bold(pair)
+}
+
+// Whether a pair can be read well enough to stand in for the source, whose text wasn't hidden on
+// purpose.
+pub spec fn may_replace(palette: Palette, source: Pair, pair: Pair) -> Bool {
+  usual = contrast(palette.default_text, palette.default_background)
+  source.text != source.background
+    and palette.keeps(pair.text)
+    and not vanishes_in_bold(pair)
+    and drawn(palette, pair).text != drawn(palette, pair).background
+    and drawn(palette, pair).contrast()
+      >= min(300, min(intended(palette, source).contrast(), usual))
 }
 
 // Whether a pair has enough contrast both if the terminal brightens its text and if it doesn't.

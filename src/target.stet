@@ -77,6 +77,12 @@ internal fn Target.adapt(self, source: Style) -> Style {
   claim @supports(result)
   claim @keeps_switches(source, result)
 
+  claim @has_base_color(
+    source,
+    result,
+    readable.fit_alone(@palette, @colors_to_fit(source).background),
+  )
+
   // An underline is never lost, and only italics that the terminal lacks can add one.
   claim if @attributes.underline {
     (result.underline != :off)
@@ -103,7 +109,8 @@ internal fn Target.adapt(self, source: Style) -> Style {
     and @palette.has(source.background)
     and not @palette.has_all_256()
   claim if not is_swapped and not lacks_long_text {
-    colors_of(result) == readable.fit(@palette, colors_of(source))
+    colors_of(result)
+      == readable.fit(@palette, colors_of(source), @base_for_bold(source) is not none)
   } else if not is_swapped {
     result.background == source.background
       or (result.text, result.background) == (:default, :default)
@@ -247,10 +254,36 @@ internal spec fn Target.supports(self, look: Style) -> Bool {
     and (has.overline or not look.overline)
 }
 
-// Each on-or-off attribute that the terminal has is just as the input set it.
+// The base color of this style's text, if that's bright and the terminal has bold and eight colors.
+internal spec fn Target.base_for_bold(self, source: Style) -> Color? {
+  text = if source.inverse and not @attributes.inverse { source.background } else { source.text }
+  has_eight = @palette.has(:numbered(7))
+    and not @palette.has(:numbered(8))
+    and not @palette.has(:exact(@palette.default_text))
+  if @attributes.bold and has_eight and text is :numbered(number) and 8 <= number <= 15 {
+    :numbered(number - 8)
+  } else {
+    none
+  }
+}
+
+// Such text is in its base color on this background, if it can be read there.
+internal spec fn Target.has_base_color(
+  self,
+  source: Style,
+  look: Style,
+  background: Color,
+) -> Bool {
+  text = @base_for_bold(source) else return true
+  in_base = Pair { text, background }
+  not readable.may_replace(@palette, @colors_to_fit(source), in_base) or colors_of(look) == in_base
+}
+
+// Each on-or-off attribute that the terminal has is just as the input set it, except that bright
+// text on eight colors is always bold.
 spec fn Target.keeps_switches(self, source: Style, look: Style) -> Bool {
   has = @attributes
-  (not has.bold or look.bold == source.bold)
+  (not has.bold or look.bold == (source.bold or @base_for_bold(source) is not none))
     and (not has.dim or look.dim == source.dim)
     and (not has.italic or look.italic == source.italic)
     and (not has.blink or look.blink == source.blink)
