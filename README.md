@@ -54,6 +54,7 @@ There are ready-made palettes too (`Palette.no_color()`, `ansi8()`, `ansi16()`, 
 |-|-|
 | A background color | The nearest one, going mostly by hue |
 | A text color | The nearest one that can be read on the background |
+| Bright text (colors 8 to 15), where it has bold, exactly eight numbered colors and no true color | Bold text in the base color, whose number is 8 less. If that can't be read on the background, bold text in the nearest color that can |
 | The long form of a color from 0 to 7, for bold text on its bright twin | A text color that can be read there |
 | Italics, or a double or curly underline | A plain underline |
 | Inverse | The two colors swapped |
@@ -91,6 +92,7 @@ Text in the default color that's dim or struck, where the target lacks that attr
 - A repeat that's written out draws at most 1,000 characters.
 - A picture that's wrapped for tmux (`ESC P tmux;`) is lost. So is the text after the Linux console's `ESC ] R`, up to the next escape.
 - A background that stands in for inverse may spread where a long line wraps, since the package doesn't know the screen's width.
+- On xterm's eight colors and a dark theme, bright black comes out as bold white and bright blue as bold magenta, since black and blue have under 3 to 1 of contrast there. Bright text that's hidden on purpose gains bold too, so a terminal that draws bold text bright shows it.
 - To keep emphasis, nothing is held back to see what follows. So a stretch may merge with a later background that the target has, a highlight that's drawn only by an erase gets no mark, and pictures and gradients may get stripes.
 - Only marks are compared. So a marked stretch can look just like a neighbor that has the input's own inverse or underline, or like a stretch that an erase separates it from.
 
@@ -114,7 +116,8 @@ These hold for any bytes, even a damaged stream, and for every target and option
 These hold for every target and every style, whether or not emphasis is kept:
 - Text and a background that differed never get the same color, going by their codes or by the palette's values for them.
 - The style that's picked has only colors and attributes that the target has.
-- It keeps each attribute that the target has, and gains none but the underline that stands in for italics, and emphasis's marks. An underline's color is kept only while there's an underline.
+- It keeps each attribute that the target has, and gains none but the underline that stands in for italics, the bold for bright text on eight colors, and emphasis's marks. An underline's color is kept only while there's an underline.
+- With bold, exactly eight numbered colors and no true color, bright text is bold, going by the swapped colors where those stand in for inverse. Unless it was hidden on purpose, it has its base color if that differs from its background's substitute and has the contrast that's promised below. Which color it gets otherwise is only tested.
 - Bold text gets the short form of a color from 0 to 7 on its bright twin only if the input's style has just that. Such a color's long form is picked only for bold text on its twin, on a target with all 256 colors.
 - A pair of colors that the palette has is kept, unless it's swapped to stand in for inverse, or it's faded text that gets a gray, or it's bold text in a long form on its twin and the palette has under 256 colors. With true color, the swap looks just as inverse would. Which of the input's numbers mean the palette's own colors is only tested.
 - Every pair, swapped or not, gets a contrast of at least 3 to 1, or else as much as the original pair or the terminal's default pair has.
@@ -136,7 +139,7 @@ The proofs cover the calls that return. Three things are checked at run time, an
 
 ## What's only tested
 The proofs about styles stop short of what a code's bytes mean to a terminal. So these are tested on generated streams and targets, with a separate model of a terminal. The streams have resets, saves, the alternate screen, erases, fills, scrolls, titles and repeats, and the targets include callers' own palettes.
-- A terminal is sent only what it has, shows the attributes and the pairs of colors that it has as they were written, and doesn't merge text with a background that differed.
+- A terminal is sent only what it has, shows the attributes and the pairs of colors that it has as they were written, apart from the bold that bright text gains on eight colors, and doesn't merge text with a background that differed.
 - Bold text isn't sent in a short form on its bright twin, unless the input's code was.
 - On a target without other codes, a repeat gives the very bytes that its characters would have.
 - A link's code that's over `max_code_size` ends the open link. Where lines don't stand alone, an address comes out no more often than it went in.
@@ -145,5 +148,7 @@ The proofs about styles stop short of what a code's bytes mean to a terminal. So
 - Each line that stands alone looks right by itself, and leaves nothing open.
 
 These are tested with emphasis kept too, apart from the one about `max_code_size` and addresses, the one about saves and restores, and that attributes and pairs show as they were written. In place of the last, the output is compared with the one without emphasis, and with a slow model that works out each stretch's choice and each gray.
+
+On eight colors, with emphasis kept and not, the output is compared with that for the same terminal without bold. Only the bold and bright text's base colors differ.
 
 The formula for contrast is compared with WCAG's, for every level of each channel and for generated pairs. Before it's rounded down to hundredths, it's within 0.031%. All 256 of xterm's colors, and the ready-made palettes, are compared with xterm's definitions. Generated palettes test that a background is given up only if no substitute can be read on it. Which substitute is nearest is tested by examples, and so is the one for bold text on its twin.
