@@ -104,37 +104,53 @@ Hostile input can still multiply the output, and a chunk's output is held in mem
 - If you leave `has_other_codes` on for a target with links, a link's code is also written again after each save or restore.
 
 ## What's proved
-These hold for any bytes, even a damaged stream, and for every target and option. They're about what `feed_bytes` and `finish` return, and proved.stet states them.
+### Text
+These hold of what `feed_bytes` and `finish` return, for any bytes, target and options. proved.stet states them.
 - The output doesn't depend on where chunks are cut.
-- The text comes out whole and in order. The text is each byte that isn't part of an escape code, as src/grammar.stet defines it.
-- For a target without other codes, the text also has each repeat's characters, in the right number. A repeat within `max_code_size` draws the line's last character whole if that's valid UTF-8, unless an address was written after it. That it draws nothing after other bytes is only tested.
+- The text comes out whole and in order. The text is each byte outside an escape code, as src/grammar.stet defines one. A title or a picture that never ends runs to the next escape, so what it takes in isn't text.
+- A target without other codes also gets each repeat's characters, up to 1,000, if its code is within `max_code_size`. A repeat draws the line's last character whole if that's valid UTF-8, unless an address was written after it. That it draws nothing after invalid bytes is only tested.
 - A terminal with links gets no other text. One without gets only additions of the form ` (address)`, in printable ASCII. That text gets the right link or address, and that an address comes once, is only tested.
 - The output never ends inside an escape code.
 
-`feed` is proved to return the same bytes, decoded as UTF-8. That the decoding changes nothing when the input is all text is only tested, and so is `rewrite`, which calls `feed` and `finish`.
+`feed` is proved to return the same bytes, decoded as UTF-8. That decoding changes nothing when the input is all text is only tested, and so is `rewrite`, which calls `feed` and `finish`.
 
-These hold for every target and every style, whether or not emphasis is kept:
-- Text and a background that differed never get the same color, going by their codes or by the palette's values for them.
-- The style that's picked has only colors and attributes that the target has.
-- It keeps each attribute that the target has, and gains none but the underline that stands in for italics, the bold for bright text on eight colors, and emphasis's marks. An underline's color is kept only while there's an underline.
-- With bold, exactly eight numbered colors and no true color, bright text is bold, going by the swapped colors where those stand in for inverse. Unless it was hidden on purpose, it has its base color if that differs from its background's substitute and has the contrast that's promised below. Which color it gets otherwise is only tested.
-- Bold text gets the short form of a color from 0 to 7 on its bright twin only if the input's style has just that. Such a color's long form is picked only for bold text on its twin, on a target with all 256 colors.
-- A pair of colors that the palette has is kept, unless it's swapped to stand in for inverse, or it's faded text that gets a gray, or it's bold text in a long form on its twin and the palette has under 256 colors. With true color, the swap looks just as inverse would. Which of the input's numbers mean the palette's own colors is only tested.
-- Every pair, swapped or not, gets a contrast of at least 3 to 1, or else as much as the original pair or the terminal's default pair has.
+### Styles
+These are about the style that the package picks for each style in the input. They hold for every target, whether or not emphasis is kept, with three gaps:
+- Working out the input's style from its codes is only tested, and so is what the output's codes do on a terminal. Other codes pass through unchecked, even one that restyles a rectangle.
+- Colors are judged by the palette's values. A terminal that draws bold text brighter, or dim text darker, may show less contrast, or none.
+- Which of the input's color numbers mean the palette's own colors is only tested.
+
+Colors:
 - A palette of your own has just the colors that you gave it.
-- The changes that are picked for a style code lead to exactly the style that's wanted.
-- Each character that isn't a space or a control is written with the picked style set. Of a repeat that's written out, that's claimed of the last. A line ends with no background but the input's own, or its substitute.
-- Preparing for a character writes no style code if it would look right without one. Which styles show on a space is only tested, and so is that no other code is needless.
+- The picked style has only colors and attributes that the target has.
+- Text and a background that differed never get the same color, going by their codes or by the palette's values.
+- Text has a contrast of at least 3 to 1 with its background. If the input's pair or the terminal's default pair has less, it has at least as much as the lower of those.
+- A pair of colors that the palette has is kept, except in three cases: it's swapped to stand in for inverse, it's faded text that gets a gray, or it's bold text in a long form on its bright twin and the palette has under 256 colors. With true color, the swap looks just as inverse would.
 
-The last two go by the package's own record of the terminal's style. That the record is right is only tested.
+Attributes:
+- Each attribute that the target has is kept, though an underline's color is kept only while there's an underline. None is added but the underline for italics, the bold for bright text on eight colors, and emphasis's marks.
+- With bold, exactly eight numbered colors and no true color, bright text is bold. Where colors are swapped to stand in for inverse, the swapped ones count. The text gets its base color if that differs from its new background and has the contrast above, unless it was hidden on purpose. Which color it gets otherwise is only tested.
+- Bold text in a color from 0 to 7 gets the short form on its bright twin, as in `1;30;100`, only if the input had just that. The long form is used only for bold text on its twin, on a target with all 256 colors.
 
-These hold of emphasis:
-- With the option off, each style is picked as usual, with no chosen background, mark or gray.
-- With it on, so is a style that the target has in full. A background that the target has never gets a chosen color or a mark.
-- A new stretch on a background that the target lacks stays apart from the default and from the character before it, by color or by mark, if it was apart and any choice allows. It keeps that choice, and the style that's picked for its characters has it. This goes by the package's record of the character before. That the record is right is only tested. So are the order of the choices, what's remembered, and which colors count as substitutes that text can be read on.
+Writing codes, going by the package's record of the terminal's style, which is only tested to be right:
+- A style code's changes lead to exactly the picked style.
+- Each character of the input, other than a space or a control, is written in the picked style. For a repeat that's written out, that's proved of the last character. The style of an address, or of a repeat that's passed on as a code, is only tested.
+- A line ends with no background but the input's own, or its substitute.
+- No style code is written for a character that would look right without one. Which styles show on a space is only tested, and so is that no other code is needless.
+
+### Emphasis
+The same gaps apply here.
+- With the option off, no background is chosen, and no mark or gray is added.
+- With it on, a style that the target has in full is picked as usual. A background that the target has never gets a chosen color or a mark.
+- A new stretch on a background that the target lacks stays apart, by color or by mark, from the default and from the character before it, wherever it was apart. If no one choice does both, neither is promised. The whole stretch keeps its choice.
 - Text that differs from its background without emphasis still does with it.
-- Faded text gets a gray if any of the palette's will do, and none is nearer to halfway. Listing those grays, and judging which will do, is only tested.
+- Faded text gets a gray if any of the palette's will do, and gets the one that's nearest to halfway.
 
+These parts of those rules are only tested:
+- For a stretch: that your `emphasis_gap` is the one that's used, the record of the character before, which colors can be chosen, their order, and what's remembered.
+- For faded text: which grays there are, which will do, and how near each is to halfway.
+
+### Panics
 The proofs cover the calls that return. Three things are checked at run time, and would panic: that only a palette's own colors are looked up in it, that some text can be read on a background that emphasis chose, and that what `finish` returns is UTF-8.
 
 ## What's only tested
