@@ -30,3 +30,34 @@ These follow README.md, NOTES.md or SPEC.md, but could hurt a user. The worst co
 8. **Dropping other codes can garble text.** For `:plain`, `a\e[5Cb` gives `ab`, and the box corner `\e(0lqk` gives `lqk`. Where they're kept, a line that stands alone doesn't end or restart that character set.
 9. **A repeat can be lost or cut short.** Without links, `\e]8;;http://a\a-\e]8;;\a\e[3b` gives `- (http://a)`, with three dashes missing. One that's written out stops at 1,000.
 10. **Highlights can merge with emphasis kept.** With no color, `\e[44ma\e[K\e[46mb` and `\e[7ma\e[27;44mb` have both letters inverse. On 16 colors, `\e[48;2;0;40;0ma\e[42mb` has both on one green.
+
+## 2027-01-08, at c238861
+A second review of the same code, which looked where the first didn't. The first one's bug and cases still stand. `\e` is ESC and `\t` is a tab. Targets have xterm's colors and a dark theme, unless more is said.
+
+### What I tried
+- 28 recordings of real programs: vim in three color schemes, vimdiff, less, top, watch, tmux, git, gcc, rustc, ls and grep. Each was cut at three places, rewritten in six ways and drawn in tmux 3.3a. The text always matched, and kept its contrast. On a target that lacks nothing the styles matched too, but for the background of vim's scrolled lines where lines stand alone (the first review's case 4). A second pass changed nothing.
+- Paging: six of those recordings in `less -R` (version 590), with lines that stand alone. That found bug 1.
+- The longest style codes that the package writes, drawn in tmux. That found bug 2.
+- A separate project that adds the package as README.md says. The README's examples pass there. `rewrite`, `feed` by characters and `feed_bytes` by bytes agreed on 30,000 streams of broken codes and non-ASCII text.
+- Every pair of numbered or default colors on eight real color schemes, two of them light, at 8 and 16 colors, with emphasis kept and not. No pair merged or fell below the floor on contrast.
+- Links with cursor moves in them, codes wrapped for tmux and screen, odd spellings of colors, and a prompt that waits for typing.
+- Times with emphasis kept. Each input of 1 to 2 MB took under 0.6 s, except on a made-up palette of 256 nearly equal grays, where 50,000 backgrounds took 35 s. No real terminal has that.
+
+### Bugs
+1. **In a pager, a tab gets the style of the text before it, and not its own.** A terminal skips over a tab, but `less -R` draws it as spaces in the style that's set. So git's red mark on bad whitespace vanishes, or spreads to whitespace that git didn't mark.
+   - Input: `a\e[41m\t\e[0m\n` and `\e[41m \e[0m\tb\n`, for `Target(:true_color)` with lines that stand alone. `git diff --color | demo --colors true_color --standalone | less -R` has both, where the diff adds a trailing tab, and a space before a tab.
+   - Right answer: in less, the first tab is red and the second isn't, as they are for the input. SPEC.md has lines stand alone for paging. NOTES.md's rule 6 says that each then looks right, and rule 4 that a style that the target has in full looks as it was written. Rule 5 allows a code that's needed only on some terminals.
+   - What it did: gave `a\t\n`, with nothing red, and `\e[41m \t\e[0mb\n`, with eight red cells for one. In the same way, `\e[4mName\e[0m\t\e[4mAge` underlines the gap between the headings, and a highlighted line that's indented by a tab loses the start of its highlight.
+2. **Codes are merged into one that's too long for tmux, which ignores all of it.** tmux 3.3a obeys a code with 63 bytes of parameters, but not with 64. This is rare, since it takes several attributes and three true colors at once, and no ready-made target has an underline's color.
+   - Input: `\e[1;3;4:3;9;53m\e[38;2;220;220;170m\e[48;2;100;100;140m\e[58;2;255;100;100ma\e[23mb`, for `Palette.true_color()` and `Attributes.all()`.
+   - Right answer: output that tmux draws as it draws the input, with both letters in those colors and attributes. That's NOTES.md's rule 4.
+   - What it did: gave `\e[1;3;4:3;9;53;38;2;220;220;170;48;2;100;100;140;58:2::255:100:100ma\e[23mb\e[0m`, and tmux drew both letters plain. With `\e[8mx\e[28m` in front, both stayed concealed, though the input shows them.
+
+### For the owner to decide
+These follow README.md, NOTES.md or SPEC.md, but could hurt a user. The worst come first.
+
+1. **A password that a prompt conceals is shown as it's typed.** `Password: \e[8m` gives `Password: ` for `Target(:ansi256)`, which can conceal, since the code waits for a visible character. In tmux, the terminal's echo of the password was concealed without the demo, and plain with it. SPEC.md asks for that wait. README.md's advice to set `standalone_lines` where something else writes to the terminal doesn't help within a line.
+2. **On the Linux console's eight colors, bright red is bright yellow.** With the VGA palette (red is `aa0000`, and default text is `aaaaaa` on black), `\e[31ma\e[91mb\e[93mc` gives `\e[31ma\e[1;33mbc\e[0m`. So an error looks just like a warning, while plain red stays red. That red has 2.7 to 1 on black. With Gruvbox's colors bright red is magenta, and with Tango's on Ubuntu's purple it's white. This is NOTES.md's first open question again, but README.md's limits name only black and blue.
+3. **An address is written where the cursor is, which may not be after its text.** Without links, `\e]8;;http://a\alink\e[3;1H\e]8;;\anext` puts ` (http://a)` on row 3, in front of `next`. A link that's redrawn after a carriage return, `\e]8;;http://a\a10%\r100% done\e]8;;\a`, shows as `100% done://a)`. And a long address that's its own text, wrapped by the program, gets the whole address put into its middle.
+4. **A light diff's removed lines lose their red.** For `Target(:ansi16, :light)`, `\e[48;2;255;224;224m-\e[0m \e[48;2;208;255;208m+` gives `\e[47m-\e[0m \e[102m+\e[0m`, with emphasis kept or not. Pale pink becomes a faint gray, while pale green becomes bright green.
+5. **A code that's wrapped for tmux or screen loses its wrapper.** `\ePtmux;\e\e]52;c;YQ==\a\e\\`, which sets the outer terminal's clipboard, gives `\e]52;c;YQ==\a\e\\`, which is addressed to tmux itself. screen's `\eP\e]52;c;YQ==\a\e\\` gives the same. README.md names only pictures, and only tmux.
