@@ -42,10 +42,15 @@ pub fn adapt(target: Target, source: Style, choice: Choice) -> Style {
 
   claim target.supports(result)
 
-  // Only the colors and the marks can differ from the usual style.
+  // Only the colors, the bold that goes with a base color, and the marks can differ from the usual.
   spec usual = target.adapt(source)
-  claim Style { ..without_colors(result), inverse: usual.inverse, underline: usual.underline }
-    == without_colors(usual)
+  claim target.has_right_weight(source, result)
+  claim without_colors(usual) == Style {
+    ..without_colors(result),
+    bold: usual.bold,
+    inverse: usual.inverse,
+    underline: usual.underline,
+  }
 
   claim result.background == match choice {
     :as_usual => usual.background
@@ -191,5 +196,6 @@ spec fn keeps_readable(target: Target, source: Style, pair: Pair) -> Bool {
   defaults = contrast(palette.default_text, palette.default_background)
   (source.text == source.background or pair.text != pair.background or pair.text == :default)
     and (meant.text == meant.background or shows_text(target, pair))
-    and readable.drawn(palette, pair).contrast() >= min(300, min(meant.contrast(), defaults))
+    and readable.drawn(palette, pair).contrast()
+      >= min(target.floor_for(source, pair.text), min(meant.contrast(), defaults))
 }

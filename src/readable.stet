@@ -186,8 +186,8 @@ fn is_readable(palette: Palette, pair: Pair, needed_contrast: Int) -> Bool {
   look.text != look.background and look.contrast() >= needed_contrast and not vanishes_in_bold(pair)
 }
 
-// Whether a pair can be read well enough to stand in for the source, whose text wasn't hidden on
-// purpose.
+// Whether a pair with bright text's base color can be read well enough to stand in for the source,
+// whose text wasn't hidden on purpose.
 pub spec fn may_replace(palette: Palette, source: Pair, pair: Pair) -> Bool {
   usual = contrast(palette.default_text, palette.default_background)
   source.text != source.background
@@ -195,7 +195,7 @@ pub spec fn may_replace(palette: Palette, source: Pair, pair: Pair) -> Bool {
     and not vanishes_in_bold(pair)
     and drawn(palette, pair).text != drawn(palette, pair).background
     and drawn(palette, pair).contrast()
-      >= min(300, min(intended(palette, source).contrast(), usual))
+      >= min(200, min(intended(palette, source).contrast(), usual))
 }
 
 // Whether a pair has enough contrast both if the terminal brightens its text and if it doesn't.

@@ -75,7 +75,7 @@ pub fn Target.new(support: ColorSupport, theme: Theme = :dark) -> Target {
 
 internal fn Target.adapt(self, source: Style) -> Style {
   claim @supports(result)
-  claim @keeps_switches(source, result)
+  claim @keeps_switches(source, result) and @has_right_weight(source, result)
 
   claim @has_base_color(
     source,
@@ -136,7 +136,8 @@ internal fn Target.adapt(self, source: Style) -> Style {
 
   // The floor on contrast holds even where the colors are swapped.
   spec usual = contrast(@palette.default_text, @palette.default_background)
-  claim @drawn(result).contrast() >= min(300, min(meant.contrast(), usual))
+  claim @drawn(result).contrast()
+    >= min(@floor_for(source, result.text), min(meant.contrast(), usual))
 
   // Given the colors to do it with, the swap looks just as inverse would.
   claim if source.inverse
@@ -279,12 +280,25 @@ internal spec fn Target.has_base_color(
   not readable.may_replace(@palette, @colors_to_fit(source), in_base) or colors_of(look) == in_base
 }
 
-// Each on-or-off attribute that the terminal has is just as the input set it, except that bright
-// text on eight colors is always bold.
+// Whether this is such text's own base color, where the text wasn't hidden on purpose.
+spec fn Target.is_own_base(self, source: Style, text: Color) -> Bool {
+  @base_for_bold(source) == text and source.text != source.background
+}
+
+// The contrast that's enough for text in this color, in hundredths.
+internal spec fn Target.floor_for(self, source: Style, text: Color) -> Int {
+  if @is_own_base(source, text) { 200 } else { 300 }
+}
+
+// Text is bold where the input made it so, or where it's bright and gets its own base color.
+internal spec fn Target.has_right_weight(self, source: Style, look: Style) -> Bool {
+  look.bold == ((source.bold and @attributes.bold) or @is_own_base(source, look.text))
+}
+
+// Each other on-or-off attribute that the terminal has is just as the input set it.
 spec fn Target.keeps_switches(self, source: Style, look: Style) -> Bool {
   has = @attributes
-  (not has.bold or look.bold == (source.bold or @base_for_bold(source) is not none))
-    and (not has.dim or look.dim == source.dim)
+  (not has.dim or look.dim == source.dim)
     and (not has.italic or look.italic == source.italic)
     and (not has.blink or look.blink == source.blink)
     and (not has.inverse or look.inverse == source.inverse)

@@ -268,6 +268,7 @@ test "emphasis hides no text, and changes nothing but what stands in for a loss"
       // On the usual substitute, text gets its usual color too.
       if not shown.has("background") or shown.get("background") != usual.get("background") {
         free += ["text", "background"]
+        if terminal.base_for_bold(outcome.colors(terminal).0) is not none { free.push("bold") }
       }
 
       for mark in ["inverse", "underline"] {
@@ -299,13 +300,19 @@ fn with_eight_colors(terminal: Terminal) -> Terminal {
   }
 }
 
-// Whether text in this color can be read on the background that it's shown on.
-fn Model.can_read(self, color: Text, written: (Text?, Text?), shown: Settings) -> Bool {
+// Whether bright text can be read in its base color, on this background.
+fn Model.can_read(self, base: Text, written: (Text?, Text?), background: Text?) -> Bool {
   original = contrast(@terminal.meant(written.0, @text), @terminal.meant(written.1, @background))
-  floor = min(300, min(original, contrast(@text, @background)))
-  drawn = @terminal.drawn(color, @text)
-  behind = @terminal.drawn(shown.get("background"), @background)
+  floor = min(200, min(original, contrast(@text, @background)))
+  (drawn, behind) = (@terminal.drawn(base, @text), @terminal.drawn(background, @background))
   drawn != behind and contrast(drawn, behind) >= floor
+}
+
+// The color that a background gets, unless it's given up.
+fn Model.substitute(self, background: Text?, choice: Choice?) -> Text? {
+  if choice is some(chosen) { return chosen.color }
+  if @terminal.keeps_color(background) { return background }
+  @nearest(@terminal.meant(background, @background), @terminal.substitutes())
 }
 
 // Returns what a letter should get, given what it gets on the same terminal without bold.
@@ -314,18 +321,16 @@ fn Model.with_bold(self, outcome: Outcome, unbolded: Settings, choice: Choice?) 
   if outcome.written.settings.has("bold") { expected["bold"] = "on" }
   colors = outcome.colors(@terminal)
   base = @terminal.base_for_bold(colors.0) else return expected
+  background = @substitute(colors.1, choice)
+  if colors.0 == colors.1 or not @can_read(base, colors, background) { return expected }
+
   expected["bold"] = "on"
-
-  // Text that's hidden on purpose, or whose background was given up, keeps its color.
-  is_given_up = choice is none and colors.1 is not none and not unbolded.has("background")
-  if colors.0 != colors.1 and not is_given_up and @can_read(base, colors, unbolded) {
-    expected["text"] = base
-  }
-
+  expected["text"] = base
+  if background is some(color) { expected["background"] = color }
   expected
 }
 
-test "bright text gains bold, and its base color if that can be read, and nothing else changes" (
+test "bright text gets its base color and bold together, if that can be read, and no other does" (
   size: u8,
   any_terminal: Terminal,
   gap: Gap,
@@ -338,11 +343,16 @@ test "bright text gains bold, and its base color if that can be read, and nothin
 
   stream = any_highlighted_stream(size)
   plainer = outcomes(stream, without_bold, gap)
-  var model = Model(terminal, gap)
+  var model = Model(terminal, gap), plainer_model = Model(without_bold, gap)
   for at, outcome in outcomes(stream, terminal, gap) {
-    choice = model.next(outcome)
+    (choice, plainer_choice) = (model.next(outcome), plainer_model.next(plainer[at]))
     if not outcome.is_letter() { continue }
     expect outcome.usual == model.with_bold(outcome, plainer[at].usual, none)
-    expect outcome.shown == model.with_bold(outcome, plainer[at].shown, choice)
+
+    // A background that only a base color can be read on is given up without bold, and so the
+    // stretches after it may get other choices there.
+    var unbolded = copy if choice == plainer_choice { plainer[at].shown } else { outcome.shown }
+    _ = unbolded.swap_remove("bold")
+    expect outcome.shown == model.with_bold(outcome, unbolded, choice)
   }
 }

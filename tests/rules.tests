@@ -270,7 +270,9 @@ test "a terminal shows each attribute and pair of colors that it has as it was w
   for (written, shown) in letters_before_and_after(size, terminal, Options { standalone_lines }) {
     is_swapped = written.has("inverse") and not has.inverse
     base = terminal.base_for_bold(written.get(if is_swapped { "background" } else { "text" }))
-    expect shown.has("bold") == ((written.has("bold") and has.bold) or base is not none)
+    is_spoiler = written.get("text") == written.get("background")
+    gains_bold = base is not none and shown.get("text") == base and not is_spoiler
+    expect shown.has("bold") == ((written.has("bold") and has.bold) or gains_bold)
     for name in ["dim", "italic", "blink", "inverse", "conceal", "strikethrough", "overline"] {
       expect shown.has(name) == (written.has(name) and terminal.has(name, "on"))
     }
