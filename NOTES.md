@@ -1,8 +1,7 @@
 # Notes
 
 ## Open questions
-- **Should bright text get its base color where that's hard to read?** Taken as no: it's bold, in the substitute that it had before. Rule 3 requires that for `\e[91;41m`, and for `\e[90m` on black. The README's floor on contrast is kept too, since the ticket doesn't name it, and without it `\e[90m` would all but vanish wherever color 0 is close to the background. The price is that `\e[94m` on xterm's black isn't blue, which has only 2.2 to 1 there.
-- **Should bright text that's hidden on purpose gain bold?** Taken as yes, by rule 13. It still gets its background's color, so `\e[91;101m` gives `\e[1;31;41m`, but a terminal that draws bold text bright will show it.
+None.
 
 ## Rules that must always hold
 1. My text comes out whole and in order. All that's added to it is the address of a link that the terminal can't open.
@@ -17,7 +16,7 @@
 10. With emphasis kept, a background that my terminal lacks stays apart from the default and from the character before it, by color or by mark, if it was apart and any choice allows.
 11. Keeping emphasis never hides text, or changes a style that my terminal has in full.
 12. With that option off, nothing changes: no background is chosen, and no mark or gray is added.
-13. On a terminal with bold, exactly eight numbered colors and no true color, my bright text (in a color from 8 to 15) is bold. No other text gains bold, and on every other terminal bright text is treated like any other.
+13. My text gains bold only where it's bright (in a color from 8 to 15), gets its own base color and isn't hidden on purpose, on a terminal with bold, exactly eight numbered colors and no true color. There it always does. On every other terminal, bright text is treated like any other.
 
 ## Other rules
 - An erase, such as "erase to end of line", counts as a visible character for its background only.
@@ -26,7 +25,7 @@
 - Colors 0 to 15 in the input mean the target's own, where it has them, and are written in their short forms, apart from rule 9. Higher numbers mean xterm's, unless the target has all 256.
 - Where rule 9 forbids a short form, a target with all 256 colors gets the long one. Any other doesn't have that style in full, and gets a substitute for the text color: the same color if it has true color, or else the nearest with a contrast of 3 to 1, brightened or not. If there's none, the usual rules for substitutes apply.
 - Other substitutes for bold text just avoid their own twin, and needn't be readable when they're brightened.
-- Under rule 13, bright text gets its base color (its number less 8) if that can be read on its background's substitute, and otherwise the color that it would get without bold. It can be read if it has a contrast of 3 to 1, or as much as the original pair or the terminal's default pair has. Where colors are swapped to stand in for inverse, the swapped ones count. The added bold lasts as long as the bright color, whatever the input does with its own.
+- Under rule 13, bright text gets its base color (its number less 8) if that can be read on its background's substitute, and otherwise the color that it would get without bold. It can be read if it has a contrast of 2 to 1, or as much as the original pair or the terminal's default pair has. Where colors are swapped to stand in for inverse, the swapped ones count. The added bold lasts as long as the base color, whatever the input does with its own, so it can depend on the background that emphasis chose.
 - A palette of 256 never uses its first 16 as substitutes.
 - Text whose color the target has may still be recolored, if its background's substitute would hide it. If no color can be read there, both become the defaults.
 - A pair that the target supports isn't mended if it's hard to read, such as black on a default background that's black, apart from rule 9. The input's own codes that change the palette aren't followed.

@@ -54,7 +54,7 @@ There are ready-made palettes too (`Palette.no_color()`, `ansi8()`, `ansi16()`, 
 |-|-|
 | A background color | The nearest one, going mostly by hue |
 | A text color | The nearest one that can be read on the background |
-| Bright text (colors 8 to 15), where it has bold, exactly eight numbered colors and no true color | Bold text in the base color, whose number is 8 less. If that can't be read on the background, bold text in the nearest color that can |
+| Bright text (colors 8 to 15), where it has bold, exactly eight numbered colors and no true color | Bold text in the base color, whose number is 8 less. If that has under 2 to 1 of contrast on the background, the nearest color that can be read, with no bold added |
 | The long form of a color from 0 to 7, for bold text on its bright twin | A text color that can be read there |
 | Italics, or a double or curly underline | A plain underline |
 | Inverse | The two colors swapped |
@@ -92,7 +92,7 @@ Text in the default color that's dim or struck, where the target lacks that attr
 - A repeat that's written out draws at most 1,000 characters.
 - A picture that's wrapped for tmux (`ESC P tmux;`) is lost. So is the text after the Linux console's `ESC ] R`, up to the next escape.
 - A background that stands in for inverse may spread where a long line wraps, since the package doesn't know the screen's width.
-- On xterm's eight colors and a dark theme, bright black comes out as bold white and bright blue as bold magenta, since black and blue have under 3 to 1 of contrast there. Bright text that's hidden on purpose gains bold too, so a terminal that draws bold text bright shows it.
+- On eight colors, bright text whose base color can't be read looks like plain text in another color. With a dark theme, bright black comes out as white, and the Linux console's bright blue as magenta.
 - To keep emphasis, nothing is held back to see what follows. So a stretch may merge with a later background that the target has, a highlight that's drawn only by an erase gets no mark, and pictures and gradients may get stripes.
 - Only marks are compared. So a marked stretch can look just like a neighbor that has the input's own inverse or underline, or like a stretch that an erase separates it from.
 
@@ -124,12 +124,13 @@ Colors:
 - A palette of your own has just the colors that you gave it.
 - The picked style has only colors and attributes that the target has.
 - Text and a background that differed never get the same color, going by their codes or by the palette's values.
-- Text has a contrast of at least 3 to 1 with its background. If the input's pair or the terminal's default pair has less, it has at least as much as the lower of those.
+- Text has a contrast of at least 3 to 1 with its background, or 2 to 1 if it's bright text that's shown as bold in its base color. If the input's pair or the terminal's default pair has less, it has at least as much as the lower of those.
 - A pair of colors that the palette has is kept, except in three cases: it's swapped to stand in for inverse, it's faded text that gets a gray, or it's bold text in a long form on its bright twin and the palette has under 256 colors. With true color, the swap looks just as inverse would.
 
 Attributes:
 - Each attribute that the target has is kept, though an underline's color is kept only while there's an underline. None is added but the underline for italics, the bold for bright text on eight colors, and emphasis's marks.
-- With bold, exactly eight numbered colors and no true color, bright text is bold. Where colors are swapped to stand in for inverse, the swapped ones count. The text gets its base color if that differs from its new background and has the contrast above, unless it was hidden on purpose. Which color it gets otherwise is only tested.
+- With bold, exactly eight numbered colors and no true color, bright text gets its base color if that differs from its new background and has the contrast above, unless it was hidden on purpose. Which color it gets otherwise is only tested. Where colors are swapped to stand in for inverse, the swapped ones count.
+- Text gains bold just where it's such bright text, gets its own base color and wasn't hidden on purpose.
 - Bold text in a color from 0 to 7 gets the short form on its bright twin, as in `1;30;100`, only if the input had just that. The long form is used only for bold text on its twin, on a target with all 256 colors.
 
 Writing codes, going by the package's record of the terminal's style, which is only tested to be right:
@@ -165,6 +166,6 @@ The proofs about styles stop short of what a code's bytes mean to a terminal. So
 
 These are tested with emphasis kept too, apart from the one about `max_code_size` and addresses, the one about saves and restores, and that attributes and pairs show as they were written. In place of the last, the output is compared with the one without emphasis, and with a slow model that works out each stretch's choice and each gray.
 
-On eight colors, with emphasis kept and not, the output is compared with that for the same terminal without bold. Only the bold and bright text's base colors differ.
+On eight colors, with emphasis kept and not, the output is compared with that for the same terminal without bold. Only the bold and bright text's base colors differ, and a background that only the base color can be read on.
 
 The formula for contrast is compared with WCAG's, for every level of each channel and for generated pairs. Before it's rounded down to hundredths, it's within 0.031%. All 256 of xterm's colors, and the ready-made palettes, are compared with xterm's definitions. Generated palettes test that a background is given up only if no substitute can be read on it. Which substitute is nearest is tested by examples, and so is the one for bold text on its twin.

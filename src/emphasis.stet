@@ -106,9 +106,8 @@ pub fn adapt(target: Target, source: Style, choice: Choice) -> Style {
   adapted = target.adapt(source)
   look = match choice {
     :as_usual => adapted
-    :color(background) => with_colors(adapted, colors_on(target, source, background))
-    :mark(mark) =>
-      with_mark(target, with_colors(adapted, colors_on(target, source, :default)), mark)
+    :color(background) => on_background(target, source, adapted, background)
+    :mark(mark) => with_mark(target, on_background(target, source, adapted, :default), mark)
   }
 
   if is_faded(target, source) { with_gray(target, look) } else { look }
@@ -125,23 +124,25 @@ pub fn for_erase(target: Target, background: Color, choice: Choice) -> Color {
   }
 }
 
-fn colors_on(target: Target, source: Style, background: Color) -> Pair {
+// Moves a style to a chosen background, where its text may get another color and weight.
+fn on_background(target: Target, source: Style, look: Style, background: Color) -> Style {
   proved require target.palette.has(background)
   proved require readable.any_text_on(target.palette, background) is not none
   proved require not target.palette.keeps(target.colors_to_fit(source).background)
 
+  spec pair = colors_of(result)
+  claim without_colors(result) == Style { ..without_colors(look), bold: result.bold }
   claim target.palette.has(result.text) and result.background == background
-  claim not readable.vanishes_in_bold(result)
-  claim keeps_readable(target, source, result)
-  claim target.has_base_color(source, with_colors(source, result), background)
-  claim shows_text(target, result) or (source.text == source.background and background != :default)
+  claim not readable.vanishes_in_bold(pair)
+  claim keeps_readable(target, source, pair)
+  claim target.has_base_color(source, result, background)
+    and target.has_right_weight(source, result)
+  claim shows_text(target, pair) or (source.text == source.background and background != :default)
 
-  prefers_base = target.adds_bold(source)
-  readable.fit_on(target.palette, target.colors_to_fit(source), background, prefers_base)
-}
-
-fn with_colors(look: Style, pair: Pair) -> Style {
-  Style { ..look, text: pair.text, background: pair.background, has_long_text: false }
+  prefers_base = target.prefers_base(source)
+  text =
+    readable.fit_on(target.palette, target.colors_to_fit(source), background, prefers_base).text
+  Style { ..look, text, background, bold: target.is_bold(source, text), has_long_text: false }
 }
 
 // A character that shows the mark's attribute anyway gets the other mark's too.

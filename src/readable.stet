@@ -7,6 +7,9 @@ import ./style { Color }
 // WCAG's lowest ratio, 3 to 1. Its usual 4.5 would rule out xterm's own red on black.
 const enough_contrast = 300
 
+// Bright text's base color needs only 2 to 1, since another hue would change what the text means.
+const enough_for_base = 200
+
 pub data Pair { text: Color, background: Color }
 
 // A pair as it looks on the screen.
@@ -14,7 +17,7 @@ pub data Look { text: Rgb, background: Rgb }
 
 const defaults = Pair { text: :default, background: :default }
 
-// With `prefers_base`, bright text gets its base color wherever that can be read.
+// `prefers_base` is for bright text, which then gets its base color wherever that can be read.
 pub fn fit(palette: Palette, source: Pair, prefers_base: Bool = false) -> Pair {
   claim palette.has(result.text) and palette.has(result.background)
   claim if palette.keeps(source.text) and palette.keeps(source.background) { result == source }
@@ -49,7 +52,7 @@ pub fn fit(palette: Palette, source: Pair, prefers_base: Bool = false) -> Pair {
     drawn(palette, result).text != drawn(palette, result).background
   }
 
-  claim drawn(palette, result).contrast() >= 300
+  claim drawn(palette, result).contrast() >= floor_for(source, result, prefers_base)
     or drawn(palette, result).contrast() >= intended(palette, source).contrast()
     or drawn(palette, result).contrast() >= drawn(palette, defaults).contrast()
 
@@ -79,7 +82,7 @@ pub fn fit_on(palette: Palette, source: Pair, background: Color, prefers_base: B
     result.text == background
   } else {
     drawn(palette, result).text != drawn(palette, result).background
-      and drawn(palette, result).contrast() >= min(300, floor)
+      and drawn(palette, result).contrast() >= min(floor_for(source, result, prefers_base), floor)
   }
 
   is_hidden_on_purpose = source.text == source.background
@@ -171,19 +174,29 @@ fn text_on(palette: Palette, source: Pair, background: Color, prefers_base: Bool
   require palette.has(background)
 
   goal = intended(palette, source)
-  needed = min(enough_contrast, min(goal.contrast(), drawn(palette, defaults).contrast()))
-  preferred = if prefers_base { source.text.base() } else { source.text }
+  at_most = min(goal.contrast(), drawn(palette, defaults).contrast())
+  (preferred, enough) = if prefers_base {
+    (source.text.base(), enough_for_base)
+  } else {
+    (source.text, enough_contrast)
+  }
+
   if palette.keeps(preferred)
-      and is_readable(palette, Pair { text: preferred, background }, needed) {
+      and is_readable(palette, Pair { text: preferred, background }, min(enough, at_most)) {
     return preferred
   }
 
+  needed = min(enough_contrast, at_most)
   palette.nearest(goal.text, text => is_readable(palette, Pair { text, background }, needed))
 }
 
 fn is_readable(palette: Palette, pair: Pair, needed_contrast: Int) -> Bool {
   look = drawn(palette, pair)
   look.text != look.background and look.contrast() >= needed_contrast and not vanishes_in_bold(pair)
+}
+
+spec fn floor_for(source: Pair, fitted: Pair, prefers_base: Bool) -> Int {
+  if prefers_base and fitted.text == source.text.base() { 200 } else { 300 }
 }
 
 // Whether a pair with bright text's base color can be read well enough to stand in for the source,

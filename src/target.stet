@@ -149,8 +149,7 @@ internal fn Target.adapt(self, source: Style) -> Style {
   }
 
   has = @attributes
-  adds_bold = @adds_bold(source)
-  fitted = readable.fit(@palette, @colors_to_fit(source), prefers_base: adds_bold)
+  fitted = readable.fit(@palette, @colors_to_fit(source), @prefers_base(source))
   needs_long_text = @would_hide_bold(source, fitted)
   has_long_text = needs_long_text and @palette.has_all_256()
   pair = if needs_long_text and not has_long_text {
@@ -170,7 +169,7 @@ internal fn Target.adapt(self, source: Style) -> Style {
       :default
     },
     underline,
-    bold: (source.bold and has.bold) or adds_bold,
+    bold: @is_bold(source, pair.text),
     dim: source.dim and has.dim,
     italic: source.italic and has.italic,
     blink: source.blink and has.blink,
@@ -183,8 +182,16 @@ internal fn Target.adapt(self, source: Style) -> Style {
 }
 
 // On eight colors, bold in the base color stands in for bright text.
-internal fn Target.adds_bold(self, source: Style) -> Bool {
+internal fn Target.prefers_base(self, source: Style) -> Bool {
   @attributes.bold and @palette.has_only_8() and @colors_to_fit(source).text.is_bright()
+}
+
+// Whether the source's text is bold if it gets this color. In any but its base color, added bold
+// would pass it off as another bright color, and on text that's hidden on purpose it may show it.
+internal fn Target.is_bold(self, source: Style, text: Color) -> Bool {
+  if source.bold { return @attributes.bold }
+  is_hidden_on_purpose = source.text == source.background
+  @prefers_base(source) and text == @colors_to_fit(source).text.base() and not is_hidden_on_purpose
 }
 
 // Whether the short form of this pair's text could hide it, where the input didn't ask for that.
