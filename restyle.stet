@@ -138,6 +138,9 @@ inline fn Restyler.step(edit self, byte: u8, edit out: List<u8>) {
   claim if text.last() is some(last) and last > ' ' and last != 0x7f { @pen.shows_source() }
   claim if text.last() is some('\n'..='\r') { @pen.may_scroll() }
 
+  // In a line that stands alone, a tab looks as a space would.
+  claim if @standalone_lines and text.last() == '\t' { @pen.is_ready_for(' ') }
+
   match @scanner.step(byte) {
     :literal => @write_literal(byte, edit out)
     :consumed => @repeatable = @repeatable.closed()

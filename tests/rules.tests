@@ -79,9 +79,10 @@ fn each_option(emphasis_gap: Gap, standalone_lines: Bool = false) -> Options {
   Options { standalone_lines, keep_emphasis: each(false, true), emphasis_gap }
 }
 
-// A line that stands alone is left plain before it switches screens, and so clears with no color.
+// A line that stands alone may be paged. It's left plain before it switches screens, and so clears
+// with no color.
 fn meant_look(written: Screen, standalone_lines: Bool) -> List<Cell> {
-  written.seen().map(cell => if standalone_lines and cell.byte == 'J' {
+  written.seen(is_paged: standalone_lines).map(cell => if standalone_lines and cell.byte == 'J' {
     Cell { ..cell, settings: Map() }
   } else {
     cell
@@ -150,8 +151,8 @@ test "each address comes once, straight after its text, and nothing else is adde
     expect draw(rewrite(stream, target, options)).text() == draw(spelled).text()
   }
 
-  expect draw(rewrite(stream, Target { ..full(), has_links: false }, options)).seen()
-    == meant_look(draw(spelled), standalone_lines)
+  screen = draw(rewrite(stream, Target { ..full(), has_links: false }, options))
+  expect screen.seen(is_paged: standalone_lines) == meant_look(draw(spelled), standalone_lines)
 }
 
 test "where lines don't stand alone, no more addresses come out than went in" (
@@ -190,7 +191,8 @@ test "text never gets another link or its address, whatever the limit on codes" 
 ) {
   (stream, options) = (any_stream(size), Options { standalone_lines, max_code_size })
   meant = within_limit(stream, max_code_size)
-  expect draw(rewrite(stream, full(), options)).seen() == meant_look(draw(meant), standalone_lines)
+  expect draw(rewrite(stream, full(), options)).seen(is_paged: standalone_lines)
+    == meant_look(draw(meant), standalone_lines)
   expect rewrite(stream, Target(:plain), options).bytes
     == draw(with_links_spelled_out(meant, standalone_lines)).text()
 }
@@ -371,7 +373,7 @@ test "a terminal that lacks nothing shows what was written" (
 ) {
   stream = any_stream(size)
   screen = draw(rewrite(stream, full(), each_option(gap, standalone_lines)))
-  expect screen.seen() == meant_look(draw(stream), standalone_lines)
+  expect screen.seen(is_paged: standalone_lines) == meant_look(draw(stream), standalone_lines)
   expect screen.is_plain()
 }
 
@@ -393,7 +395,7 @@ test "the output looks the same however a terminal saves, restores and resets" (
 ) {
   for stream in [any_stream(size), any_stream_of_saves(size)] {
     screen = draw(rewrite(stream, full(), Options { standalone_lines }), quirks)
-    expect screen.seen() == meant_look(draw(stream), standalone_lines)
+    expect screen.seen(is_paged: standalone_lines) == meant_look(draw(stream), standalone_lines)
     expect screen.is_plain()
   }
 }
@@ -446,7 +448,7 @@ test "each style code is needed by what comes straight after it" (
       var styled = copy screen
       styled.obey(next)
       without.obey(next)
-      expect styled.seen() != without.seen()
+      expect styled.seen(is_paged: standalone_lines) != without.seen(is_paged: standalone_lines)
     }
   }
 }
@@ -468,15 +470,30 @@ test "a line that stands alone looks as it did among the others" (
   terminal: Terminal,
   gap: Gap,
 ) {
-  (stream, options) = (any_stream(size), each_option(gap))
+  // Only a line that stands alone styles a tab, or counts one in a stretch.
+  options = each_option(gap)
+  stream = any_stream(size).replace("\t", if options.keep_emphasis { " " } else { "\t" })
   output = rewrite(stream, terminal.target(), Options { ..options, standalone_lines: true })
   screens = output.split_in(ascii_set("\n\x0b\x0c\r")).map(line => draw(line))
   expect screens.all(screen => screen.is_plain())
 
   together = rewrite(with_links_reopened(stream), terminal.target(), options)
   flowing = meant_look(draw(together), standalone_lines: true)
-  expect screens.flat_map(screen => screen.seen())
-    == flowing.filter(cell => cell.byte is not '\n'..='\r')
+  expect screens.flat_map(screen => screen.seen()).filter(cell => cell.byte != '\t')
+    == flowing.filter(cell => cell.byte is not '\t'..='\r')
+}
+
+test "in lines that stand alone, a tab gets just the codes that a space would" (
+  size: u8,
+  terminal: Terminal,
+  gap: Gap,
+) {
+  // Repeats and addresses do tell the two apart.
+  target = Target { ..terminal.target(), has_links: true }
+  spaced = any_stream(size).replace(repeat_code, "").replace("\t", " ")
+  tabbed = tokens(spaced).map(token => if token == " " { "\t" } else { token }).join("")
+  options = each_option(gap, standalone_lines: true)
+  expect rewrite(tabbed, target, options).replace("\t", " ") == rewrite(spaced, target, options)
 }
 
 test "rewriting the output changes nothing more" (size: u8, terminal: Terminal, gap: Gap) {

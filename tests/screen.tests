@@ -133,8 +133,9 @@ pub fn Screen.characters(self) -> List<Cell> { @cells.filter(cell => not cell.is
 
 pub fn Cell.is_erase(self) -> Bool { @byte is 'F' | 'J' | 'K' | 'S' }
 
-// The cells, without the settings that make no difference to them.
-pub fn Screen.seen(self) -> List<Cell> {
+// The cells, without the settings that make no difference to them. A terminal skips over a tab, but
+// a pager draws it as spaces.
+pub fn Screen.seen(self, is_paged: Bool = false) -> List<Cell> {
   @cells.map(cell => {
     is_marked =
       ["underline", "inverse", "strikethrough", "overline"].any(name => cell.settings.has(name))
@@ -142,7 +143,8 @@ pub fn Screen.seen(self) -> List<Cell> {
     if not settings.has("underline") { _ = settings.swap_remove("underline_color") }
     var background = copy cell.settings
     background.retain((name, _) => name == "background")
-    match cell.byte {
+    drawn = if is_paged and cell.byte == '\t' { ' ' } else { cell.byte }
+    match drawn {
       0..=31 => Cell { ..cell, settings: Map(), link: "" }
       'J' | 'K' => Cell { ..cell, settings: background, link: "" }
       'S' if not is_marked => Cell { ..cell, settings: background, link: "" }
