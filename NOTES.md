@@ -9,7 +9,7 @@ None.
 3. Text that differed in color from its background never gets the background's color.
 4. My terminal is never sent a color, an attribute or a link that it lacks, and a style that it has in full looks as it was written.
 5. A style code is written only when the next visible character needs it, or may on some terminals, or a line must reset.
-6. If I ask for lines that stand alone, each looks right by itself, and leaves no style or link open.
+6. If I ask for lines that stand alone, each looks right by itself, and leaves no style or link open. A tab there looks as a space would.
 7. On a target without other codes, a repeat gives just what its characters would have.
 8. Text never gets the link or the address of a link that it isn't in.
 9. Bold text never gets the short form of a color from 0 to 7 on its bright twin (that number plus 8), unless I wrote it so.
@@ -22,6 +22,7 @@ None.
 - An erase, such as "erase to end of line", counts as a visible character for its background only.
 - A line must reset at the end of the stream, and at its own end if scrolling would spread a background that the input has ended or that stands in for inverse. One that stands alone always resets at its end, and before a code that saves, restores or resets the terminal's style.
 - A space gets a style code only for a background, or where it has or would have inverse or a line under, through or over it. With one of those it gets its whole style.
+- A tab gets the style and the link that a space would, and counts as one for emphasis, only where lines stand alone. It's never repeated, and is no part of the text that's compared with a link's address.
 - Colors 0 to 15 in the input mean the target's own, where it has them, and are written in their short forms, apart from rule 9. Higher numbers mean xterm's, unless the target has all 256.
 - Where rule 9 forbids a short form, a target with all 256 colors gets the long one. Any other doesn't have that style in full, and gets a substitute for the text color: the same color if it has true color, or else the nearest with a contrast of 3 to 1, brightened or not. If there's none, the usual rules for substitutes apply.
 - Other substitutes for bold text just avoid their own twin, and needn't be readable when they're brightened.

@@ -23,7 +23,7 @@ test "a stream, in lines that can be paged or given prefixes" {
 }
 ```
 
-Always write what `finish` returns, since it has the last reset. Use `feed_bytes` for chunks from a pipe or a file, which may end inside a character. Set `standalone_lines` if anything else writes to the same terminal between your lines.
+Always write what `finish` returns, since it has the last reset. Use `feed_bytes` for chunks from a pipe or a file, which may end inside a character. Set `standalone_lines` for a pager, or if anything else writes to the same terminal between your lines. A tab is then styled as a space would be, since a pager draws it as spaces.
 
 demo/main.stet is a whole filter:
 
@@ -136,6 +136,7 @@ Attributes:
 Writing codes, going by the package's record of the terminal's style, which is only tested to be right:
 - A style code's changes lead to exactly the picked style.
 - Each character of the input, other than a space or a control, is written in the picked style. For a repeat that's written out, that's proved of the last character. The style of an address, or of a repeat that's passed on as a code, is only tested.
+- In lines that stand alone, a tab is written in a style that would look right on a space.
 - A line ends with no background but the input's own, or its substitute.
 - No style code is written for a character that would look right without one. Which styles show on a space is only tested, and so is that no other code is needless.
 
@@ -162,7 +163,7 @@ The proofs about styles stop short of what a code's bytes mean to a terminal. So
 - A link's code that's over `max_code_size` ends the open link. Where lines don't stand alone, an address comes out no more often than it went in.
 - The output for a target that lacks nothing looks the same, and leaves the terminal plain, if the terminal ignores a soft reset or any save and restore but the VT100's, or keeps saved styles as tmux or xterm does.
 - Each style code is needed by what comes straight after it, whether or not lines stand alone. After a restore or a reset that terminals may differ on, one code may set the whole style as a precaution.
-- Each line that stands alone looks right by itself, and leaves nothing open.
+- Each line that stands alone looks right by itself, and leaves nothing open. A tab there gets just the codes that a space would, for its style and its link.
 
 These are tested with emphasis kept too, apart from the one about `max_code_size` and addresses, the one about saves and restores, and that attributes and pairs show as they were written. In place of the last, the output is compared with the one without emphasis, and with a slow model that works out each stretch's choice and each gray.
 

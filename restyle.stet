@@ -170,6 +170,7 @@ inline fn Restyler.write_literal(edit self, byte: u8, edit out: List<u8>) {
     out.append(ending)
   } else {
     @repeatable = @repeatable.closed()
+    if byte == '\t' and @standalone_lines { @prepare_for_tab(edit out) }
   }
 
   out.push(byte)
@@ -178,6 +179,12 @@ inline fn Restyler.write_literal(edit self, byte: u8, edit out: List<u8>) {
 inline fn Restyler.prepare_for_visible(edit self, byte: u8, edit out: List<u8>) {
   @links.prepare_for(byte, edit out)
   @pen.prepare_for(byte, edit out)
+}
+
+// A pager draws a tab as spaces. It's no part of a link's label, though.
+fn Restyler.prepare_for_tab(edit self, edit out: List<u8>) {
+  if @links.is_supported { @links.prepare_for(' ', edit out) }
+  @pen.prepare_for(' ', edit out)
 }
 
 // Writes the characters that a repeat would draw.
