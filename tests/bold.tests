@@ -1,7 +1,7 @@
 // Some terminals draw bold text in colors 0 to 7 as its bright twin, 8 to 15, but only if the color
 // was set in its short form.
 
-import restyle { Attributes, Palette, Rgb, Target, rewrite }
+import restyle { Attributes, Options, Palette, Rgb, Target, rewrite }
 
 fn without_inverse(palette: Palette) -> Target {
   Target { palette, attributes: Attributes { bold: true } }
@@ -12,6 +12,20 @@ test "with 256 colors, bold text on its bright twin keeps its long form" {
   text = each("\x1b[1;38;5;0;48;5;8ma", "\x1b[100m\x1b[38:5:0m\x1b[1ma")
   expect rewrite(text, target) == "\x1b[1;38;5;0;100ma\x1b[0m"
   expect rewrite("\x1b[1;7;38;5;7;107ma", target) == "\x1b[1;7;38;5;7;107ma\x1b[0m"
+}
+
+test "with 256 colors, bold text keeps its long form on any other background too" {
+  target = Target(each(:ansi256, :true_color))
+  text = each("\x1b[1;38;5;0;48;5;244ma", "\x1b[1;38;5;0;47ma", "\x1b[1;38;5;1;41ma")
+  expect rewrite(text, target) == "{text}\x1b[0m"
+  expect rewrite("\x1b[38;5;1ma\x1b[1mb", target) == "\x1b[31ma\x1b[1;38;5;1mb\x1b[0m"
+  expect rewrite("\x1b[1;30ma\x1b[38;5;0mb", target) == "\x1b[1;30ma\x1b[38;5;0mb\x1b[0m"
+}
+
+test "it keeps it on a background's substitute, and on one that emphasis chose" {
+  options = Options { keep_emphasis: each(false, true) }
+  expect rewrite("\x1b[1;38;5;0;48;2;128;128;128ma", Target(:ansi256), options)
+    == "\x1b[1;38;5;0;48;5;244ma\x1b[0m"
 }
 
 // White has a contrast of 3.2 to 1 on this gray, and on this red.
@@ -34,15 +48,26 @@ test "a short form that the input asked for is kept" {
 test "everywhere else, a long form is shortened" {
   target = Target(each(:ansi16, :ansi256))
   expect rewrite("\x1b[38;5;0;48;5;8ma", target) == "\x1b[30;100ma\x1b[0m"
-  expect rewrite("\x1b[1;38;5;0;48;5;7ma", target) == "\x1b[1;30;47ma\x1b[0m"
   expect rewrite("\x1b[1;38;5;0;48;5;8ma", Target { ..target, attributes: Attributes {} })
     == "\x1b[30;100ma\x1b[0m"
-  expect rewrite("\x1b[1;30ma\x1b[38;5;0mb", target) == "\x1b[1;30mab\x1b[0m"
+  expect rewrite("\x1b[1;38;5;9ma", target) == "\x1b[1;91ma\x1b[0m"
 }
 
-test "the form changes along with the weight or the background" {
+test "with fewer than 256 colors, bold text off its twin gets the short form" {
+  expect rewrite("\x1b[1;38;5;1ma", Target(:ansi16)) == "\x1b[1;31ma\x1b[0m"
+  expect rewrite("\x1b[1;38;5;0;48;5;7ma", Target(:ansi16)) == "\x1b[1;30;47ma\x1b[0m"
+  expect rewrite("\x1b[1;30ma\x1b[38;5;0mb", Target(:ansi16)) == "\x1b[1;30mab\x1b[0m"
+}
+
+test "off its twin, text gets no long form that it wasn't given" {
+  expect rewrite("\x1b[1;31ma", Target(:true_color)) == "\x1b[1;31ma\x1b[0m"
+  expect rewrite("\x1b[1;7;38;5;7;48;5;0ma", without_inverse(Palette.ansi256()))
+    == "\x1b[1;30;47ma\x1b[0m"
+}
+
+test "the form changes along with the weight, and not the background" {
   expect rewrite("\x1b[38;5;0;100ma\x1b[1mb\x1b[47mc\x1b[100md\x1b[30me", Target(:ansi256))
-    == "\x1b[30;100ma\x1b[1;38;5;0mb\x1b[30;47mc\x1b[38;5;0;100md\x1b[30me\x1b[0m"
+    == "\x1b[30;100ma\x1b[1;38;5;0mb\x1b[47mc\x1b[100md\x1b[30me\x1b[0m"
 }
 
 test "the input's form is saved and restored with its style" {
