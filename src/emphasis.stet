@@ -44,7 +44,7 @@ pub fn adapt(target: Target, source: Style, choice: Choice) -> Style {
 
   // Only the colors, the bold that goes with a base color, and the marks can differ from the usual.
   spec usual = target.adapt(source)
-  claim target.has_right_weight(source, result)
+  claim target.has_right_weight(source, result) and target.has_right_form(source, result)
   claim without_colors(usual) == Style {
     ..without_colors(result),
     bold: usual.bold,
@@ -99,7 +99,7 @@ pub fn adapt(target: Target, source: Style, choice: Choice) -> Style {
   }
 
   // Text is as readable as the usual style promises, and shows wherever it does there.
-  claim if is_bold_on_twin(result) or result.has_long_text { result == usual }
+  claim if is_bold_on_twin(result) { result == usual }
   claim keeps_readable(target, source, colors_of(result))
   claim if shows_text(target, colors_of(usual)) { shows_text(target, colors_of(result)) }
 

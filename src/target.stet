@@ -121,10 +121,7 @@ internal fn Target.adapt(self, source: Style) -> Style {
     colors_of(result) == colors_of(source) and not source.has_long_text
   }
 
-  // The long form is written nowhere else, and only to a terminal that knows it.
-  claim if result.has_long_text {
-    is_bold_on_twin(result) and (source.has_long_text or is_swapped) and @palette.has_all_256()
-  }
+  claim @has_right_form(source, result)
 
   // Text never gets its background's color, going by either their codes or their looks.
   claim if source.text != source.background {
@@ -300,6 +297,18 @@ internal spec fn Target.floor_for(self, source: Style, text: Color) -> Int {
 // Text is bold where the input made it so, or where it's bright and gets its own base color.
 internal spec fn Target.has_right_weight(self, source: Style, look: Style) -> Bool {
   look.bold == ((source.bold and @attributes.bold) or @is_own_base(source, look.text))
+}
+
+// On a terminal that knows it, bold text keeps the long form that it was given along with its color.
+// The only other text that gets that form is on its bright twin after a swap for inverse.
+internal spec fn Target.has_right_form(self, source: Style, look: Style) -> Bool {
+  needs_it = if look.text == source.text {
+    source.has_long_text
+  } else {
+    @swaps_colors(source) and is_bold_on_twin(look)
+  }
+
+  look.has_long_text == (@palette.has_all_256() and look.bold and needs_it)
 }
 
 // Each other on-or-off attribute that the terminal has is just as the input set it.

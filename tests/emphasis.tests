@@ -268,6 +268,7 @@ test "emphasis hides no text, and changes nothing but what stands in for a loss"
       // On the usual substitute, text gets its usual color too.
       if not shown.has("background") or shown.get("background") != usual.get("background") {
         free += ["text", "background"]
+        if shown.get("text") != usual.get("text") { free.push("long_form") }
         if terminal.base_for_bold(outcome.colors(terminal).0) is not none { free.push("bold") }
       }
 

@@ -1,6 +1,6 @@
 // Checks the rules in NOTES.md on generated streams, by drawing them on a model of a terminal.
 
-import restyle { Attributes, Gap, Options, Restyler, Target, rewrite }
+import restyle { Attributes, Gap, Options, Restyler, Target, Theme, rewrite }
 import sim
 import ./screen {
   Cell, Quirks, Screen, Settings, bare_switches, draw, erases, fills, is_bold_on_twin,
@@ -304,6 +304,28 @@ test "bold text never gets a short form on its bright twin, unless it was writte
   for (written, shown) in letters_before_and_after(size, terminal, options) {
     if shown.has("lost_in_bold") {
       expect written.has("lost_in_bold") and shown.get("text") == written.get("text")
+    }
+  }
+}
+
+test "with 256 colors, bold text that keeps its color from 0 to 7 keeps its form" (
+  size: u8,
+  attributes: Attributes,
+  theme: Theme,
+  gap: Gap,
+) {
+  terminal = Terminal {
+    colors: :ready_made(each(:ansi256, :true_color), theme),
+    attributes: Attributes { ..attributes, bold: true },
+    has_links: true,
+    has_other_codes: true,
+  }
+
+  for (written, shown) in letters_before_and_after(size, terminal, each_option(gap)) {
+    if shown.get("text") == written.get("text") {
+      expect shown.has("long_form") == written.has("long_form")
+    } else {
+      expect shown.has("long_form") == is_bold_on_twin(shown)
     }
   }
 }

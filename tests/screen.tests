@@ -3,7 +3,7 @@
 
 // Each setting that's on, such as "bold" => "on" or "text" => "5;208". A screen also has
 // "short_form" if its text color was set by 30 to 37, and a cell has "lost_in_bold" if that hides
-// it.
+// it. A cell that's bold in one of those colors, and wasn't set so, has "long_form".
 pub type Settings = Map<Text, Text>
 
 // A character, a line end, an erase (K), the clearing of the alternate screen (J) or a fill with
@@ -159,6 +159,8 @@ fn Screen.put(edit self, byte: u8) {
   var settings = copy @settings
   is_short = settings.swap_remove("short_form") is not none
   if is_short and is_bold_on_twin(settings) { settings["lost_in_bold"] = "on" }
+  is_dark = [0, 1, 2, 3, 4, 5, 6, 7].any(number => settings.get("text") == "5;{number}")
+  if settings.has("bold") and is_dark and not is_short { settings["long_form"] = "on" }
   @cells.push(Cell { byte, settings, link: @link })
 }
 

@@ -148,6 +148,7 @@ pub fn Terminal.has(self, name: Str, value: Str) -> Bool {
     "underline_color" => @attributes.underline_color and @has_color(value)
     "underline" => @attributes.underline and (value == "on" or @attributes.underline_shapes)
     "bold" | "lost_in_bold" => @attributes.bold
+    "long_form" => @attributes.bold and @color_count() == 256
     "dim" => @attributes.dim
     "italic" => @attributes.italic
     "blink" => @attributes.blink
