@@ -12,7 +12,7 @@ None.
 6. If I ask for lines that stand alone, each looks right by itself, and leaves no style or link open. A tab there looks as a space would.
 7. On a target without other codes, a repeat gives just what its characters would have.
 8. Text never gets the link or the address of a link that it isn't in.
-9. Bold text never gets the short form of a color from 0 to 7 on its bright twin (that number plus 8), unless I wrote it so.
+9. Bold text never gets the short form of a color from 0 to 7 on its bright twin (that number plus 8), unless I wrote it so. With all 256 colors, bold text that keeps the color that I gave it in the long form keeps that form, on any background.
 10. With emphasis kept, a background that my terminal lacks stays apart from the default and from the character before it, by color or by mark, if it was apart and any choice allows.
 11. Keeping emphasis never hides text, or changes a style that my terminal has in full.
 12. With that option off, nothing changes: no background is chosen, and no mark or gray is added.
@@ -24,7 +24,8 @@ None.
 - A space gets a style code only for a background, or where it has or would have inverse or a line under, through or over it. With one of those it gets its whole style.
 - A tab gets the style and the link that a space would, and counts as one for emphasis, only where lines stand alone. It's never repeated, and is no part of the text that's compared with a link's address.
 - Colors 0 to 15 in the input mean the target's own, where it has them, and are written in their short forms, apart from rule 9. Higher numbers mean xterm's, unless the target has all 256.
-- Where rule 9 forbids a short form, a target with all 256 colors gets the long one. Any other doesn't have that style in full, and gets a substitute for the text color: the same color if it has true color, or else the nearest with a contrast of 3 to 1, brightened or not. If there's none, the usual rules for substitutes apply.
+- Where colors are swapped to stand in for inverse, the form that a background was given isn't passed on to the text.
+- Where rule 9 forbids a short form on a twin, a target with all 256 colors gets the long one. Any other doesn't have that style in full, and gets a substitute for the text color: the same color if it has true color, or else the nearest with a contrast of 3 to 1, brightened or not. If there's none, the usual rules for substitutes apply.
 - Other substitutes for bold text just avoid their own twin, and needn't be readable when they're brightened.
 - Under rule 13, bright text gets its base color (its number less 8) if that can be read on its background's substitute, and otherwise the color that it would get without bold. It can be read if it has a contrast of 2 to 1, or as much as the original pair or the terminal's default pair has. Where colors are swapped to stand in for inverse, the swapped ones count. The added bold lasts as long as the base color, whatever the input does with its own, so it can depend on the background that emphasis chose.
 - A palette of 256 never uses its first 16 as substitutes.

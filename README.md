@@ -62,7 +62,7 @@ There are ready-made palettes too (`Palette.no_color()`, `ansi8()`, `ansi16()`, 
 | Links | `text (address)`, unless the text is the address |
 | Other codes (`has_other_codes: false`) | The characters that a repeat code draws, and nothing for the rest. Otherwise cursor moves, titles and pictures pass through |
 
-Some terminals brighten bold text whose color has the short form, and so draw `1;30;100` as gray on gray. That's only written if the input asked for it. Otherwise a target with all 256 colors gets the long form, `1;38;5;0;100`.
+Some terminals brighten bold text whose color has the short form, and so draw `1;30;100` as gray on gray. That's only written if the input asked for it. Otherwise a target with all 256 colors gets the long form, `1;38;5;0;100`. There, bold text that you gave the long form keeps it on any background, so long as it keeps its color.
 
 ## Keeping emphasis
 A menu's selection or a diff's changed word can vanish when its background gets a substitute, and a dim hint can look like real text. Set `keep_emphasis` to keep them visible, or give the demo `--emphasis`.
@@ -131,7 +131,8 @@ Attributes:
 - Each attribute that the target has is kept, though an underline's color is kept only while there's an underline. None is added but the underline for italics, the bold for bright text on eight colors, and emphasis's marks.
 - With bold, exactly eight numbered colors and no true color, bright text gets its base color if that differs from its new background and has the contrast above, unless it was hidden on purpose. Which color it gets otherwise is only tested. Where colors are swapped to stand in for inverse, the swapped ones count.
 - Text gains bold just where it's such bright text, gets its own base color and wasn't hidden on purpose.
-- Bold text in a color from 0 to 7 gets the short form on its bright twin, as in `1;30;100`, only if the input had just that. The long form is used only for bold text on its twin, on a target with all 256 colors.
+- Bold text in a color from 0 to 7 gets the short form on its bright twin, as in `1;30;100`, only if the input had just that.
+- On a target with all 256 colors, bold text that keeps the color that it was given in the long form keeps that form. The only other text that gets it is bold text there that's on its twin after a swap for inverse.
 
 Writing codes, going by the package's record of the terminal's style, which is only tested to be right:
 - A style code's changes lead to exactly the picked style.
@@ -158,7 +159,7 @@ The proofs cover the calls that return. Three things are checked at run time, an
 ## What's only tested
 The proofs about styles stop short of what a code's bytes mean to a terminal. So these are tested on generated streams and targets, with a separate model of a terminal. The streams have resets, saves, the alternate screen, erases, fills, scrolls, titles and repeats, and the targets include callers' own palettes.
 - A terminal is sent only what it has, shows the attributes and the pairs of colors that it has as they were written, apart from the bold that bright text gains on eight colors, and doesn't merge text with a background that differed.
-- Bold text isn't sent in a short form on its bright twin, unless the input's code was.
+- Bold text isn't sent in a short form on its bright twin, unless the input's code was. With 256 colors, bold text that keeps its color from 0 to 7 is sent in the form that it came in.
 - On a target without other codes, a repeat gives the very bytes that its characters would have.
 - A link's code that's over `max_code_size` ends the open link. Where lines don't stand alone, an address comes out no more often than it went in.
 - The output for a target that lacks nothing looks the same, and leaves the terminal plain, if the terminal ignores a soft reset or any save and restore but the VT100's, or keeps saved styles as tmux or xterm does.

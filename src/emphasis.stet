@@ -124,7 +124,7 @@ pub fn for_erase(target: Target, background: Color, choice: Choice) -> Color {
   }
 }
 
-// Moves a style to a chosen background, where its text may get another color and weight.
+// Moves a style to a chosen background, where its text may get another color, weight and form.
 fn on_background(target: Target, source: Style, look: Style, background: Color) -> Style {
   proved require target.palette.has(background)
   proved require readable.any_text_on(target.palette, background) is not none
@@ -136,13 +136,19 @@ fn on_background(target: Target, source: Style, look: Style, background: Color) 
   claim not readable.vanishes_in_bold(pair)
   claim keeps_readable(target, source, pair)
   claim target.has_base_color(source, result, background)
-    and target.has_right_weight(source, result)
+  claim target.has_right_weight(source, result) and target.has_right_form(source, result)
   claim shows_text(target, pair) or (source.text == source.background and background != :default)
 
   prefers_base = target.prefers_base(source)
   text =
     readable.fit_on(target.palette, target.colors_to_fit(source), background, prefers_base).text
-  Style { ..look, text, background, bold: target.is_bold(source, text), has_long_text: false }
+  Style {
+    ..look,
+    text,
+    background,
+    bold: target.is_bold(source, text),
+    has_long_text: target.keeps_long_text(source, text),
+  }
 }
 
 // A character that shows the mark's attribute anyway gets the other mark's too.

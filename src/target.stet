@@ -148,7 +148,8 @@ internal fn Target.adapt(self, source: Style) -> Style {
   has = @attributes
   fitted = readable.fit(@palette, @colors_to_fit(source), @prefers_base(source))
   needs_long_text = @would_hide_bold(source, fitted)
-  has_long_text = needs_long_text and @palette.has_all_256()
+  has_long_text =
+    (needs_long_text and @palette.has_all_256()) or @keeps_long_text(source, fitted.text)
   pair = if needs_long_text and not has_long_text {
     readable.recolor_for_bold(@palette, fitted)
   } else {
@@ -189,6 +190,12 @@ internal fn Target.is_bold(self, source: Style, text: Color) -> Bool {
   if source.bold { return @attributes.bold }
   is_hidden_on_purpose = source.text == source.background
   @prefers_base(source) and text == @colors_to_fit(source).text.base() and not is_hidden_on_purpose
+}
+
+// Whether the source's text keeps its long form if it gets this color. Brightened, the short form
+// could match any background.
+internal fn Target.keeps_long_text(self, source: Style, text: Color) -> Bool {
+  source.has_long_text and text == source.text and @is_bold(source, text) and @palette.has_all_256()
 }
 
 // Whether the short form of this pair's text could hide it, where the input didn't ask for that.
@@ -299,8 +306,8 @@ internal spec fn Target.has_right_weight(self, source: Style, look: Style) -> Bo
   look.bold == ((source.bold and @attributes.bold) or @is_own_base(source, look.text))
 }
 
-// On a terminal that knows it, bold text keeps the long form that it was given along with its color.
-// The only other text that gets that form is on its bright twin after a swap for inverse.
+// On a terminal that knows it, bold text keeps the long form that it was given along with its
+// color. The only other text that gets that form is on its bright twin after a swap for inverse.
 internal spec fn Target.has_right_form(self, source: Style, look: Style) -> Bool {
   needs_it = if look.text == source.text {
     source.has_long_text
