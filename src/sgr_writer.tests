@@ -23,15 +23,24 @@ test "the first 16 colors take their short forms, unless the style has long text
   expect code("0", "38;5;15;48;5;16") == "\x1b[97;48;5;16m"
 }
 
-test "where the style isn't known, a code leads to the new one from any" (from: Style, to: Style) {
-  var out = List<u8>()
-  write(edit out, none, to)
-  expect sgr_reader.apply(from, out[2..out.size - 1]) == to
+// Returns the style after the codes that lead from one style to another, as tmux reads them.
+fn read_back(start: Style, from: Style?, to: Style) -> Style {
+  var out = List<u8>(), current = start
+  write(edit out, from, to)
+  for code in out.split('m').filter(code => not code.is_empty()) {
+    if code[2..].size <= 63 { current = sgr_reader.apply(current, code[2..]) }
+  }
+
+  current
 }
 
-test "a code that's written reads back as the new style" (from: Style, to: Style) {
-  if from == to { return }
-  var out = List<u8>()
-  write(edit out, from, to)
-  expect sgr_reader.apply(from, out[2..out.size - 1]) == to
+test "where the style isn't known, the codes lead to the new one from any" (
+  from: Style,
+  to: Style,
+) {
+  expect read_back(from, none, to) == to
+}
+
+test "the codes that are written read back as the new style" (from: Style, to: Style) {
+  expect read_back(from, from, to) == to
 }

@@ -39,6 +39,14 @@ fn any_twins() -> Text {
   "{start}{text};{background}"
 }
 
+// Three true colors and most attributes, each in a code of its own. Merged, they take some 60
+// bytes.
+fn any_rich_style() -> Text {
+  attributes = ["1", "2", "3", "4:3", "5", "7", "8", "9", "53"].filter(_ => Sim.below(4) > 0)
+  colors = [38, 48, 58].map(layer => "{layer};2;{Sim.below(256)};{Sim.below(256)};{Sim.below(256)}")
+  (attributes + colors).map(parameter => "\x1b[{parameter}m").join("")
+}
+
 // Some of these addresses can be spelled by the text, in whole or in part.
 fn any_link() -> Text {
   link = sim.one_of([";", ";", ";", ";a", ";a", ";abc", ";ax", ";x:b", "id=1;x:b", ";é"])
@@ -49,6 +57,7 @@ pub fn any_piece() -> Text {
   match Sim.below(12) {
     0..=2 => sim.one_of(["a", "a", "bc", "é", " ", " ", "\t"])
     3 | 4 => "\x1b[{any_parameter()}m"
+    5 if Sim.below(4) == 0 => any_rich_style()
     5 => "\x1b[{any_parameter()};{any_parameter()}m"
     6 => any_link()
     7 => sim.one_of(line_ends + ["\n", "\r\n"])
@@ -442,6 +451,35 @@ fn Doubt.follow(edit self, code: Str, before: Screen) {
   }
 }
 
+test "no style code has more than 63 bytes of parameters" (
+  size: u8,
+  terminal: Terminal,
+  options: Options,
+) {
+  stream = "{any_stream(size)}{any_rich_style()}a"
+  for token in tokens(rewrite(stream, each(full(), terminal.target()), options)) {
+    if is_style_code(token) { expect parameters_of(token).size <= 63 }
+  }
+}
+
+fn parameters_of(style_code: Str) -> Str { style_code[2..style_code.size - 1] }
+
+// Style codes in a row count as one, but only if they wouldn't have fit in one.
+fn with_long_codes_joined(output: [Text]) -> List<Text> {
+  var joined = List<Text>()
+  for token in output {
+    if joined.last() is some(last) and is_style_code(last) and is_style_code(token) {
+      parameters = "{parameters_of(last)};{parameters_of(token)}"
+      expect parameters.size > 63
+      joined[joined.size - 1] = "\x1b[{parameters}m"
+    } else {
+      joined.push(token)
+    }
+  }
+
+  joined
+}
+
 test "each style code is needed by what comes straight after it" (
   size: u8,
   terminal: Terminal,
@@ -449,7 +487,8 @@ test "each style code is needed by what comes straight after it" (
 ) {
   standalone_lines = each(false, true)
   options = each_option(gap, standalone_lines)
-  output = tokens(rewrite(any_stream(size), terminal.target(), options))
+  target = each(full(), terminal.target())
+  output = with_long_codes_joined(tokens(rewrite(any_stream(size), target, options)))
   var screen = Screen {}, doubt = Doubt {}
   for index, code in output {
     screen.cells.clear()
