@@ -8,7 +8,7 @@ None.
 2. I get the same output wherever I cut the chunks.
 3. Text that differed in color from its background never gets the background's color.
 4. My terminal is never sent a color, an attribute or a link that it lacks, and a style that it has in full looks as it was written.
-5. A style code is written only when the next visible character needs it, or may on some terminals, or a line must reset.
+5. A style code is written only when the next visible character needs it, or may on some terminals, or a line must reset. Codes in a row that wouldn't fit in one count as one.
 6. If I ask for lines that stand alone, each looks right by itself, and leaves no style or link open. A tab there looks as a space would.
 7. On a target without other codes, a repeat gives just what its characters would have.
 8. Text never gets the link or the address of a link that it isn't in.
@@ -17,6 +17,7 @@ None.
 11. Keeping emphasis never hides text, or changes a style that my terminal has in full.
 12. With that option off, nothing changes: no background is chosen, and no mark or gray is added.
 13. My text gains bold only where it's bright (in a color from 8 to 15), gets its own base color and isn't hidden on purpose, on a terminal with bold, exactly eight numbered colors and no true color. There it always does. On every other terminal, bright text is treated like any other.
+14. No style code that I'm sent has more than 63 bytes of parameters.
 
 ## Other rules
 - An erase, such as "erase to end of line", counts as a visible character for its background only.

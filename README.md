@@ -64,6 +64,8 @@ There are ready-made palettes too (`Palette.no_color()`, `ansi8()`, `ansi16()`, 
 
 Some terminals brighten bold text whose color has the short form, and so draw `1;30;100` as gray on gray. That's only written if the input asked for it. Otherwise a target with all 256 colors gets the long form, `1;38;5;0;100`. There, bold text that you gave the long form keeps it on any background, so long as it keeps its color.
 
+tmux ignores a style code with more than 63 bytes of parameters, so changes that need more come as several codes in a row. No color is cut in two.
+
 ## Keeping emphasis
 A menu's selection or a diff's changed word can vanish when its background gets a substitute, and a dim hint can look like real text. Set `keep_emphasis` to keep them visible, or give the demo `--emphasis`.
 
@@ -135,7 +137,7 @@ Attributes:
 - On a target with all 256 colors, bold text that keeps the color that it was given in the long form keeps that form. The only other text that gets it is bold text there that's on its twin after a swap for inverse.
 
 Writing codes, going by the package's record of the terminal's style, which is only tested to be right:
-- A style code's changes lead to exactly the picked style.
+- The changes that are written lead to exactly the picked style. They come in codes of at most 63 bytes of parameters, and no change is cut in two.
 - Each character of the input, other than a space or a control, is written in the picked style. For a repeat that's written out, that's proved of the last character. The style of an address, or of a repeat that's passed on as a code, is only tested.
 - In lines that stand alone, a tab is written in a style that would look right on a space.
 - A line ends with no background but the input's own, or its substitute.
@@ -163,7 +165,7 @@ The proofs about styles stop short of what a code's bytes mean to a terminal. So
 - On a target without other codes, a repeat gives the very bytes that its characters would have.
 - A link's code that's over `max_code_size` ends the open link. Where lines don't stand alone, an address comes out no more often than it went in.
 - The output for a target that lacks nothing looks the same, and leaves the terminal plain, if the terminal ignores a soft reset or any save and restore but the VT100's, or keeps saved styles as tmux or xterm does.
-- Each style code is needed by what comes straight after it, whether or not lines stand alone. After a restore or a reset that terminals may differ on, one code may set the whole style as a precaution.
+- Each style code is needed by what comes straight after it, whether or not lines stand alone. Codes come in a row only if they wouldn't fit in one, and no style code in the output has over 63 bytes of parameters. After a restore or a reset that terminals may differ on, one code may set the whole style as a precaution.
 - Each line that stands alone looks right by itself, and leaves nothing open. A tab there gets just the codes that a space would, for its style and its link.
 
 These are tested with emphasis kept too, apart from the one about `max_code_size` and addresses, the one about saves and restores, and that attributes and pairs show as they were written. In place of the last, the output is compared with the one without emphasis, and with a slow model that works out each stretch's choice and each gray.

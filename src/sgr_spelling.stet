@@ -1,22 +1,44 @@
 // How a style code is spelled, for claims about the bytes that are written.
 
+import ./grammar { a_style_code_has_no_text, gains }
 import ./rgb { Rgb }
 import ./style { Change, Color }
 
-pub spec fn code_for(changes: [Change]) -> [u8] { "\x1b[".bytes + parameters_for(changes) + ['m'] }
+// Style codes in a row, one for each list of parameters.
+pub spec fn codes_for(lists: [[u8]]) -> [u8] {
+  last = lists.last() else return []
+  codes_for(lists[..lists.size - 1]) + "\x1b[".bytes + last + ['m']
+}
 
-pub spec fn parameters_for(changes: [Change]) -> [u8] {
-  claim are_parameters(result)
+// The parameters of each code that these changes take. A change joins the last code if it fits.
+pub spec fn parameters_for(changes: [Change]) -> [[u8]] {
+  claim every list in result { are_parameters(list) and list.size <= 63 }
+  claim result.is_empty() == changes.is_empty()
 
-  last = changes.last() else return []
-  if changes.size == 1 { return parameter_for(last) }
-  parameters_for(changes[..changes.size - 1]) + [';'] + parameter_for(last)
+  change = changes.last() else return []
+  next = parameter_for(change)
+  lists = parameters_for(changes[..changes.size - 1])
+  if lists.last() is some(last) and last.size + 1 + next.size <= 63 {
+    lists[..lists.size - 1] + [last + [';'] + next]
+  } else {
+    lists + [next]
+  }
+}
+
+pub proof fn codes_have_no_text(before: [u8], lists: [[u8]]) {
+  require every list in lists { are_parameters(list) }
+
+  claim gains(before, before + codes_for(lists), [])
+
+  last = lists.last() else return
+  codes_have_no_text(before, lists[..lists.size - 1])
+  a_style_code_has_no_text(before + codes_for(lists[..lists.size - 1]), last)
 }
 
 pub spec fn parameter_for(change: Change) -> [u8] {
   opaque
 
-  claim are_parameters(result)
+  claim are_parameters(result) and result.size <= 18
 
   match change {
     :reset => "0".bytes
@@ -44,7 +66,7 @@ pub spec fn parameter_for(change: Change) -> [u8] {
 pub spec fn color_parameter(color: Color, black: u8) -> [u8] {
   opaque
 
-  claim are_parameters(result)
+  claim are_parameters(result) and result.size <= 18
 
   match color {
     :default => signed_decimal(black + 9)

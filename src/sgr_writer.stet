@@ -1,30 +1,46 @@
 // Writes the style code that takes a terminal from one style to another.
 
-import ./grammar { a_style_code_has_no_text, gains }
+import ./grammar { gains }
 import ./style { Change, Color, Style, plain }
-import ./sgr_spelling { code_for, color_parameter, parameter_for, parameters_for }
+import ./sgr_spelling {
+  codes_for, codes_have_no_text, color_parameter, parameter_for, parameters_for,
+}
 
-// Appends one code, or nothing if the styles are the same. `from` is none if it isn't known.
+// tmux ignores the whole of a code that has more.
+const max_parameter_bytes = 63
+
+// Appends a code, or several if one would be too long, or nothing if the styles are the same.
+// `from` is none if it isn't known.
 pub fn write(edit out: List<u8>, from: Style?, to: Style) {
   claim out == old out + code_between(from, to)
   claim gains(old out, out, [])
 
   if from == to { return }
   out.extend("\x1b[")
+  var start = out.size
   list = changes(from, to)
   for index, change in list {
+    end = out.size
     if index > 0 { out.push(';') }
     write_change(edit out, change)
+
+    // A change that turns out not to fit starts the next code.
+    if out.size - start > max_parameter_bytes {
+      out.truncate(end)
+      out.extend("m\x1b[")
+      start = out.size
+      write_change(edit out, change)
+    }
   }
 
   out.push('m')
-  proof a_style_code_has_no_text(old out, parameters_for(list))
+  proof codes_have_no_text(old out, parameters_for(list))
 }
 
 pub spec fn code_between(from: Style?, to: Style) -> [u8] {
   opaque
 
-  if from == to { [] } else { code_for(changes(from, to)) }
+  if from == to { [] } else { codes_for(parameters_for(changes(from, to))) }
 }
 
 // Starts with a reset where that's briefer than turning things off one by one.
