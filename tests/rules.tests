@@ -4,7 +4,8 @@ import restyle { Attributes, Gap, Options, Restyler, Target, Theme, rewrite }
 import sim
 import ./screen {
   Cell, Quirks, Screen, Settings, bare_switches, draw, erases, fills, is_bold_on_twin,
-  is_style_code, line_ends, link_in, repeat_code, resets, restores, state_codes, tokens,
+  is_style_code, line_ends, link_in, rectangle_settings, repeat_code, resets, restores, state_codes,
+  tokens,
 }
 import ./targets { full }
 import ./terminals { OwnPalette, Terminal }
@@ -47,6 +48,11 @@ fn any_rich_style() -> Text {
   (attributes + colors).map(parameter => "\x1b[{parameter}m").join("")
 }
 
+fn any_rectangle_code() -> Text {
+  parameters = List.filled_by(Sim.below(3), _ => ";{any_parameter()}").join("")
+  "\x1b[1;1;3;9{parameters}${sim.one_of(["r", "t"])}"
+}
+
 // Some of these addresses can be spelled by the text, in whole or in part.
 fn any_link() -> Text {
   link = sim.one_of([";", ";", ";", ";a", ";a", ";abc", ";ax", ";x:b", "id=1;x:b", ";é"])
@@ -64,7 +70,7 @@ pub fn any_piece() -> Text {
     8 => sim.one_of(state_codes + bare_switches)
     9 => sim.one_of(if Sim.below(4) == 0 { fills } else { erases })
     10 => "{sim.one_of(["", "a", " "])}{repeat_code}"
-    else => sim.one_of(inert_codes)
+    else => if Sim.below(3) == 0 { any_rectangle_code() } else { sim.one_of(inert_codes) }
   }
 }
 
@@ -270,6 +276,25 @@ test "a terminal is sent only what it has" (size: u8, terminal: Terminal, gap: G
     expect terminal.has_links or cell.link == ""
     expect terminal.has_other_codes or not cell.is_erase()
   }
+}
+
+test "a rectangle's code is passed on just if the terminal has all that it could turn on" (
+  size: u8,
+  terminal: Terminal,
+  standalone_lines: Bool,
+  gap: Gap,
+) {
+  stream = any_stream(size) + List.filled_by(8, _ => any_rectangle_code()).join("")
+  output = rewrite(stream, terminal.target(), each_option(gap, standalone_lines))
+  expected = tokens(stream).filter(token => {
+    settings = rectangle_settings(token) else return false
+    terminal.has_other_codes and settings.all(((name, value)) => {
+      is_color = name is "text" | "background" | "underline_color"
+      terminal.has(name, value) and (not is_color or terminal.keeps_color(value))
+    })
+  })
+
+  expect tokens(output).filter(token => rectangle_settings(token) is not none) == expected
 }
 
 test "a terminal shows each attribute and pair of colors that it has as it was written" (

@@ -119,6 +119,30 @@ pub fn is_style_code(token: Str) -> Bool {
   token.starts_with("\x1b[") and token.ends_with("m") and token[2] is not '<'..='?'
 }
 
+// For a code that sets or reverses a rectangle's attributes, returns each setting that it could turn
+// on.
+pub fn rectangle_settings(token: Str) -> List<(Text, Text)>? {
+  parameters = try (token.strip_suffix("$r") else token.strip_suffix("$t"))
+  given = parameters.split(';').list()[4..]
+  fields: List<Str> = if given.is_empty() { ["0"] } else { copy given }
+  var found = List<(Text, Text)>(), at = 0
+  while at < fields.size {
+    var screen = Screen {}
+    if fields[at] == "0" and token.ends_with("t") {
+      screen.obey("\x1b[1;4;5;7m")
+      at += 1
+    } else {
+      at += screen.select(fields[at..])
+    }
+
+    for name, value in screen.settings {
+      if name != "short_form" { found.push((name, value)) }
+    }
+  }
+
+  found
+}
+
 // For a link's code, returns "parameters;address", or "" if it closes one.
 pub fn link_in(token: Str) -> Text? {
   link = (try token.strip_prefix("\x1b]8;")).trim_suffix("\x07").trim_suffix("\x1b\\")
