@@ -1,7 +1,8 @@
 # Notes
 
 ## Open questions
-None.
+- **May a rectangle's code give a color from 0 to 15 in its long form, to a target with under 256 colors?** Taken as yes, since the target has that color and the code goes whole or not at all. So `\e[1;1;5;5;38;5;1$r` reaches 16 colors unchanged, though a terminal that doesn't know the long form may read it as blink and bold.
+- **Do rules 3 and 9 cover text that a rectangle's code recolors?** Taken as no. The package doesn't know what's on the screen, so a color that the target has is passed on even where it's the substitute that the text's background got.
 
 ## Rules that must always hold
 1. My text comes out whole and in order. All that's added to it is the address of a link that the terminal can't open.
@@ -41,6 +42,7 @@ None.
 - A code that's broken off, unfinished or over `max_code_size` is dropped. As on a terminal, a title or a picture that never ends takes in the text up to the next escape. Controls inside one are dropped.
 - A link's code that's finished but over `max_code_size` ends the open link, and its own text has none. One that's broken off leaves the open link as it was.
 - A code that fills a rectangle with a character gets the style that the character would, but no link.
+- In a code that restyles a rectangle, a parameter is known if it would be in a style code, and an edge if it has no colon. What one parameter turns on counts even if a later one turns it off. One that only turns something off, such as 25, needs nothing of the target, even in `$t`.
 - Switching to the alternate screen counts as an erase, since xterm clears it. In a line that stands alone, it's cleared with the default background.
 - The terminal is trusted to obey the VT100's save, restore and reset (`ESC 7`, `ESC 8` and `ESC c`), but no others. After another kind that may have changed its style, or a restore that may not match the latest save, the next character gets its whole style afresh.
 - A terminal reset ends the link, and forgets the style that was saved with the cursor, but not the one that was saved for the alternate screen.

@@ -92,6 +92,7 @@ Text in the default color that's dim or struck, where the target lacks that attr
 
 ## Limits
 - A repeat that's written out draws at most 1,000 characters.
+- A code that sets (`$r`) or reverses (`$t`) a rectangle's attributes gets no substitutes. It's passed on only if all its parameters are known, and the target has every color and attribute that it could turn on. Otherwise it's dropped whole. For `$t`, 0 or no attribute means bold, underline, blink and inverse.
 - A picture that's wrapped for tmux (`ESC P tmux;`) is lost. So is the text after the Linux console's `ESC ] R`, up to the next escape.
 - A background that stands in for inverse may spread where a long line wraps, since the package doesn't know the screen's width.
 - On eight colors, bright text whose base color can't be read looks like plain text in another color. With a dark theme, bright black comes out as white, and the Linux console's bright blue as magenta.
@@ -118,7 +119,7 @@ These hold of what `feed_bytes` and `finish` return, for any bytes, target and o
 
 ### Styles
 These are about the style that the package picks for each style in the input. They hold for every target, whether or not emphasis is kept, with three gaps:
-- Working out the input's style from its codes is only tested, and so is what the output's codes do on a terminal. Other codes pass through unchecked, even one that restyles a rectangle.
+- Working out the input's style from its codes is only tested, and so is what the output's codes do on a terminal. Which codes that restyle a rectangle are passed on is only tested too, and other codes pass through unchecked.
 - Colors are judged by the palette's values. A terminal that draws bold text brighter, or dim text darker, may show less contrast, or none.
 - Which of the input's color numbers mean the palette's own colors is only tested.
 
@@ -159,9 +160,10 @@ These parts of those rules are only tested:
 The proofs cover the calls that return. Three things are checked at run time, and would panic: that only a palette's own colors are looked up in it, that some text can be read on a background that emphasis chose, and that what `finish` returns is UTF-8.
 
 ## What's only tested
-The proofs about styles stop short of what a code's bytes mean to a terminal. So these are tested on generated streams and targets, with a separate model of a terminal. The streams have resets, saves, the alternate screen, erases, fills, scrolls, titles and repeats, and the targets include callers' own palettes.
+The proofs about styles stop short of what a code's bytes mean to a terminal. So these are tested on generated streams and targets, with a separate model of a terminal. The streams have resets, saves, the alternate screen, erases, fills, restyled rectangles, scrolls, titles and repeats, and the targets include callers' own palettes.
 - A terminal is sent only what it has, shows the attributes and the pairs of colors that it has as they were written, apart from the bold that bright text gains on eight colors, and doesn't merge text with a background that differed.
 - Bold text isn't sent in a short form on its bright twin, unless the input's code was. With 256 colors, bold text that keeps its color from 0 to 7 is sent in the form that it came in.
+- A code that restyles a rectangle is passed on just where the terminal has all that it could turn on.
 - On a target without other codes, a repeat gives the very bytes that its characters would have.
 - A link's code that's over `max_code_size` ends the open link. Where lines don't stand alone, an address comes out no more often than it went in.
 - The output for a target that lacks nothing looks the same, and leaves the terminal plain, if the terminal ignores a soft reset or any save and restore but the VT100's, or keeps saved styles as tmux or xterm does.

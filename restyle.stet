@@ -13,6 +13,7 @@ import ./src/grammar {
 import ./src/links { Link, Links, is_clean }
 import ./src/palette
 import ./src/pen { Pen }
+import ./src/rectangles
 import ./src/repeats { LastCharacter, no_character }
 import ./src/rgb
 import ./src/scanner { Scanner, has_no_inner_controls, is_control }
@@ -249,6 +250,8 @@ fn Restyler.follow_code(edit self) -> (List<u8>, Bool) {
 
   match codes.meaning(@scanner.code) {
     :style(parameters) => @pen.apply(parameters)
+    :rectangle_style(parameters, reverses) =>
+      is_sent = @pen.target.has_other_codes and rectangles.suits(@pen.target, parameters, reverses)
     :link(link) => @switch_link(link, edit out)
     :style_stack => {}  // There would be no knowing whether the target had obeyed it.
     :other(:repeats(count)) if not @pen.target.has_other_codes => @spell_out_repeat(count, edit out)

@@ -7,6 +7,7 @@ import ./scanner { has_no_inner_controls }
 
 pub type Meaning =
   | style(parameters: [u8])
+  | rectangle_style(parameters: [u8], reverses: Bool)
   | link(Link?)
   | style_stack  // xterm's push and pop, which few terminals have
   | other(Effect)
@@ -58,6 +59,8 @@ fn sequence_meaning(sequence: [u8]) -> Meaning {
   (parameters, command) = split_parameters(sequence)
   match command {
     ['m'] => :style(parameters)
+    ['$', 'r'] => :rectangle_style(parameters, reverses: false)
+    ['$', 't'] => :rectangle_style(parameters, reverses: true)
     ['#', '{' | '}' | 'p' | 'q'] => :style_stack
     ['@' | 'J' | 'K' | 'L' | 'M' | 'P' | 'S' | 'T' | 'X' | '^'] => :other(:erases)
     [' ', '@' | 'A'] | ['\'', '}' | '~'] => :other(:erases)  // These shift columns.

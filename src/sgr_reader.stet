@@ -18,6 +18,19 @@ pub fn apply(start: Style, parameters: [u8]) -> Style {
   current
 }
 
+// Whether each of these parameters is known, and makes a change that `suits` accepts.
+pub fn makes_only(parameters: [u8], suits: pure fn(Change) -> Bool) -> Bool {
+  var fields = Fields { rest: parameters, separator: ';' }
+  while fields.next() is some(field) {
+    decreases if fields.rest is some(rest) { rest.size + 1 } else { 0 }
+
+    change = read_change(field, edit fields) else return false
+    if not suits(change) { return false }
+  }
+
+  true
+}
+
 // The fields that haven't been read. An empty `rest` still holds one field, which is empty.
 type Fields { rest: [u8]?, separator: u8 }
 

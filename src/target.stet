@@ -4,7 +4,7 @@ import colors { ColorSupport }
 import ./palette { Palette, Theme }
 import ./readable { Look, Pair }
 import ./rgb { Rgb, contrast }
-import ./style { Color, Style, Underline }
+import ./style { Change, Color, Style, Underline, plain }
 
 // The attributes that a terminal can show. `Attributes {}` is none of them.
 pub data Attributes {
@@ -176,6 +176,28 @@ internal fn Target.adapt(self, source: Style) -> Style {
     strikethrough: source.strikethrough and has.strikethrough,
     overline: source.overline and has.overline,
     has_long_text,
+  }
+}
+
+// Whether the terminal has whatever this change turns on.
+internal fn Target.can_make(self, change: Change) -> Bool {
+  claim if result { @supports(plain.after(change)) }
+
+  has = @attributes
+  match change {
+    :reset | :normal_weight | :underline(:off) | :underline_color(:default) => true
+    :bold => has.bold
+    :dim => has.dim
+    :italic(on) => has.italic or not on
+    :underline(shape) => has.underline and (has.underline_shapes or shape == :single)
+    :blink(on) => has.blink or not on
+    :inverse(on) => has.inverse or not on
+    :conceal(on) => has.conceal or not on
+    :strikethrough(on) => has.strikethrough or not on
+    :overline(on) => has.overline or not on
+    :text(color) | :background(color) => @palette.keeps(color)
+    :long_text(number) => @palette.keeps(:numbered(number))
+    :underline_color(color) => has.underline_color and @palette.keeps(color)
   }
 }
 

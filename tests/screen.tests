@@ -119,8 +119,8 @@ pub fn is_style_code(token: Str) -> Bool {
   token.starts_with("\x1b[") and token.ends_with("m") and token[2] is not '<'..='?'
 }
 
-// For a code that sets or reverses a rectangle's attributes, returns each setting that it could turn
-// on.
+// For a code that sets or reverses a rectangle's attributes, returns each setting that it could
+// turn on.
 pub fn rectangle_settings(token: Str) -> List<(Text, Text)>? {
   parameters = try (token.strip_suffix("$r") else token.strip_suffix("$t"))
   given = parameters.split(';').list()[4..]
