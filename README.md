@@ -93,7 +93,11 @@ Text in the default color that's dim or struck, where the target lacks that attr
 ## Limits
 - A repeat that's written out draws at most 1,000 characters.
 - A code that sets (`$r`) or reverses (`$t`) a rectangle's attributes gets no substitutes. It's passed on only if all its parameters are known, and the target has every color and attribute that it could turn on. Otherwise it's dropped whole. For `$t`, 0 or no attribute means bold, underline, blink and inverse.
-- A picture that's wrapped for tmux (`ESC P tmux;`) is lost. So is the text after the Linux console's `ESC ] R`, up to the next escape.
+- A prompt's conceal code waits for a visible character, as any style code does. So after `Password: ` and `ESC [ 8 m`, the echo of a typed password shows.
+- A line that scrolls in may lack a background that was just set, since that waits too.
+- An address is written wherever the cursor is. After a cursor move or a carriage return, it may land away from its text or be overwritten.
+- A code that's wrapped for tmux (`ESC P tmux;`) or screen loses its wrapper, so it doesn't reach the outer terminal, and a picture is lost.
+- The text after the Linux console's `ESC ] R` is lost, up to the next escape.
 - A background that stands in for inverse may spread where a long line wraps, since the package doesn't know the screen's width.
 - On eight colors, bright text whose base color can't be read looks like plain text in another color. With a dark theme, bright black comes out as white, and the Linux console's bright blue as magenta.
 - To keep emphasis, nothing is held back to see what follows. So a stretch may merge with a later background that the target has, a highlight that's drawn only by an erase gets no mark, and pictures and gradients may get stripes.
