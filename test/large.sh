@@ -47,3 +47,19 @@ gradient() {
 }
 
 test "$(gradient | "$demo" --colors ansi256 --emphasis | tr -cd x | wc -c)" -eq 200000
+
+# A million lines each get their tab marked, and lose a rectangle's code that the terminal lacks.
+line=$(printf '\033[1;1;5;5;9$ra\033[41m\t\033[m')
+expected=$(printf 'a\033[41m\t\033[0m')
+actual=$(yes "$line" | head -n 1000000 | "$demo" --colors ansi16 --standalone | cksum)
+test "$actual" = "$(yes "$expected" | head -n 1000000 | cksum)"
+
+# A rectangle's code of 20 MB is passed on or dropped by its last parameter.
+rectangle() {
+  printf '\033[1;1;5;5;'
+  yes 1 | head -n 10000000 | tr '\n' ';'
+  printf '9$r'
+}
+
+test "$(rectangle | "$demo" --colors ansi256 | cksum)" = "$(rectangle | cksum)"
+test -z "$(rectangle | "$demo" --colors ansi16)"
