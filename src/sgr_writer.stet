@@ -20,6 +20,13 @@ pub fn write(edit out: List<u8>, from: Style?, to: Style) {
   var start = out.size
   list = changes(from, to)
   for index, change in list {
+    invariant if parameters_for(list[..index]).last() is some(last) {
+      out + ['m'] == old out + codes_for(parameters_for(list[..index]))
+        and out.size == start + last.size
+    } else {
+      out == old out + "\x1b[".bytes and out.size == start
+    }
+
     end = out.size
     if index > 0 { out.push(';') }
     write_change(edit out, change)
