@@ -126,8 +126,8 @@ pub fn Restyler.finish(take self) -> Text {
 }
 
 inline fn Restyler.step(edit self, byte: u8, edit out: List<u8>) {
-  // What a byte does can't depend on what its chunk has written so far. `follow_code` and
-  // `end_line` aren't given `out`, so that this holds whatever they do.
+  // What a byte does can't depend on what its chunk has written so far. `follow_code`, `end_line`
+  // and `prepare_for_tab` aren't given `out`, so that this holds whatever they do.
   claim if (old self).stepped(byte) is some(alone) {
     identical(self, alone.0) and out == old out + alone.1
   }
@@ -171,7 +171,11 @@ inline fn Restyler.write_literal(edit self, byte: u8, edit out: List<u8>) {
     out.append(ending)
   } else {
     @repeatable = @repeatable.closed()
-    if byte == '\t' and @standalone_lines { @prepare_for_tab(edit out) }
+    if byte == '\t' and @standalone_lines {
+      preparation = @prepare_for_tab()
+      proof reads_in_parts(:text, out, preparation)
+      out.append(preparation)
+    }
   }
 
   out.push(byte)
@@ -182,10 +186,14 @@ inline fn Restyler.prepare_for_visible(edit self, byte: u8, edit out: List<u8>) 
   @pen.prepare_for(byte, edit out)
 }
 
-// A pager draws a tab as spaces. It's no part of a link's label, though.
-fn Restyler.prepare_for_tab(edit self, edit out: List<u8>) {
+// Returns what has to come before a tab that a pager draws as spaces. It's no part of a label.
+fn Restyler.prepare_for_tab(edit self) -> List<u8> {
+  claim @pen.is_ready_for(' ') and gains([], result, [])
+
+  var out = List<u8>()
   if @links.is_supported { @links.prepare_for(' ', edit out) }
   @pen.prepare_for(' ', edit out)
+  out
 }
 
 // Writes the characters that a repeat would draw.
