@@ -1,19 +1,15 @@
 # Notes
 
-## Open questions
-- **May a rectangle's code give a color from 0 to 15 in its long form, to a target with under 256 colors?** Taken as yes, since the target has that color and the code goes whole or not at all. So `\e[1;1;5;5;38;5;1$r` reaches 16 colors unchanged, though a terminal that doesn't know the long form may read it as blink and bold.
-- **Do rules 3 and 9 cover text that a rectangle's code recolors?** Taken as no. The package doesn't know what's on the screen, so a color that the target has is passed on even where it's the substitute that the text's background got.
-
 ## Rules that must always hold
 1. My text comes out whole and in order. All that's added to it is the address of a link that the terminal can't open.
 2. I get the same output wherever I cut the chunks.
-3. Text that differed in color from its background never gets the background's color.
+3. Text that differed in color from its background never gets the background's color, unless a rectangle's code recolors it.
 4. My terminal is never sent a color, an attribute or a link that it lacks, and a style that it has in full looks as it was written.
 5. A style code is written only when the next visible character needs it, or may on some terminals, or a line must reset. Codes in a row that wouldn't fit in one count as one.
 6. If I ask for lines that stand alone, each looks right by itself, and leaves no style or link open. A tab there looks as a space would.
 7. On a target without other codes, a repeat gives just what its characters would have.
 8. Text never gets the link or the address of a link that it isn't in.
-9. Bold text never gets the short form of a color from 0 to 7 on its bright twin (that number plus 8), unless I wrote it so. With all 256 colors, bold text that keeps the color that I gave it in the long form keeps that form, on any background.
+9. Bold text never gets the short form of a color from 0 to 7 on its bright twin (that number plus 8), unless I wrote it so. With all 256 colors, bold text that keeps the color that I gave it in the long form keeps that form, on any background. Neither covers text that a rectangle's code recolors.
 10. With emphasis kept, a background that my terminal lacks stays apart from the default and from the character before it, by color or by mark, if it was apart and any choice allows.
 11. Keeping emphasis never hides text, or changes a style that my terminal has in full.
 12. With that option off, nothing changes: no background is chosen, and no mark or gray is added.

@@ -92,7 +92,7 @@ Text in the default color that's dim or struck, where the target lacks that attr
 
 ## Limits
 - A repeat that's written out draws at most 1,000 characters.
-- A code that sets (`$r`) or reverses (`$t`) a rectangle's attributes gets no substitutes. It's passed on only if all its parameters are known, and the target has every color and attribute that it could turn on. Otherwise it's dropped whole. For `$t`, 0 or no attribute means bold, underline, blink and inverse.
+- A code that sets (`$r`) or reverses (`$t`) a rectangle's attributes gets no substitutes. It's passed on only if all its parameters are known, and the target has every color and attribute that it could turn on. Otherwise it's dropped whole. For `$t`, 0 or no attribute means bold, underline, blink and inverse. Such a code may give a color that the target has in its long form, as in `38;5;1`, even to a target with under 256 colors. The package doesn't know what's on the screen, so text that the code recolors may get its background's color, or be bold in a short form on its bright twin, or lose its long form.
 - A prompt's conceal code waits for a visible character, as any style code does. So after `Password: ` and `ESC [ 8 m`, the echo of a typed password shows.
 - A line that scrolls in may lack a background that was just set, since that waits too.
 - An address is written wherever the cursor is. After a cursor move or a carriage return, it may land away from its text or be overwritten.
