@@ -28,6 +28,12 @@ test "it keeps it on a background's substitute, and on one that emphasis chose" 
     == "\x1b[1;38;5;0;48;5;244ma\x1b[0m"
 }
 
+test "it keeps it on a chosen background that isn't the usual substitute" {
+  text = "\x1b[48;2;0;40;0ma\x1b[1;38;5;7m\x1b[48;2;0;96;0mb"
+  expect rewrite(text, Target(:ansi256), Options { keep_emphasis: true })
+    == "\x1b[48;5;22ma\x1b[1;38;5;7;48;5;28mb\x1b[0m"
+}
+
 // White has a contrast of 3.2 to 1 on this gray, and on this red.
 test "with fewer, it gets a color that can be read" {
   expect rewrite("\x1b[1;38;5;0;48;5;8ma", Target(:ansi16)) == "\x1b[1;37;100ma\x1b[0m"

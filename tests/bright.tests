@@ -146,3 +146,15 @@ test "bright text that loses its base color on a background that emphasis chose 
   expect rewrite(text, eight()) == "\x1b[41ma\x1b[1;37mb\x1b[0m"
   expect rewrite(text, eight(), Options { keep_emphasis: true }) == "\x1b[41ma\x1b[30;47mb\x1b[0m"
 }
+
+test "the added bold is saved and restored with the bright color" {
+  text = "\x1b[91ma\x1b7\x1b[0mb\x1b8c"
+  expect rewrite(text, eight()) == "\x1b[1;31ma\x1b7\x1b[0mb\x1b8c\x1b[0m"
+  expect rewrite(text, Target { ..eight(), has_other_codes: false })
+    == "\x1b[1;31ma\x1b[0mb\x1b[1;31mc\x1b[0m"
+}
+
+test "a repeat that's written out in a bright color gets the bold" {
+  expect rewrite("\x1b[31m-\x1b[91m\x1b[2b", Target { ..eight(), has_other_codes: false })
+    == "\x1b[31m-\x1b[1m--\x1b[0m"
+}

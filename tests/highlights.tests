@@ -72,6 +72,14 @@ test "an erase that isn't sent doesn't come between two stretches" {
     == "\x1b[48;5;22ma\x1b[48;5;28mb\x1b[0m"
 }
 
+test "a switch to the alternate screen is an erase between stretches, in a line that stands alone" {
+  options = Options { ..keep, standalone_lines: true }
+  expect rewrite("{line}a\x1b[0m\x1b[?1049h{word}b", Target(:ansi256), options)
+    == "\x1b[48;5;22ma\x1b[0m\x1b[?1049h\x1b[48;5;22mb\x1b[0m"
+  expect rewrite("{line}a\x1b[0m\x1b7{word}b", Target(:ansi256), options)
+    == "\x1b[48;5;22ma\x1b[0m\x1b7\x1b[48;5;28mb\x1b[0m"
+}
+
 test "a character goes by its swapped colors, and an erase by its own" {
   target = Target { palette: Palette.ansi256(), attributes: Attributes {} }
   expect rewrite("{line}a\x1b[7;38;2;0;96;0m \x1b[K", target, keep)

@@ -1,6 +1,7 @@
 // tmux ignores a style code with more than 63 bytes of parameters.
 
 import restyle { rewrite }
+import ./lines { standalone }
 import ./targets { full }
 
 const start = "1;3;4:3;9;53;38;2;220;220;170;48;2;100;100;140"
@@ -23,4 +24,10 @@ test "changes that need 63 bytes come as one" {
 test "only the first of two codes has the reset" {
   expect rewrite("\x1b[8mx\x1b[!p{with_underline_color("255;100;10")}a", full())
     == "\x1b[8mx\x1b[!p\x1b[0;{start}m\x1b[58:2::255:100:10ma\x1b[0m"
+}
+
+test "each line that stands alone gets both codes" {
+  codes = "\x1b[{start}m\x1b[58:2::255:100:100m"
+  expect standalone("{with_underline_color("255;100;100")}a\nb")
+    == "{codes}a\x1b[0m\n{codes}b\x1b[0m"
 }

@@ -58,6 +58,12 @@ test "a space shows its mark, and an erase doesn't" {
   expect rewrite("\x1b[44m\x1b[K\x1b[0ma", Target(:no_color), keep) == "\x1b[Ka"
 }
 
+test "a rectangle shows its mark if it's filled, and not if it's erased" {
+  expect rewrite("\x1b[44m\x1b[32;1;1;3;9$x", Target(:no_color), keep)
+    == "\x1b[7m\x1b[32;1;1;3;9$x\x1b[0m"
+  expect rewrite("\x1b[44m\x1b[1;1;3;9$z", Target(:no_color), keep) == "\x1b[1;1;3;9$z"
+}
+
 test "a stretch that starts with an erase is compared with what came before that" {
   expect rewrite("\x1b[44m\x1b[Ka\x1b[46m\x1b[Kb", Target(:no_color), keep)
     == "\x1b[K\x1b[7ma\x1b[K\x1b[4;27mb\x1b[0m"

@@ -17,6 +17,16 @@ test "a code that only turns on what the target has is passed on" {
   expect rewrite(text, Target { ..full(), has_other_codes: false }) == ""
 }
 
+test "a code gets no substitutes" {
+  eight = Target { palette: Palette.ansi8(), attributes: Attributes.basic() }
+  expect rewrite(code(each(";91$r", ";3$r")), eight) == ""
+}
+
+test "a code is passed on though it gives text the color of its background's substitute" {
+  expect rewrite("\x1b[30;48;5;196ma\x1b[1;1;1;1;91$r", Target(:ansi16))
+    == "\x1b[30;101ma\x1b[1;1;1;1;91$r\x1b[0m"
+}
+
 test "any target may have things turned off" {
   text = code(each("$r", ";$r", ";0$r", ";22;23;24;4:0;25;27;28;29;39;49;55;59$r", ";25$t"))
   expect rewrite(text, Target { palette: Palette.no_color(), attributes: Attributes {} }) == text

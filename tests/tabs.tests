@@ -39,6 +39,11 @@ test "a tab is never repeated, and isn't part of a link's text" {
   expect standalone("{open}\t{close}{open}http://a\t{close}", Target(:plain)) == "\thttp://a\t"
 }
 
+test "a tab gets its style in a link whose address is spelled out" {
+  expect standalone("\x1b]8;;x:a\x07x:a\x1b[41m\t\x1b[0m\nb", Target(:ansi16))
+    == "x:a\x1b[41m\t\x1b[0m\nb (x:a)"
+}
+
 test "where lines don't stand alone, a tab gets no code" {
   expect rewrite("a\x1b[41m\t\x1b[0m\n", Target(:true_color)) == "a\t\n"
   expect rewrite("{open}x{close}\ty", full()) == "{open}x\t{close}y"
