@@ -1,5 +1,6 @@
 // The style that stands in for the input's where emphasis is kept.
 
+import ./faded
 import ./readable { Pair }
 import ./rgb { contrast }
 import ./style { Color, Style }
@@ -83,8 +84,7 @@ pub fn adapt(target: Target, source: Style, choice: Choice) -> Style {
   // Faded text gets its gray if there is one, and other text on its usual background is as usual.
   spec fades = target.colors_to_fit(source).text == :default
     and ((source.dim and not has.dim) or (source.strikethrough and not has.strikethrough))
-  claim if fades
-      and readable.gray_on(target.palette, result.background, result.bold) is some(gray) {
+  claim if fades and faded.gray_on(target.palette, result.background, result.bold) is some(gray) {
     result.text == gray
   } else if choice == :as_usual {
     result == usual
@@ -174,7 +174,7 @@ fn with_gray(target: Target, look: Style) -> Style {
   proved require target.supports(look)
 
   claim target.supports(result)
-  claim if readable.gray_on(target.palette, look.background, look.bold) is some(text) {
+  claim if faded.gray_on(target.palette, look.background, look.bold) is some(text) {
     result == Style { ..look, text, has_long_text: false }
       and text != look.background
       and not is_bold_on_twin(result)
@@ -184,7 +184,7 @@ fn with_gray(target: Target, look: Style) -> Style {
     result == look
   }
 
-  text = readable.gray_on(target.palette, look.background, look.bold) else return look
+  text = faded.gray_on(target.palette, look.background, look.bold) else return look
   Style { ..look, text, has_long_text: false }
 }
 
