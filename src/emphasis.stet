@@ -1,10 +1,14 @@
 // The style that stands in for the input's where emphasis is kept.
 
 import ./faded
+import ./picker { colors_to_fit, swaps_colors }
 import ./readable { Pair }
 import ./rgb { contrast }
 import ./style { Color, Style }
-import ./target { Target, colors_of, is_bold_on_twin }
+import ./style_rules {
+  colors_of, floor_for, has_base_color, has_right_form, has_right_weight, is_bold_on_twin,
+}
+import ./target { Target }
 
 // What stands in for a background.
 pub type Choice =
@@ -39,13 +43,13 @@ pub spec fn offers(target: Target, choice: Choice) -> Bool {
 pub fn adapt(target: Target, source: Style, choice: Choice) -> Style {
   proved require offers(target, choice)
   proved require choice == :as_usual
-    or not target.palette.keeps(target.colors_to_fit(source).background)
+    or not target.palette.keeps(colors_to_fit(target, source).background)
 
   claim target.supports(result)
 
   // Only the colors, the bold that goes with a base color, and the marks can differ from the usual.
-  spec usual = target.adapt(source)
-  claim target.has_right_weight(source, result) and target.has_right_form(source, result)
+  spec usual = picker.pick(target, source)
+  claim has_right_weight(target, source, result) and has_right_form(target, source, result)
   claim without_colors(usual) == Style {
     ..without_colors(result),
     bold: usual.bold,
@@ -59,12 +63,12 @@ pub fn adapt(target: Target, source: Style, choice: Choice) -> Style {
     :mark(_) => :default
   }
 
-  spec behind = for_erase(target, target.colors_to_fit(source).background, choice)
-  claim target.has_base_color(source, result, behind)
+  spec behind = for_erase(target, colors_to_fit(target, source).background, choice)
+  claim has_base_color(target, source, result, behind)
 
   // A line may end with it, since it's the one that an erase gets.
   claim result.background == :default
-    or target.swaps_colors(source)
+    or swaps_colors(target, source)
     or (source.background != :default
       and result.background == for_erase(target, source.background, choice))
 
@@ -82,7 +86,7 @@ pub fn adapt(target: Target, source: Style, choice: Choice) -> Style {
     == if needs_underline and not is_underlined { :single } else { usual.underline }
 
   // Faded text gets its gray if there is one, and other text on its usual background is as usual.
-  spec fades = target.colors_to_fit(source).text == :default
+  spec fades = colors_to_fit(target, source).text == :default
     and ((source.dim and not has.dim) or (source.strikethrough and not has.strikethrough))
   claim if fades and faded.gray_on(target.palette, result.background, result.bold) is some(gray) {
     result.text == gray
@@ -91,7 +95,7 @@ pub fn adapt(target: Target, source: Style, choice: Choice) -> Style {
   }
 
   // Given the colors to do it with, a swap for inverse is left as it is.
-  claim if target.swaps_colors(source)
+  claim if swaps_colors(target, source)
       and target.palette.has(:exact(target.palette.default_text))
       and target.palette.keeps(source.text)
       and target.palette.keeps(source.background) {
@@ -103,7 +107,7 @@ pub fn adapt(target: Target, source: Style, choice: Choice) -> Style {
   claim keeps_readable(target, source, colors_of(result))
   claim if shows_text(target, colors_of(usual)) { shows_text(target, colors_of(result)) }
 
-  adapted = target.adapt(source)
+  adapted = picker.pick(target, source)
   look = match choice {
     :as_usual => adapted
     :color(background) => on_background(target, source, adapted, background)
@@ -128,26 +132,26 @@ pub fn for_erase(target: Target, background: Color, choice: Choice) -> Color {
 fn on_background(target: Target, source: Style, look: Style, background: Color) -> Style {
   proved require target.palette.has(background)
   proved require readable.any_text_on(target.palette, background) is not none
-  proved require not target.palette.keeps(target.colors_to_fit(source).background)
+  proved require not target.palette.keeps(colors_to_fit(target, source).background)
 
   spec pair = colors_of(result)
   claim without_colors(result) == Style { ..without_colors(look), bold: result.bold }
   claim target.palette.has(result.text) and result.background == background
   claim not readable.vanishes_in_bold(pair)
   claim keeps_readable(target, source, pair)
-  claim target.has_base_color(source, result, background)
-  claim target.has_right_weight(source, result) and target.has_right_form(source, result)
+  claim has_base_color(target, source, result, background)
+  claim has_right_weight(target, source, result) and has_right_form(target, source, result)
   claim shows_text(target, pair) or (source.text == source.background and background != :default)
 
-  prefers_base = target.prefers_base(source)
+  prefers_base = picker.prefers_base(target, source)
   text =
-    readable.fit_on(target.palette, target.colors_to_fit(source), background, prefers_base).text
+    readable.fit_on(target.palette, colors_to_fit(target, source), background, prefers_base).text
   Style {
     ..look,
     text,
     background,
-    bold: target.is_bold(source, text),
-    has_long_text: target.keeps_long_text(source, text),
+    bold: picker.is_bold(target, source, text),
+    has_long_text: picker.keeps_long_text(target, source, text),
   }
 }
 
@@ -167,7 +171,7 @@ fn with_mark(target: Target, look: Style, mark: Mark) -> Style {
 fn is_faded(target: Target, source: Style) -> Bool {
   has = target.attributes
   ((source.dim and not has.dim) or (source.strikethrough and not has.strikethrough))
-    and target.colors_to_fit(source).text == :default
+    and colors_to_fit(target, source).text == :default
 }
 
 fn with_gray(target: Target, look: Style) -> Style {
@@ -204,5 +208,5 @@ spec fn keeps_readable(target: Target, source: Style, pair: Pair) -> Bool {
   (source.text == source.background or pair.text != pair.background or pair.text == :default)
     and (meant.text == meant.background or shows_text(target, pair))
     and readable.drawn(palette, pair).contrast()
-      >= min(target.floor_for(source, pair.text), min(meant.contrast(), defaults))
+      >= min(floor_for(target, source, pair.text), min(meant.contrast(), defaults))
 }

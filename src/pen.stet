@@ -3,6 +3,7 @@
 import ./codes { SaveKind }
 import ./emphasis { Choice, offers }
 import ./grammar { gains }
+import ./picker { colors_to_fit, swaps_colors }
 import ./saves { Save, Saves }
 import ./sgr_reader
 import ./sgr_writer
@@ -33,16 +34,18 @@ pub type Pen {
   claim @is_caught_up == (@shown == @wanted and @is_followed)
 
   // Without emphasis, a style is adapted just as the target says.
-  claim if @stretches is none { @choice == :as_usual and @wanted == @target.adapt(@source) }
+  claim if @stretches is none {
+    @choice == :as_usual and @wanted == picker.pick(@target, @source)
+  }
   claim if @stretches is some(stretches) {
     stretches.suit(@target)
-      and @choice == stretches.choice_for(@target, @target.colors_to_fit(@source).background)
+      and @choice == stretches.choice_for(@target, colors_to_fit(@target, @source).background)
       and @wanted == emphasis.adapt(@target, @source, @choice)
       and (not @is_followed or stretches.previous == next_cell(@target, @source, @choice, @wanted))
   }
 
   claim @wanted.background == :default
-    or @target.swaps_colors(@source)
+    or swaps_colors(@target, @source)
     or (@source.background != :default
       and @wanted.background == emphasis.for_erase(@target, @source.background, @choice))
 
@@ -50,7 +53,7 @@ pub type Pen {
   claim if @target.supports(@source)
       and @target.palette.keeps(@source.text)
       and @target.palette.keeps(@source.background) {
-        @wanted == @target.adapt(@source)
+        @wanted == picker.pick(@target, @source)
       }
 
   claim every method { @keeps_emphasis() == (old self).keeps_emphasis() }
@@ -93,7 +96,7 @@ pub fn Pen.is_ready_for(self, byte: u8) -> Bool {
 pub spec fn Pen.shows_source(self) -> Bool {
   @shown
     == if @stretches is none {
-      @target.adapt(@source)
+      picker.pick(@target, @source)
     } else {
       emphasis.adapt(@target, @source, @choice)
     }
@@ -110,7 +113,7 @@ pub fn Pen.prepare_for_line_end(edit self, edit out: List<u8>) {
 
   background = @shown?.background
   if background == :default { return }
-  if background != @wanted.background or @target.swaps_colors(@source) { @lift(edit out) }
+  if background != @wanted.background or swaps_colors(@target, @source) { @lift(edit out) }
 }
 
 // Whether a line that scrolled in now would be blank, or else have the input's own background.
@@ -118,7 +121,7 @@ pub spec fn Pen.may_scroll(self) -> Bool {
   shown = @shown else return false
   shown.background == :default
     or (@source.background != :default
-      and not @target.swaps_colors(@source)
+      and not swaps_colors(@target, @source)
       and shown.background == emphasis.for_erase(@target, @source.background, @choice))
 }
 
@@ -183,11 +186,11 @@ fn Pen.want(edit self, source: Style) {
   if source == @source { return }
   @source = source
   if @stretches is some(stretches) {
-    @choice = stretches.choice_for(@target, @target.colors_to_fit(source).background)
+    @choice = stretches.choice_for(@target, colors_to_fit(@target, source).background)
     @wanted = emphasis.adapt(@target, source, @choice)
     @is_followed = false
   } else {
-    @wanted = @target.adapt(source)
+    @wanted = picker.pick(@target, source)
   }
 
   @is_caught_up = @shown == @wanted and @is_followed
@@ -222,7 +225,7 @@ fn Pen.follow(edit self, cell: Cell?) {
 
   edit stretches = @stretches else return
   stretches.follow(cell)
-  choice = stretches.choice_for(@target, @target.colors_to_fit(@source).background)
+  choice = stretches.choice_for(@target, colors_to_fit(@target, @source).background)
   if choice != @choice { @wanted = emphasis.adapt(@target, @source, choice) }
   @choice = choice
   @is_followed = false
@@ -246,7 +249,7 @@ fn Pen.note_shown(edit self, shown: Style?) {
 fn next_cell(target: Target, source: Style, choice: Choice, wanted: Style) -> Cell {
   proved require target.palette.has(wanted.background)
 
-  Cell(target.palette, target.colors_to_fit(source).background, choice, wanted.background)
+  Cell(target.palette, colors_to_fit(target, source).background, choice, wanted.background)
 }
 
 fn looks_same(byte: u8, a: Style, b: Style) -> Bool {
