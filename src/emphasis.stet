@@ -2,12 +2,9 @@
 
 import ./faded
 import ./picker { colors_to_fit, swaps_colors }
-import ./readable { Pair }
-import ./rgb { contrast }
+import ./readable
 import ./style { Color, Style }
-import ./style_rules {
-  colors_of, floor_for, has_base_color, has_right_form, has_right_weight, is_bold_on_twin,
-}
+import ./style_rules as rules { colors_of, is_bold_on_twin, shows_text }
 import ./target { Target }
 
 // What stands in for a background.
@@ -49,7 +46,8 @@ pub fn adapt(target: Target, source: Style, choice: Choice) -> Style {
 
   // Only the colors, the bold that goes with a base color, and the marks can differ from the usual.
   spec usual = picker.pick(target, source)
-  claim has_right_weight(target, source, result) and has_right_form(target, source, result)
+  claim rules.has_right_weight(target, source, result)
+    and rules.has_right_form(target, source, result)
   claim without_colors(usual) == Style {
     ..without_colors(result),
     bold: usual.bold,
@@ -64,7 +62,7 @@ pub fn adapt(target: Target, source: Style, choice: Choice) -> Style {
   }
 
   spec behind = for_erase(target, colors_to_fit(target, source).background, choice)
-  claim has_base_color(target, source, result, behind)
+  claim rules.has_base_color(target, source, colors_of(result), behind)
 
   // A line may end with it, since it's the one that an erase gets.
   claim result.background == :default
@@ -104,8 +102,10 @@ pub fn adapt(target: Target, source: Style, choice: Choice) -> Style {
 
   // Text is as readable as the usual style promises, and shows wherever it does there.
   claim if is_bold_on_twin(result) { result == usual }
-  claim keeps_readable(target, source, colors_of(result))
-  claim if shows_text(target, colors_of(usual)) { shows_text(target, colors_of(result)) }
+  claim rules.keeps_readable(target, source, colors_of(result))
+  claim if shows_text(target.palette, colors_of(usual)) {
+    shows_text(target.palette, colors_of(result))
+  }
 
   adapted = picker.pick(target, source)
   look = match choice {
@@ -138,10 +138,12 @@ fn on_background(target: Target, source: Style, look: Style, background: Color) 
   claim without_colors(result) == Style { ..without_colors(look), bold: result.bold }
   claim target.palette.has(result.text) and result.background == background
   claim not readable.vanishes_in_bold(pair)
-  claim keeps_readable(target, source, pair)
-  claim has_base_color(target, source, result, background)
-  claim has_right_weight(target, source, result) and has_right_form(target, source, result)
-  claim shows_text(target, pair) or (source.text == source.background and background != :default)
+  claim rules.keeps_readable(target, source, pair)
+  claim rules.has_base_color(target, source, colors_of(result), background)
+  claim rules.has_right_weight(target, source, result)
+    and rules.has_right_form(target, source, result)
+  claim shows_text(target.palette, pair)
+    or (source.text == source.background and background != :default)
 
   prefers_base = picker.prefers_base(target, source)
   text =
@@ -182,7 +184,7 @@ fn with_gray(target: Target, look: Style) -> Style {
     result == Style { ..look, text, has_long_text: false }
       and text != look.background
       and not is_bold_on_twin(result)
-      and shows_text(target, colors_of(result))
+      and shows_text(target.palette, colors_of(result))
       and readable.drawn(target.palette, colors_of(result)).contrast() >= 300
   } else {
     result == look
@@ -194,19 +196,4 @@ fn with_gray(target: Target, look: Style) -> Style {
 
 spec fn without_colors(look: Style) -> Style {
   Style { ..look, text: :default, has_long_text: false, background: :default }
-}
-
-spec fn shows_text(target: Target, pair: Pair) -> Bool {
-  readable.drawn(target.palette, pair).text != readable.drawn(target.palette, pair).background
-}
-
-// Text never gets its background's color, by code or by look, and keeps the floor on contrast.
-spec fn keeps_readable(target: Target, source: Style, pair: Pair) -> Bool {
-  palette = target.palette
-  meant = readable.intended(palette, colors_of(source))
-  defaults = contrast(palette.default_text, palette.default_background)
-  (source.text == source.background or pair.text != pair.background or pair.text == :default)
-    and (meant.text == meant.background or shows_text(target, pair))
-    and readable.drawn(palette, pair).contrast()
-      >= min(floor_for(target, source, pair.text), min(meant.contrast(), defaults))
 }

@@ -1,92 +1,34 @@
 // Picks the style that stands in for the input's on a terminal.
 
-import ./readable { Look, Pair }
-import ./rgb { Rgb, contrast }
+import ./readable { Pair }
+import ./rgb { Rgb }
 import ./style { Color, Style, Underline }
-import ./style_rules {
-  base_for_bold, colors_of, floor_for, has_base_color, has_right_form, has_right_weight,
-  is_bold_on_twin, keeps_switches,
-}
+import ./style_rules as rules { colors_of }
 import ./target { Attributes, Target }
 
 pub fn pick(target: Target, source: Style) -> Style {
   claim target.supports(result)
-  claim keeps_switches(target, source, result) and has_right_weight(target, source, result)
+  claim rules.keeps_switches(target, source, result)
+  claim rules.has_right_underline(target, source, result)
+  claim rules.has_right_underline_color(target, source, result)
+  claim rules.has_right_weight(target, source, result)
+  claim rules.has_right_form(target, source, result)
+  claim rules.avoids_short_form_on_twin(source, result)
 
-  claim has_base_color(
-    target,
-    source,
-    result,
-    readable.fit_alone(target.palette, colors_to_fit(target, source).background),
-  )
+  spec colors = colors_of(result)
+  spec behind = readable.fit_alone(target.palette, colors_to_fit(target, source).background)
+  claim rules.keeps_readable(target, source, colors)
+  claim rules.has_base_color(target, source, colors, behind)
+  claim rules.swaps_like_inverse(target, source, colors)
 
-  // An underline is never lost, and only italics that the terminal lacks can add one.
-  claim if target.attributes.underline {
-    (result.underline != :off)
-      == (source.underline != :off or (source.italic and not target.attributes.italic))
-  }
-
-  // Its shape and color are kept where they can be, and are never made up.
-  claim if target.attributes.underline
-      and target.attributes.underline_shapes
-      and source.underline != :off {
-    result.underline == source.underline
-  } else {
-    result.underline is :off | :single
-  }
-
-  claim if source.underline_color == :default or result.underline == :off {
-    result.underline_color == :default
-  } else if target.attributes.underline_color and target.palette.keeps(source.underline_color) {
-    result.underline_color == source.underline_color
-  }
-
-  spec is_swapped = source.inverse and not target.attributes.inverse
-  spec lacks_long_text = is_bold_on_twin(source)
-    and source.has_long_text
-    and target.attributes.bold
-    and target.palette.has(source.background)
-    and not target.palette.has_all_256()
-  claim if not is_swapped and not lacks_long_text {
-    colors_of(result)
-      == readable.fit(target.palette, colors_of(source), base_for_bold(target, source) is not none)
-  } else if not is_swapped {
-    result.background == source.background
-      or (result.text, result.background) == (:default, :default)
-  }
-
-  // Bold text gets a short form on its bright twin only if the input wrote it so.
-  claim if is_bold_on_twin(result) and not result.has_long_text {
-    colors_of(result) == colors_of(source) and not source.has_long_text
-  }
-
-  claim has_right_form(target, source, result)
-
-  // Text never gets its background's color, going by either their codes or their looks.
-  claim if source.text != source.background {
-    result.text != result.background or result.text == :default
-  }
-
-  spec meant = readable.intended(target.palette, colors_of(source))
-  claim if meant.text != meant.background {
-    readable.drawn(target.palette, colors_of(result)).text
-      != readable.drawn(target.palette, colors_of(result)).background
-  }
-
-  // The floor on contrast holds even where the colors are swapped.
-  spec usual = contrast(target.palette.default_text, target.palette.default_background)
-  claim readable.drawn(target.palette, colors_of(result)).contrast()
-    >= min(floor_for(target, source, result.text), min(meant.contrast(), usual))
-
-  // Given the colors to do it with, the swap looks just as inverse would.
-  claim if source.inverse
-      and not target.attributes.inverse
-      and target.palette.has(:exact(meant.text))
-      and target.palette.keeps(source.text)
-      and target.palette.keeps(source.background) {
-    readable.drawn(target.palette, colors_of(result))
-      == Look { text: meant.background, background: meant.text }
-  }
+  // Only a swap, or a long form that the terminal lacks, changes the colors that were fitted.
+  spec is_bright = rules.base_for_bold(target, source) is not none
+  claim rules.is_swapped(target, source)
+    or if rules.lacks_long_form(target, source) {
+      result.background == source.background or colors == readable.defaults
+    } else {
+      colors == readable.fit(target.palette, colors_of(source), is_bright)
+    }
 
   has = target.attributes
   fitted = readable.fit(target.palette, colors_to_fit(target, source), prefers_base(target, source))

@@ -15,7 +15,7 @@ pub data Pair { text: Color, background: Color }
 // A pair as it looks on the screen.
 pub data Look { text: Rgb, background: Rgb }
 
-const defaults = Pair { text: :default, background: :default }
+pub const defaults = Pair { text: :default, background: :default }
 
 // `prefers_base` is for bright text, which then gets its base color wherever that can be read.
 pub fn fit(palette: Palette, source: Pair, prefers_base: Bool = false) -> Pair {
