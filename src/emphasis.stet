@@ -19,6 +19,15 @@ pub fn Choice.as_mark(self) -> Mark? {
   if self is :mark(mark) { mark } else { none }
 }
 
+// The background that this puts in place of the usual substitute, if any.
+fn Choice.background(self) -> Color? {
+  match self {
+    :as_usual => none
+    :color(color) => color
+    :mark(_) => :default
+  }
+}
+
 pub fn has_mark(target: Target, mark: Mark) -> Bool {
   match mark {
     :inverse => target.attributes.inverse
@@ -107,13 +116,8 @@ pub fn adapt(target: Target, source: Style, choice: Choice) -> Style {
     shows_text(target.palette, colors_of(result))
   }
 
-  adapted = picker.pick(target, source)
-  look = match choice {
-    :as_usual => adapted
-    :color(background) => on_background(target, source, adapted, background)
-    :mark(mark) => with_mark(target, on_background(target, source, adapted, :default), mark)
-  }
-
+  unmarked = picker.pick(target, source, choice.background())
+  look = if choice is :mark(mark) { with_mark(target, unmarked, mark) } else { unmarked }
   if is_faded(target, source) { with_gray(target, look) } else { look }
 }
 
@@ -121,40 +125,7 @@ pub fn adapt(target: Target, source: Style, choice: Choice) -> Style {
 pub fn for_erase(target: Target, background: Color, choice: Choice) -> Color {
   claim if offers(target, choice) { target.palette.has(result) }
 
-  match choice {
-    :as_usual => readable.fit_alone(target.palette, background)
-    :color(color) => color
-    :mark(_) => :default
-  }
-}
-
-// Moves a style to a chosen background, where its text may get another color, weight and form.
-fn on_background(target: Target, source: Style, look: Style, background: Color) -> Style {
-  proved require target.palette.has(background)
-  proved require readable.any_text_on(target.palette, background) is not none
-  proved require not target.palette.keeps(colors_to_fit(target, source).background)
-
-  spec pair = colors_of(result)
-  claim without_colors(result) == Style { ..without_colors(look), bold: result.bold }
-  claim target.palette.has(result.text) and result.background == background
-  claim not readable.vanishes_in_bold(pair)
-  claim rules.keeps_readable(target, source, pair)
-  claim rules.has_base_color(target, source, colors_of(result), background)
-  claim rules.has_right_weight(target, source, result)
-    and rules.has_right_form(target, source, result)
-  claim shows_text(target.palette, pair)
-    or (source.text == source.background and background != :default)
-
-  prefers_base = picker.prefers_base(target, source)
-  text =
-    readable.fit_on(target.palette, colors_to_fit(target, source), background, prefers_base).text
-  Style {
-    ..look,
-    text,
-    background,
-    bold: picker.is_bold(target, source, text),
-    has_long_text: picker.keeps_long_text(target, source, text),
-  }
+  picker.background_for(target.palette, background, choice.background())
 }
 
 // A character that shows the mark's attribute anyway gets the other mark's too.
