@@ -1,4 +1,5 @@
-// The style that stands in for the input's where emphasis is kept.
+// Adds what emphasis calls for to a picked style: a chosen background or a mark, and a gray for
+// faded text. The *usual* style is the one that's picked without emphasis.
 
 import ./faded
 import ./picker { colors_to_fit, swaps_colors }
@@ -52,11 +53,12 @@ pub fn adapt(target: Target, source: Style, choice: Choice) -> Style {
     or not target.palette.keeps(colors_to_fit(target, source).background)
 
   claim target.supports(result)
+  claim rules.has_right_weight(target, source, result)
+  claim rules.has_right_form(target, source, result)
+  claim rules.keeps_readable(target, source, colors_of(result))
 
   // Only the colors, the bold that goes with a base color, and the marks can differ from the usual.
   spec usual = picker.pick(target, source)
-  claim rules.has_right_weight(target, source, result)
-    and rules.has_right_form(target, source, result)
   claim without_colors(usual) == Style {
     ..without_colors(result),
     bold: usual.bold,
@@ -109,16 +111,15 @@ pub fn adapt(target: Target, source: Style, choice: Choice) -> Style {
     result == usual
   }
 
-  // Text is as readable as the usual style promises, and shows wherever it does there.
+  // Text shows wherever it does in the usual style.
   claim if is_bold_on_twin(result) { result == usual }
-  claim rules.keeps_readable(target, source, colors_of(result))
   claim if shows_text(target.palette, colors_of(usual)) {
     shows_text(target.palette, colors_of(result))
   }
 
   unmarked = picker.pick(target, source, choice.background())
-  look = if choice is :mark(mark) { with_mark(target, unmarked, mark) } else { unmarked }
-  if is_faded(target, source) { with_gray(target, look) } else { look }
+  picked = if choice is :mark(mark) { with_mark(target, unmarked, mark) } else { unmarked }
+  if faded.is_faded(target, source) { faded.with_gray(target, picked) } else { picked }
 }
 
 // The color that an erase with this background gets.
@@ -129,42 +130,17 @@ pub fn for_erase(target: Target, background: Color, choice: Choice) -> Color {
 }
 
 // A character that shows the mark's attribute anyway gets the other mark's too.
-fn with_mark(target: Target, look: Style, mark: Mark) -> Style {
-  is_underlined = look.underline != :off
+fn with_mark(target: Target, picked: Style, mark: Mark) -> Style {
+  is_underlined = picked.underline != :off
   gains_inverse = has_mark(target, :inverse) and (mark == :inverse or is_underlined)
-  gains_underline = has_mark(target, :underline) and (mark == :underline or look.inverse)
+  gains_underline = has_mark(target, :underline) and (mark == :underline or picked.inverse)
   Style {
-    ..look,
-    inverse: look.inverse or gains_inverse,
-    underline: if gains_underline and not is_underlined { :single } else { look.underline },
+    ..picked,
+    inverse: picked.inverse or gains_inverse,
+    underline: if gains_underline and not is_underlined { :single } else { picked.underline },
   }
 }
 
-// Whether text in the default color is dim or struck, and the target can't show that.
-fn is_faded(target: Target, source: Style) -> Bool {
-  has = target.attributes
-  ((source.dim and not has.dim) or (source.strikethrough and not has.strikethrough))
-    and colors_to_fit(target, source).text == :default
-}
-
-fn with_gray(target: Target, look: Style) -> Style {
-  proved require target.supports(look)
-
-  claim target.supports(result)
-  claim if faded.gray_on(target.palette, look.background, look.bold) is some(text) {
-    result == Style { ..look, text, has_long_text: false }
-      and text != look.background
-      and not is_bold_on_twin(result)
-      and shows_text(target.palette, colors_of(result))
-      and readable.drawn(target.palette, colors_of(result)).contrast() >= 300
-  } else {
-    result == look
-  }
-
-  text = faded.gray_on(target.palette, look.background, look.bold) else return look
-  Style { ..look, text, has_long_text: false }
-}
-
-spec fn without_colors(look: Style) -> Style {
-  Style { ..look, text: :default, has_long_text: false, background: :default }
+spec fn without_colors(style: Style) -> Style {
+  Style { ..style, text: :default, has_long_text: false, background: :default }
 }

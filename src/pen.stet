@@ -261,6 +261,6 @@ fn looks_same(byte: u8, a: Style, b: Style) -> Bool {
 }
 
 // Whether a space in this style shows more than its background.
-fn marks_spaces(look: Style) -> Bool {
-  look.inverse or look.underline != :off or look.strikethrough or look.overline
+fn marks_spaces(style: Style) -> Bool {
+  style.inverse or style.underline != :off or style.strikethrough or style.overline
 }

@@ -102,19 +102,19 @@ pub fn Stretches.choice_for(self, target: Target, background: Color) -> Choice {
 
 fn Stretches.will_do(self, target: Target, meant: Rgb, choice: Choice) -> Bool {
   palette = target.palette
-  usual = palette.default_background
+  default = palette.default_background
   match choice {
     :as_usual => false
     :color(color) => palette.has(color)
-      and @keeps_apart(usual, meant, palette.drawn(color, usual), none)
+      and @keeps_apart(default, meant, palette.drawn(color, default), none)
       and readable.any_text_on(palette, color) is not none
-    :mark(mark) => has_mark(target, mark) and @keeps_apart(usual, meant, usual, mark)
+    :mark(mark) => has_mark(target, mark) and @keeps_apart(default, meant, default, mark)
   }
 }
 
 // Whether what was apart from the default background, or from the cell before, would stay so.
-fn Stretches.keeps_apart(self, usual: Rgb, meant: Rgb, drawn: Rgb, mark: Mark?) -> Bool {
-  if @are_apart(meant, usual) and not @are_apart(drawn, usual) and mark is none { return false }
+fn Stretches.keeps_apart(self, default: Rgb, meant: Rgb, drawn: Rgb, mark: Mark?) -> Bool {
+  if @are_apart(meant, default) and not @are_apart(drawn, default) and mark is none { return false }
   cell = @previous else return true
   not @are_apart(meant, cell.meant) or @are_apart(drawn, cell.drawn) or mark != cell.mark
 }
@@ -132,14 +132,14 @@ spec fn is_option(target: Target, meant: Rgb, choice: Choice) -> Bool {
 
 // The rule for a choice, as the user would put it: what was apart stays apart, by color or by mark.
 spec fn Stretches.stays_apart(self, palette: Palette, meant: Rgb, choice: Choice) -> Bool {
-  usual = palette.default_background
-  drawn = if choice is :color(color) { palette.drawn(color, usual) } else { usual }
-  from_default = differ_by(@gap, drawn, usual) or choice is :mark(_)
+  default = palette.default_background
+  drawn = if choice is :color(color) { palette.drawn(color, default) } else { default }
+  from_default = differ_by(@gap, drawn, default) or choice is :mark(_)
   from_previous = @previous is not some(cell)
     or not differ_by(@gap, meant, cell.meant)
     or differ_by(@gap, drawn, cell.drawn)
     or choice.as_mark() != cell.mark
-  (from_default or not differ_by(@gap, meant, usual)) and from_previous
+  (from_default or not differ_by(@gap, meant, default)) and from_previous
 }
 
 spec fn differ_by(gap: Int, a: Rgb, b: Rgb) -> Bool {

@@ -93,20 +93,20 @@ internal fn Target.can_make(self, change: Change) -> Bool {
   }
 }
 
-internal spec fn Target.supports(self, look: Style) -> Bool {
+internal spec fn Target.supports(self, style: Style) -> Bool {
   has = @attributes
-  @palette.has(look.text)
-    and @palette.has(look.background)
-    and @palette.has(look.underline_color)
-    and (has.underline or look.underline == :off)
-    and (has.underline_shapes or look.underline is :off | :single)
-    and (has.underline_color or look.underline_color == :default)
-    and (has.bold or not look.bold)
-    and (has.dim or not look.dim)
-    and (has.italic or not look.italic)
-    and (has.blink or not look.blink)
-    and (has.inverse or not look.inverse)
-    and (has.conceal or not look.conceal)
-    and (has.strikethrough or not look.strikethrough)
-    and (has.overline or not look.overline)
+  @palette.has(style.text)
+    and @palette.has(style.background)
+    and @palette.has(style.underline_color)
+    and (has.underline or style.underline == :off)
+    and (has.underline_shapes or style.underline is :off | :single)
+    and (has.underline_color or style.underline_color == :default)
+    and (has.bold or not style.bold)
+    and (has.dim or not style.dim)
+    and (has.italic or not style.italic)
+    and (has.blink or not style.blink)
+    and (has.inverse or not style.inverse)
+    and (has.conceal or not style.conceal)
+    and (has.strikethrough or not style.strikethrough)
+    and (has.overline or not style.overline)
 }
