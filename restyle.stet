@@ -302,7 +302,7 @@ fn Restyler.prepare_for_effect(edit self, effect: Effect, edit out: List<u8>) {
       @links.suspend(edit out)
       if @standalone_lines {
         @pen.lift(edit out)
-        if effect == :saves(:screen) { _ = @pen.follow_erase() }
+        if effect == :saves(:screen) { @pen.record_erase() }
       } else if effect == :saves(:screen) {
         @pen.prepare_for_erase(edit out)  // The alternate screen is cleared on the way in.
       }

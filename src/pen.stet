@@ -1,161 +1,150 @@
-// Follows the style that the input asks for, and catches the terminal up only when it would show.
+// Keeps the style that the input asks for, and catches the terminal up only when it would show.
 
 import ./codes { SaveKind }
-import ./emphasis { Choice, offers }
+import ./emphasis { for_erase }
 import ./grammar { gains }
 import ./picker { colors_to_fit, swaps_colors }
 import ./saves { Save, Saves }
 import ./sgr_reader
 import ./sgr_writer
-import ./stretches { Cell, Gap, Stretches }
-import ./style { Color, Style, plain }
+import ./stretches { Gap }
+import ./style { Style, plain }
+import ./styles { Styles, character_cell }
 import ./target { Target }
 
 pub type Pen {
   pub readonly target: Target,
+  styles: Styles,
 
-  // The input's side:
-  source: Style = plain,       // what it has set
-  with_cursor: Style = plain,  // what it has saved
+  // What the input has saved:
+  with_cursor: Style = plain,
   with_screen: Style? = none,
 
-  // The terminal's side:
-  wanted: Style = plain,  // what stands in for the source
-  shown: Style? = plain,  // what it has, or none after a code that terminals differ on
-  is_caught_up: Bool,     // saves comparing those two, and following, for each character
+  // What the terminal has saved:
   saves: Saves = Saves(),
-
-  // For keeping emphasis:
-  stretches: Stretches?,       // none if it isn't kept
-  choice: Choice = :as_usual,  // what the next character's background gets
-  is_followed: Bool,           // whether that character would tell the stretches nothing new
 }
-  claim @target.supports(@shown else plain) and @target.supports(@wanted)
-  claim @is_caught_up == (@shown == @wanted and @is_followed)
+  claim @target.supports(@styles.shown else plain) and @target.supports(@styles.wanted)
+  claim @styles.is_caught_up == (@styles.shown == @styles.wanted and @styles.is_recorded())
+  claim is_wanted_right(@target, @styles)
 
-  // Without emphasis, a style is adapted just as the target says.
-  claim if @stretches is none {
-    @choice == :as_usual and @wanted == picker.pick(@target, @source)
-  }
-  claim if @stretches is some(stretches) {
-    stretches.suit(@target)
-      and @choice == stretches.choice_for(@target, colors_to_fit(@target, @source).background)
-      and @wanted == emphasis.adapt(@target, @source, @choice)
-      and (not @is_followed or stretches.previous == next_cell(@target, @source, @choice, @wanted))
-  }
-
-  claim @wanted.background == :default
-    or swaps_colors(@target, @source)
-    or (@source.background != :default
-      and @wanted.background == emphasis.for_erase(@target, @source.background, @choice))
+  // A line may end with the wanted background, since it's the one that an erase gets.
+  claim @styles.wanted.background == :default
+    or swaps_colors(@target, @styles.source)
+    or is_erase_background(@target, @styles, @styles.wanted)
 
   // Emphasis doesn't touch a style that the target has in full.
-  claim if @target.supports(@source)
-      and @target.palette.keeps(@source.text)
-      and @target.palette.keeps(@source.background) {
-        @wanted == picker.pick(@target, @source)
+  claim if @target.supports(@styles.source)
+      and @target.palette.keeps(@styles.source.text)
+      and @target.palette.keeps(@styles.source.background) {
+        @styles.wanted == picker.pick(@target, @styles.source)
       }
 
   claim every method { @keeps_emphasis() == (old self).keeps_emphasis() }
   claim if @saves.latest is some(save) { @target.supports(save.shown else plain) }
 
+// Without emphasis, the wanted style is just the picked one. With it, that has the choice that the
+// stretches make now.
+spec fn is_wanted_right(target: Target, styles: Styles) -> Bool {
+  (source, wanted) = (styles.source, styles.wanted)
+  kept = styles.emphasis else return wanted == picker.pick(target, source)
+  kept.stretches.suit(target)
+    and kept.choice == kept.stretches.choice_for(target, colors_to_fit(target, source).background)
+    and wanted == emphasis.adapt(target, source, kept.choice)
+    and (not kept.is_recorded
+      or kept.stretches.previous == character_cell(target, source, kept.choice, wanted))
+}
+
+// Whether the input has a background, and this style has the one that an erase would get for it.
+spec fn is_erase_background(target: Target, styles: Styles, style: Style) -> Bool {
+  styles.source.background != :default
+    and style.background == for_erase(target, styles.source.background, styles.choice())
+}
+
 // Emphasis is kept only if there's a gap.
 pub fn Pen.new(take target: Target, gap: Gap?) -> Pen {
   claim result.keeps_emphasis() == (gap is not none)
 
-  is_followed = gap is none
-  Pen {
-    target,
-    stretches: gap.map(size => Stretches(size)),
-    is_followed,
-    is_caught_up: is_followed,
-  }
+  Pen { target, styles: Styles(gap) }
 }
 
-pub spec fn Pen.keeps_emphasis(self) -> Bool { @stretches is not none }
+pub spec fn Pen.keeps_emphasis(self) -> Bool { @styles.emphasis is not none }
 
 // Takes in a style code from the input.
-pub fn Pen.apply(edit self, parameters: [u8]) { @want(sgr_reader.apply(@source, parameters)) }
+pub fn Pen.apply(edit self, parameters: [u8]) {
+  @styles.set_source(@target, sgr_reader.apply(@styles.source, parameters))
+}
 
 // Writes the code that a visible character needs, if any.
 pub inline fn Pen.prepare_for(edit self, byte: u8, edit out: List<u8>) {
-  claim @wanted == old @wanted and @is_ready_for(byte) and @is_followed
+  claim @styles.wanted == old @styles.wanted and @is_ready_for(byte) and @styles.is_recorded()
   claim if (old self).is_ready_for(byte) { out == old out }
-  claim @shown is some(shown) and out == old out + sgr_writer.code_between(old @shown, shown)
+  claim @styles.shown is some(shown)
+    and out == old out + sgr_writer.code_between(old @styles.shown, shown)
   claim gains(old out, out, [])
 
-  if not @is_caught_up { @catch_up(byte, edit out) }
+  if not @styles.is_caught_up { @catch_up(byte, edit out) }
 }
 
 // Whether this character would look right if it were written now.
 pub fn Pen.is_ready_for(self, byte: u8) -> Bool {
-  @shown is some(shown) and looks_same(byte, shown, @wanted)
+  @styles.shown is some(shown) and looks_same(byte, shown, @styles.wanted)
 }
 
 // Whether the terminal was last told just the style that stands in for the input's.
 pub spec fn Pen.shows_source(self) -> Bool {
-  @shown
-    == if @stretches is none {
-      picker.pick(@target, @source)
+  @styles.shown
+    == if @styles.emphasis is some(kept) {
+      emphasis.adapt(@target, @styles.source, kept.choice)
     } else {
-      emphasis.adapt(@target, @source, @choice)
+      picker.pick(@target, @styles.source)
     }
 }
 
-pub fn Pen.end_stretch(edit self) {
-  if @stretches is not none { @follow(none) }
-}
+pub fn Pen.end_stretch(edit self) { @styles.record_line_end(@target) }
 
 // A terminal fills the line that scrolls in with its current background, so one that the input
 // has ended, or that only stands in for inverse, can't be left on.
 pub fn Pen.prepare_for_line_end(edit self, edit out: List<u8>) {
   claim @may_scroll()
 
-  background = @shown?.background
+  background = @styles.shown?.background
   if background == :default { return }
-  if background != @wanted.background or swaps_colors(@target, @source) { @lift(edit out) }
+  if background != @styles.wanted.background or swaps_colors(@target, @styles.source) {
+    @lift(edit out)
+  }
 }
 
 // Whether a line that scrolled in now would be blank, or else have the input's own background.
 pub spec fn Pen.may_scroll(self) -> Bool {
-  shown = @shown else return false
+  shown = @styles.shown else return false
   shown.background == :default
-    or (@source.background != :default
-      and not swaps_colors(@target, @source)
-      and shown.background == emphasis.for_erase(@target, @source.background, @choice))
+    or (not swaps_colors(@target, @styles.source) and is_erase_background(@target, @styles, shown))
 }
 
 // Erased cells are visible blanks, which take the background and nothing else.
 pub fn Pen.prepare_for_erase(edit self, edit out: List<u8>) {
-  background = @follow_erase()
-  @show(Style { ..(@shown else plain), background }, edit out)
+  erase = @styles.next_erase(@target)
+  @styles.record_erase(@target, erase)
+  @show(Style { ..(@styles.shown else plain), background: erase.background }, edit out)
 }
 
-// Counts an erase as part of a stretch, though it shows no mark, and returns its background.
-pub fn Pen.follow_erase(edit self) -> Color {
-  claim @target.palette.has(result)
-
-  stretches = @stretches else return emphasis.for_erase(@target, @source.background, :as_usual)
-  choice = stretches.choice_for(@target, @source.background)
-  background = emphasis.for_erase(@target, @source.background, choice)
-  @follow(Cell { ..Cell(@target.palette, @source.background, choice, background), mark: none })
-  background
-}
+// Counts an erase as part of a stretch, where the terminal mustn't be given its background.
+pub fn Pen.record_erase(edit self) { @styles.record_erase(@target, @styles.next_erase(@target)) }
 
 pub fn Pen.save(edit self, kind: SaveKind) {
-  @saves.add(Save { kind, shown: @shown })
+  @saves.add(Save { kind, shown: @styles.shown })
   if kind == :screen {
-    @with_screen = @source
+    @with_screen = @styles.source
     @switch_screens()
   } else {
-    @with_cursor = @source
+    @with_cursor = @styles.source
   }
 }
 
 // If nothing was saved, restoring the cursor resets the style, and leaving the screen keeps it.
 pub fn Pen.restore(edit self, kind: SaveKind) {
-  source = if kind == :screen { @with_screen else @source } else { @with_cursor }
-  @return_to(source, @saves.shown_after_restore(kind, @shown))
+  source = if kind == :screen { @with_screen else @styles.source } else { @with_cursor }
+  @return_to(source, @saves.shown_after_restore(kind, @styles.shown))
   if kind == :screen { @switch_screens() }
 }
 
@@ -165,91 +154,33 @@ pub fn Pen.switch_screens(edit self) { @saves.forget_latest() }
 pub fn Pen.reset(edit self, is_soft: Bool) {
   @with_cursor = plain
   @saves.forget_latest()
-  @return_to(plain, if is_soft and @shown != plain { none } else { plain })
+  @return_to(plain, if is_soft and @styles.shown != plain { none } else { plain })
 }
 
 // Leaves the terminal plain. The style comes back with the next character that needs it.
 pub fn Pen.lift(edit self, edit out: List<u8>) { @show(plain, edit out) }
 
-pub spec fn Pen.is_lifted(self) -> Bool { @shown == plain }
+pub spec fn Pen.is_lifted(self) -> Bool { @styles.shown == plain }
 
 fn Pen.return_to(edit self, source: Style, shown: Style?) {
   proved require @target.supports(shown else plain)
 
-  @want(source)
+  @styles.set_source(@target, source)
 
-  // The target only follows if it's sent the code.
-  if @target.has_other_codes { @note_shown(shown) }
-}
-
-fn Pen.want(edit self, source: Style) {
-  if source == @source { return }
-  @source = source
-  if @stretches is some(stretches) {
-    @choice = stretches.choice_for(@target, colors_to_fit(@target, source).background)
-    @wanted = emphasis.adapt(@target, source, @choice)
-    @is_followed = false
-  } else {
-    @wanted = picker.pick(@target, source)
-  }
-
-  @is_caught_up = @shown == @wanted and @is_followed
+  // The terminal only goes back too if it's sent the code.
+  if @target.has_other_codes { @styles.set_shown(shown) }
 }
 
 fn Pen.catch_up(edit self, byte: u8, edit out: List<u8>) {
-  if not @is_followed { @follow_character() }
-  if not @is_ready_for(byte) { @show(@wanted, edit out) }
-}
-
-fn Pen.follow_character(edit self) {
-  claim @wanted == old @wanted and @shown == old @shown
-
-  @follow(next_cell(@target, @source, @choice, @wanted))
-  @is_followed = true
-  @is_caught_up = @shown == @wanted
-}
-
-// Takes in a cell, or with none a line's end, which may change what the next character gets.
-fn Pen.follow(edit self, cell: Cell?) {
-  proved require offers(@target, cell?.choice else :as_usual)
-
-  claim if @stretches is some(stretches) { stretches.previous == cell }
-  claim identical(self, Pen {
-    ..old self,
-    stretches: @stretches,
-    choice: @choice,
-    wanted: @wanted,
-    is_followed: @is_followed,
-    is_caught_up: @is_caught_up,
-  })
-
-  edit stretches = @stretches else return
-  stretches.follow(cell)
-  choice = stretches.choice_for(@target, colors_to_fit(@target, @source).background)
-  if choice != @choice { @wanted = emphasis.adapt(@target, @source, choice) }
-  @choice = choice
-  @is_followed = false
-  @is_caught_up = false
+  @styles.record_character(@target)
+  if not @is_ready_for(byte) { @show(@styles.wanted, edit out) }
 }
 
 fn Pen.show(edit self, next: Style, edit out: List<u8>) {
   proved require @target.supports(next)
 
-  sgr_writer.write(edit out, @shown, next)
-  @note_shown(next)
-}
-
-fn Pen.note_shown(edit self, shown: Style?) {
-  proved require @target.supports(shown else plain)
-
-  @shown = shown
-  @is_caught_up = @shown == @wanted and @is_followed
-}
-
-fn next_cell(target: Target, source: Style, choice: Choice, wanted: Style) -> Cell {
-  proved require target.palette.has(wanted.background)
-
-  Cell(target.palette, colors_to_fit(target, source).background, choice, wanted.background)
+  sgr_writer.write(edit out, @styles.shown, next)
+  @styles.set_shown(next)
 }
 
 fn looks_same(byte: u8, a: Style, b: Style) -> Bool {

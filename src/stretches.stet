@@ -39,7 +39,7 @@ pub fn Cell.new(palette: Palette, background: Color, choice: Choice, written: Co
 pub fn Stretches.new(gap: Gap) -> Stretches { Stretches { gap } }
 
 // Takes in a cell that was written, or with none, a line's end.
-pub fn Stretches.follow(edit self, cell: Cell?) {
+pub fn Stretches.record(edit self, cell: Cell?) {
   claim @previous == cell and @gap == old @gap
   claim every kept in @recent { kept == cell or (old @recent).has(kept) }
 
