@@ -6,7 +6,7 @@ pub module
 must only panic explicitly
 
 import system
-import ./src/codes { Effect }
+import ./src/codes { Effect, Meaning }
 import ./src/grammar {
   Place, gains, is_text, is_whole, next_place, place_after, reads_in_parts, repeat_count, text_of,
 }
@@ -126,7 +126,7 @@ pub fn Restyler.finish(take self) -> Text {
 }
 
 inline fn Restyler.step(edit self, byte: u8, edit out: List<u8>) {
-  // What a byte does can't depend on what its chunk has written so far. `follow_code`, `end_line`
+  // What a byte does can't depend on what its chunk has written so far. `obey_code`, `end_line`
   // and `prepare_for_tab` aren't given `out`, so that this holds whatever they do.
   claim if (old self).stepped(byte) is some(alone) {
     identical(self, alone.0) and out == old out + alone.1
@@ -146,7 +146,7 @@ inline fn Restyler.step(edit self, byte: u8, edit out: List<u8>) {
     :literal => @write_literal(byte, edit out)
     :consumed => @repeatable = @repeatable.closed()
     :end_of_code => {
-      (preparation, is_sent) = @follow_code()
+      Handling { preparation, is_sent } = @obey_code()
       proof reads_in_parts(:text, out, preparation)
       out.append(preparation)
       proof reads_in_parts(:text, out, @scanner.code)
@@ -196,22 +196,6 @@ fn Restyler.prepare_for_tab(edit self) -> List<u8> {
   out
 }
 
-// Writes the characters that a repeat would draw.
-fn Restyler.spell_out_repeat(edit self, count: Size, edit out: List<u8>) {
-  claim gains(old out, out, @repeatable.bytes().repeat(count))
-  claim @links.current == old @links.current
-  claim if @repeatable.bytes().repeat(count).last() is some(last) { @pen.is_ready_for(last) }
-
-  characters = @repeatable.repeated(count)
-  for at, byte in characters {
-    invariant gains(old out, out, characters[..at]) and @links.current == old @links.current
-    invariant at == 0 or @pen.is_ready_for(characters[at - 1])
-
-    @prepare_for_visible(byte, edit out)
-    out.push(byte)
-  }
-}
-
 // Returns what has to come before a line's end.
 fn Restyler.end_line(edit self) -> List<u8> {
   claim if @standalone_lines { @pen.is_lifted() and @links.is_suspended() }
@@ -231,50 +215,53 @@ fn Restyler.leave_plain(edit self, edit out: List<u8>) {
   @pen.lift(edit out)
 }
 
-// Returns what has to come before the code that was just read, and whether the code is passed on.
-fn Restyler.follow_code(edit self) -> (List<u8>, Bool) {
+// What has to be written for a code, and whether the code itself is passed on after that.
+type Handling { preparation: List<u8>, is_sent: Bool }
+
+// Takes in the code that was just read.
+fn Restyler.obey_code(edit self) -> Handling {
   proved require @scanner.is_too_long or has_no_inner_controls(@scanner.code)
 
-  claim not (result.1 and @scanner.is_too_long)
+  claim not (result.is_sent and @scanner.is_too_long)
 
   // It may end a link, whose address then leaves nothing to repeat, or it may write out a repeat.
   spec is_written_out = not (old @scanner).is_too_long and not (old @pen).target.has_other_codes
   spec count = if is_written_out { repeat_count((old @scanner).code) } else { 0 }
+  spec repeated = (old @repeatable).bytes().repeat(count)
   claim if @links.current != old @links.current and (old @links).owes_address() {
-    gains([], result.0, (old @links).owed_text()) and @repeatable == no_character
+    gains([], result.preparation, (old @links).owed_text()) and @repeatable == no_character
   } else {
-    gains([], result.0, @repeatable.bytes().repeat(count)) and @repeatable == old @repeatable
+    gains([], result.preparation, repeated) and @repeatable == old @repeatable
   }
 
-  spec repeated = (old @repeatable).bytes().repeat(count)
   claim if repeated.last() is some(last) { last >= ' ' and @pen.is_ready_for(last) }
 
-  var out = List<u8>(), is_sent = false
-  if @scanner.is_too_long {
-    // It's dropped, but a link still ends the open one, which its text would otherwise join.
-    if codes.is_link(@scanner.code) { @switch_link(none, edit out) }
-    return (out, is_sent)
-  }
+  code = @scanner.code
+  meaning = if @scanner.is_too_long { codes.meaning_if_too_long(code) } else { codes.meaning(code) }
+  is_sent = @pen.target.has_other_codes and @may_send(meaning)
 
-  match codes.meaning(@scanner.code) {
+  var out = List<u8>()
+  match take meaning {
     :style(parameters) => @pen.apply(parameters)
-    :rectangle_style(parameters, reverses) =>
-      is_sent = @pen.target.has_other_codes and rectangles.suits(@pen.target, parameters, reverses)
     :link(link) => @switch_link(link, edit out)
-    :style_stack => {}  // There would be no knowing whether the target had obeyed it.
-    :other(:repeats(count)) if not @pen.target.has_other_codes => @spell_out_repeat(count, edit out)
-    // It could repeat an address or a prefix.
-    :other(:repeats(_)) if @repeatable.last_byte() is none => {}
-    :other(effect) => {
-      // A reset ends a link, whose address has to come before the line is left plain for it.
-      if effect is :resets(_) { @switch_link(none, edit out) }
-      is_sent = @pen.target.has_other_codes
-      if is_sent { @prepare_for_effect(effect, edit out) }
-      @follow_effect(effect)
-    }
+    :repeat(_) if @pen.target.has_other_codes => @prepare_for_repeat(edit out)
+    :repeat(times) => @spell_out_repeat(times, edit out)
+    :other(effect) => @obey_effect(effect, edit out)
+    :rectangle_style(_, _) | :ignored => {}
   }
 
-  (out, is_sent)
+  Handling { preparation: out, is_sent }
+}
+
+// Whether a target that takes other codes gets this one as it is.
+fn Restyler.may_send(self, meaning: Meaning) -> Bool {
+  match meaning {
+    :style(_) | :link(_) | :ignored => false
+    :rectangle_style(parameters, reverses) => rectangles.suits(@pen.target, parameters, reverses)
+    // With no character of the input's to repeat, it could repeat an address or a prefix.
+    :repeat(_) => @repeatable.last_byte() is not none
+    :other(_) => true
+  }
 }
 
 fn Restyler.switch_link(edit self, take link: Link?, edit out: List<u8>) {
@@ -285,39 +272,67 @@ fn Restyler.switch_link(edit self, take link: Link?, edit out: List<u8>) {
   @links.switch_to(link, edit @pen, edit out)
 }
 
+// Writes the characters that a repeat would draw.
+fn Restyler.spell_out_repeat(edit self, count: Size, edit out: List<u8>) {
+  claim gains(old out, out, @repeatable.bytes().repeat(count))
+  claim @links.current == old @links.current
+  claim if @repeatable.bytes().repeat(count).last() is some(last) { @pen.is_ready_for(last) }
+
+  characters = @repeatable.repeated(count)
+  for at, byte in characters {
+    invariant gains(old out, out, characters[..at]) and @links.current == old @links.current
+    invariant at == 0 or @pen.is_ready_for(characters[at - 1])
+
+    @prepare_for_visible(byte, edit out)
+    out.push(byte)
+  }
+}
+
+// Writes what the characters need, for a repeat that's passed on as a code.
+fn Restyler.prepare_for_repeat(edit self, edit out: List<u8>) {
+  claim gains(old out, out, []) and @links.current == old @links.current
+
+  byte = @repeatable.last_byte() else return
+  @links.prepare_for_repeat(byte, edit out)
+  @pen.prepare_for(byte, edit out)
+}
+
+fn Restyler.obey_effect(edit self, effect: Effect, edit out: List<u8>) {
+  // A reset ends a link, whose address has to come before the line is left plain for it.
+  if effect is :resets(_) { @switch_link(none, edit out) }
+  if @pen.target.has_other_codes { @prepare_for_effect(effect, edit out) }
+  match effect {
+    :nothing | :erases | :fills(_) => {}
+    :saves(kind) => @pen.save(kind)
+    :restores(kind) => @pen.restore(kind)
+    :switches_screens(_) => @pen.switch_screens()
+    :resets(is_soft) => @pen.reset(is_soft)
+  }
+}
+
 fn Restyler.prepare_for_effect(edit self, effect: Effect, edit out: List<u8>) {
   claim gains(old out, out, []) and @links.current == old @links.current
 
   match effect {
     :nothing | :switches_screens(false) => {}
     :erases | :switches_screens(true) => @pen.prepare_for_erase(edit out)
+    // Every character but a space needs its whole style, so any one can stand for the fill's.
     :fills(is_space) => @pen.prepare_for(if is_space { ' ' } else { '#' }, edit out)
-    :repeats(_) => if @repeatable.last_byte() is some(byte) {
-      @links.prepare_for_repeat(byte, edit out)
-      @pen.prepare_for(byte, edit out)
+    :saves(:screen) => {
+      @prepare_for_saved_state(edit out)
+
+      // The alternate screen is cleared on the way in. A line that stands alone has to stay plain
+      // for the save, but that erase still comes between two stretches.
+      if @standalone_lines { @pen.record_erase() } else { @pen.prepare_for_erase(edit out) }
     }
-    :saves(_) | :restores(_) | :resets(_) => {
-      // Terminals differ on what these do to a link. And a line that stands alone can't rely on
-      // a style that another line saved.
-      @links.suspend(edit out)
-      if @standalone_lines {
-        @pen.lift(edit out)
-        if effect == :saves(:screen) { @pen.record_erase() }
-      } else if effect == :saves(:screen) {
-        @pen.prepare_for_erase(edit out)  // The alternate screen is cleared on the way in.
-      }
-    }
+    :saves(_) | :restores(_) | :resets(_) => @prepare_for_saved_state(edit out)
   }
 }
 
-fn Restyler.follow_effect(edit self, effect: Effect) {
-  match effect {
-    :nothing | :erases | :fills(_) | :repeats(_) => {}
-    :saves(kind) => @pen.save(kind)
-    :restores(kind) => @pen.restore(kind)
-    :switches_screens(_) => @pen.switch_screens()
-    :resets(is_soft) => @pen.reset(is_soft)
-  }
+// Terminals differ on what a save, a restore or a reset does to a link. And a line that stands
+// alone can't rely on a style that another line saved.
+fn Restyler.prepare_for_saved_state(edit self, edit out: List<u8>) {
+  if @standalone_lines { @leave_plain(edit out) } else { @links.suspend(edit out) }
 }
 
 // These are line feed, vertical tab, form feed and carriage return. Counting the last keeps codes

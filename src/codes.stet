@@ -9,7 +9,8 @@ pub type Meaning =
   | style(parameters: [u8])
   | rectangle_style(parameters: [u8], reverses: Bool)
   | link(Link?)
-  | style_stack  // xterm's push and pop, which few terminals have
+  | repeat(count: Size)  // draws the last character again, in the current style
+  | ignored
   | other(Effect)
 
 // What a code that isn't about style has to do with it all the same.
@@ -17,7 +18,6 @@ pub type Effect =
   | nothing
   | erases                 // fills cells with the current background
   | fills(is_space: Bool)  // fills a rectangle with a character, in the current style
-  | repeats(count: Size)   // draws the last character again, in the current style
   | saves(SaveKind)
   | restores(SaveKind)
   | switches_screens(erases: Bool)  // without saving or restoring
@@ -35,11 +35,7 @@ const link_start = "\x1b]8;"
 
 pub fn meaning(code: [u8]) -> Meaning {
   claim if has_no_inner_controls(code) and result is :link(link) { is_clean(link) }
-  claim if result is :other(:repeats(count)) {
-    count == repeat_count(code)
-  } else {
-    repeat_count(code) == 0
-  }
+  claim if result is :repeat(count) { count == repeat_count(code) } else { repeat_count(code) == 0 }
 
   if code.strip_prefix("\x1b[?") is some(rest) { return :other(private_effect(rest)) }
   if code.strip_prefix("\x1b[") is some(rest) { return sequence_meaning(rest) }
@@ -53,7 +49,11 @@ pub fn meaning(code: [u8]) -> Meaning {
   }
 }
 
-pub fn is_link(start_of_code: [u8]) -> Bool { start_of_code.starts_with(link_start) }
+// Only the start of a code that's over the limit is kept. It's ignored, but a link still ends the
+// open one, which its text would otherwise join.
+pub fn meaning_if_too_long(start: [u8]) -> Meaning {
+  if start.starts_with(link_start) { :link(none) } else { :ignored }
+}
 
 fn sequence_meaning(sequence: [u8]) -> Meaning {
   (parameters, command) = split_parameters(sequence)
@@ -61,12 +61,13 @@ fn sequence_meaning(sequence: [u8]) -> Meaning {
     ['m'] => :style(parameters)
     ['$', 'r'] => :rectangle_style(parameters, reverses: false)
     ['$', 't'] => :rectangle_style(parameters, reverses: true)
-    ['#', '{' | '}' | 'p' | 'q'] => :style_stack
+    // Few terminals have xterm's style stack, and there would be no knowing if one had obeyed it.
+    ['#', '{' | '}' | 'p' | 'q'] => :ignored
     ['@' | 'J' | 'K' | 'L' | 'M' | 'P' | 'S' | 'T' | 'X' | '^'] => :other(:erases)
     [' ', '@' | 'A'] | ['\'', '}' | '~'] => :other(:erases)  // These shift columns.
     ['$', 'z' | '{'] => :other(:erases)
     ['$', 'x'] => :other(:fills(is_space: parameters.starts_with("32;")))
-    ['b'] => :other(:repeats(repeats.count(parameters)))
+    ['b'] => :repeat(repeats.count(parameters))
     ['s'] if parameters.is_empty() => :other(:saves(:sco))
     ['u'] if parameters.is_empty() => :other(:restores(:sco))
     ['!', 'p'] => :other(:resets(is_soft: true))
