@@ -128,9 +128,8 @@ pub fn Restyler.finish(take self) -> Text {
 inline fn Restyler.step(edit self, byte: u8, edit out: List<u8>) {
   // What a byte does can't depend on what its chunk has written so far. `obey_code`, `end_line`
   // and `prepare_for_tab` aren't given `out`, so that this holds whatever they do.
-  claim if (old self).stepped(byte) is some(alone) {
-    identical(self, alone.0) and out == old out + alone.1
-  }
+  claim if (old self).stepped(byte) is some(alone) { identical(self, alone.0) }
+  claim if (old self).stepped(byte) is some(alone) { out == old out + alone.1 }
 
   claim passes_byte_on(old self, self, byte, old out, out)
 
@@ -147,8 +146,7 @@ inline fn Restyler.step(edit self, byte: u8, edit out: List<u8>) {
     :consumed => @repeatable = @repeatable.closed()
     :end_of_code => {
       Handling { preparation, is_sent } = @obey_code()
-      proof reads_in_parts(:text, out, preparation)
-      out.append(preparation)
+      append_part(edit out, preparation)
       proof reads_in_parts(:text, out, @scanner.code)
       if is_sent { out.extend(@scanner.code) }
     }
@@ -162,23 +160,28 @@ inline fn Restyler.write_literal(edit self, byte: u8, edit out: List<u8>) {
     gains(old out, out, if is_line_end(byte) { (old @links).owed_text() + [byte] } else { [byte] })
   }
 
-  if not is_control(byte) {
+  if is_control(byte) {
+    @prepare_for_control(byte, edit out)
+  } else {
     @repeatable = @repeatable.after(byte)
     @prepare_for_visible(byte, edit out)
-  } else if is_line_end(byte) {
+  }
+
+  out.push(byte)
+}
+
+// Only a line's end, and a tab in a line that stands alone, need anything written before them.
+inline fn Restyler.prepare_for_control(edit self, byte: u8, edit out: List<u8>) {
+  if is_line_end(byte) {
     ending = @end_line()
-    proof reads_in_parts(:text, out, ending)
-    out.append(ending)
+    append_part(edit out, ending)
   } else {
     @repeatable = @repeatable.closed()
     if byte == '\t' and @standalone_lines {
       preparation = @prepare_for_tab()
-      proof reads_in_parts(:text, out, preparation)
-      out.append(preparation)
+      append_part(edit out, preparation)
     }
   }
-
-  out.push(byte)
 }
 
 inline fn Restyler.prepare_for_visible(edit self, byte: u8, edit out: List<u8>) {
@@ -254,7 +257,7 @@ fn Restyler.obey_code(edit self) -> Handling {
 }
 
 // Whether a target that takes other codes gets this one as it is.
-fn Restyler.may_send(self, meaning: Meaning) -> Bool {
+inline fn Restyler.may_send(self, meaning: Meaning) -> Bool {
   match meaning {
     :style(_) | :link(_) | :ignored => false
     :rectangle_style(parameters, reverses) => rectangles.suits(@pen.target, parameters, reverses)
@@ -333,6 +336,15 @@ fn Restyler.prepare_for_effect(edit self, effect: Effect, edit out: List<u8>) {
 // alone can't rely on a style that another line saved.
 fn Restyler.prepare_for_saved_state(edit self, edit out: List<u8>) {
   if @standalone_lines { @leave_plain(edit out) } else { @links.suspend(edit out) }
+}
+
+// Adds to the output, which gains just the text that's in `more`.
+inline fn append_part(edit out: List<u8>, take more: List<u8>) {
+  claim out == old out + old more
+  claim if is_whole(old more) { gains(old out, out, text_of(old more)) }
+
+  proof reads_in_parts(:text, out, more)
+  out.append(more)
 }
 
 // These are line feed, vertical tab, form feed and carriage return. Counting the last keeps codes

@@ -33,7 +33,7 @@ pub type SaveKind =
 const parameter_bytes = ascii_set("0123456789:;")
 const link_start = "\x1b]8;"
 
-pub fn meaning(code: [u8]) -> Meaning {
+pub inline fn meaning(code: [u8]) -> Meaning {
   claim if has_no_inner_controls(code) and result is :link(link) { is_clean(link) }
   claim if result is :repeat(count) { count == repeat_count(code) } else { repeat_count(code) == 0 }
 

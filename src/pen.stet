@@ -172,8 +172,25 @@ fn Pen.return_to(edit self, source: Style, shown: Style?) {
 }
 
 fn Pen.catch_up(edit self, byte: u8, edit out: List<u8>) {
+  claim @styles.shown is some(shown)
+    and out == old out + sgr_writer.code_between(old @styles.shown, shown)
+  claim gains(old out, out, [])
+
+  before = @styles.shown
+  if @advance(byte) { sgr_writer.write(edit out, before, @styles.wanted) }
+}
+
+// Takes in a character, and returns whether the terminal has to be told the wanted style for it.
+// It isn't given the output, so that what it does can't depend on what a chunk has written so far.
+fn Pen.advance(edit self, byte: u8) -> Bool {
+  claim @styles.wanted == old @styles.wanted and @is_ready_for(byte) and @styles.is_recorded()
+  claim result == not (old self).is_ready_for(byte)
+  claim @styles.shown == if result { @styles.wanted } else { old @styles.shown }
+
   @styles.record_character(@target)
-  if not @is_ready_for(byte) { @show(@styles.wanted, edit out) }
+  if @is_ready_for(byte) { return false }
+  @styles.set_shown(@styles.wanted)
+  true
 }
 
 fn Pen.show(edit self, next: Style, edit out: List<u8>) {

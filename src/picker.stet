@@ -19,6 +19,7 @@ pub fn pick(target: Target, source: Style, chosen: Color? = none) -> Style {
   claim rules.has_right_weight(target, source, result)
   claim rules.has_right_form(target, source, result)
   claim rules.avoids_short_form_on_twin(source, result)
+  claim result.underline_color == decorations_for(target, source).underline_color
 
   spec colors = colors_of(result)
   spec behind = background_for(target.palette, colors_to_fit(target, source).background, chosen)
@@ -31,9 +32,8 @@ pub fn pick(target: Target, source: Style, chosen: Color? = none) -> Style {
   spec may_be_recolored = rules.lacks_long_form(target, source) or rules.is_swapped(target, source)
   claim colors == fit(target, source, chosen).colors or (may_be_recolored and chosen is none)
 
-  has = target.attributes
   fitted = fit(target, source, chosen)
-  bold = fitted.gains_bold or (source.bold and has.bold)
+  bold = fitted.gains_bold or (source.bold and target.attributes.bold)
 
   // Only a palette of 256 has long forms. Without one, text that would vanish gets another color.
   needs_long_form = bold and needs_long_form_in_bold(source, fitted.colors)
@@ -44,25 +44,11 @@ pub fn pick(target: Target, source: Style, chosen: Color? = none) -> Style {
     fitted.colors
   }
 
-  underline = underline_for(has, source)
-  shows_underline_color = has.underline_color and underline != :off
   Style {
+    ..decorations_for(target, source),
     text: pair.text,
     background: pair.background,
-    underline_color: if shows_underline_color {
-      readable.fit_alone(target.palette, source.underline_color)
-    } else {
-      :default
-    },
-    underline,
     bold,
-    dim: source.dim and has.dim,
-    italic: source.italic and has.italic,
-    blink: source.blink and has.blink,
-    inverse: source.inverse and has.inverse,
-    conceal: source.conceal and has.conceal,
-    strikethrough: source.strikethrough and has.strikethrough,
-    overline: source.overline and has.overline,
     has_long_text,
   }
 }
@@ -164,6 +150,28 @@ pub fn colors_to_fit(target: Target, source: Style) -> Pair {
 
 fn spelled_out(color: Color, default: Rgb) -> Color {
   if color == :default { :exact(default) } else { color }
+}
+
+// The attributes other than bold, which don't depend on the colors that text gets.
+fn decorations_for(target: Target, source: Style) -> Style {
+  has = target.attributes
+  underline = underline_for(has, source)
+  shows_underline_color = has.underline_color and underline != :off
+  Style {
+    underline_color: if shows_underline_color {
+      readable.fit_alone(target.palette, source.underline_color)
+    } else {
+      :default
+    },
+    underline,
+    dim: source.dim and has.dim,
+    italic: source.italic and has.italic,
+    blink: source.blink and has.blink,
+    inverse: source.inverse and has.inverse,
+    conceal: source.conceal and has.conceal,
+    strikethrough: source.strikethrough and has.strikethrough,
+    overline: source.overline and has.overline,
+  }
 }
 
 // An underline stands in for italics, as it does in manual pages.

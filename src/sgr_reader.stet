@@ -8,24 +8,28 @@ import ./style { Change, Color, Style, Underline }
 pub fn apply(start: Style, parameters: [u8]) -> Style {
   claim terminates
 
-  var current = start, fields = Fields { rest: parameters, separator: ';' }
-  while fields.next() is some(field) {
-    decreases if fields.rest is some(rest) { rest.size + 1 } else { 0 }
-
-    if read_change(field, edit fields) is some(change) { current = current.after(change) }
-  }
+  var current = start
+  _ = read_while(parameters, found => {
+    if found is some(change) { current = current.after(change) }
+    true
+  })
 
   current
 }
 
 // Whether each of these parameters is known, and makes a change that `suits` accepts.
 pub fn makes_only(parameters: [u8], suits: pure fn(Change) -> Bool) -> Bool {
+  read_while(parameters, found => found is some(change) and suits(change))
+}
+
+// Gives `goes_on` each parameter's change, or none if it isn't known, until that returns false.
+// Returns whether it never did.
+fn read_while(parameters: [u8], goes_on: fn(Change?) -> Bool) -> Bool {
   var fields = Fields { rest: parameters, separator: ';' }
   while fields.next() is some(field) {
     decreases if fields.rest is some(rest) { rest.size + 1 } else { 0 }
 
-    change = read_change(field, edit fields) else return false
-    if not suits(change) { return false }
+    if not goes_on(read_change(field, edit fields)) { return false }
   }
 
   true
