@@ -1,11 +1,10 @@
 // Some terminals draw bold text in colors 0 to 7 as its bright twin, 8 to 15, but only if the color
 // was set in its short form.
 
-import restyle { Attributes, Options, Palette, Rgb, Target, rewrite }
+import restyle { Attributes, Palette, Rgb, Target, rewrite }
+import ./support/helpers { each_emphasis, keep, target_with }
 
-fn without_inverse(palette: Palette) -> Target {
-  Target { palette, attributes: Attributes { bold: true } }
-}
+const only_bold = Attributes { bold: true }
 
 test "with 256 colors, bold text on its bright twin keeps its long form" {
   target = Target(each(:ansi256, :true_color))
@@ -23,15 +22,14 @@ test "with 256 colors, bold text keeps its long form on any other background too
 }
 
 test "it keeps it on a background's substitute, and on one that emphasis chose" {
-  options = Options { keep_emphasis: each(false, true) }
+  options = each_emphasis()
   expect rewrite("\x1b[1;38;5;0;48;2;128;128;128ma", Target(:ansi256), options)
     == "\x1b[1;38;5;0;48;5;244ma\x1b[0m"
 }
 
 test "it keeps it on a chosen background that isn't the usual substitute" {
   text = "\x1b[48;2;0;40;0ma\x1b[1;38;5;7m\x1b[48;2;0;96;0mb"
-  expect rewrite(text, Target(:ansi256), Options { keep_emphasis: true })
-    == "\x1b[48;5;22ma\x1b[1;38;5;7;48;5;28mb\x1b[0m"
+  expect rewrite(text, Target(:ansi256), keep) == "\x1b[48;5;22ma\x1b[1;38;5;7;48;5;28mb\x1b[0m"
 }
 
 // White has a contrast of 3.2 to 1 on this gray, and on this red.
@@ -42,8 +40,8 @@ test "with fewer, it gets a color that can be read" {
 
 test "a swap for inverse doesn't put bold text on its bright twin in a short form" {
   text = "\x1b[1;7;90;40ma"
-  expect rewrite(text, without_inverse(Palette.ansi16())) == "\x1b[1;37;100ma\x1b[0m"
-  expect rewrite(text, without_inverse(Palette.ansi256())) == "\x1b[1;38;5;0;100ma\x1b[0m"
+  expect rewrite(text, target_with(Palette.ansi16(), only_bold)) == "\x1b[1;37;100ma\x1b[0m"
+  expect rewrite(text, target_with(Palette.ansi256(), only_bold)) == "\x1b[1;38;5;0;100ma\x1b[0m"
 }
 
 test "a short form that the input asked for is kept" {
@@ -67,7 +65,7 @@ test "with fewer than 256 colors, bold text off its twin gets the short form" {
 
 test "off its twin, text gets no long form that it wasn't given" {
   expect rewrite("\x1b[1;31ma", Target(:true_color)) == "\x1b[1;31ma\x1b[0m"
-  expect rewrite("\x1b[1;7;38;5;7;48;5;0ma", without_inverse(Palette.ansi256()))
+  expect rewrite("\x1b[1;7;38;5;7;48;5;0ma", target_with(Palette.ansi256(), only_bold))
     == "\x1b[1;30;47ma\x1b[0m"
 }
 
@@ -84,12 +82,12 @@ test "the input's form is saved and restored with its style" {
 test "true color stands in for the long form on a smaller palette" {
   numbered = List.filled_by(16, number => Rgb(0x111111 * number))
   palette = Palette(numbered, Rgb(0xffffff), Rgb(0), has_true_color: true)
-  expect rewrite("\x1b[1;38;5;1;101ma", without_inverse(palette))
+  expect rewrite("\x1b[1;38;5;1;101ma", target_with(palette, only_bold))
     == "\x1b[1;38;2;17;17;17;101ma\x1b[0m"
 }
 
 test "if no other color can be read on the twin, both become the defaults" {
   numbered = [Rgb(0)] + List.filled(8, Rgb(0x808080))
   palette = Palette(numbered, Rgb(0xffffff), Rgb(0))
-  expect rewrite("\x1b[1;38;5;0;100ma", without_inverse(palette)) == "\x1b[1ma\x1b[0m"
+  expect rewrite("\x1b[1;38;5;0;100ma", target_with(palette, only_bold)) == "\x1b[1ma\x1b[0m"
 }

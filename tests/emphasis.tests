@@ -2,22 +2,9 @@
 // their tickets.
 
 import restyle { Attributes, Gap, Options, Palette, Rgb, Target, rewrite }
-import sim
-import ./rules { any_piece }
-import ./screen { Cell, Settings, draw, is_bold_on_twin }
-import ./terminals { OwnPalette, Terminal }
-
-// A few backgrounds come back often, and there are enough others to push them out of memory.
-fn any_highlighted_stream(size: u8) -> Text {
-  List
-    .filled_by(8 + size % 96, _ => match Sim.below(6) {
-      0 => "\x1b[48;2;0;{sim.one_of([0, 31, 32, 40, 95, 96])};0m{sim.one_of(["a", " ", "\x1b[K"])}"
-      1 => "\x1b[48;5;{Sim.below(256)}ma"
-      2 => "\x1b[{sim.one_of([0, 2, 9, 39, 42, 44, 107])}ma"
-      else => any_piece()
-    })
-    .join("")
-}
+import ./support/generators { any_highlighted_stream }
+import ./support/screen { Cell, Settings, draw, is_bold_on_twin }
+import ./support/terminals { OwnPalette, Terminal }
 
 // A cell of the input, and what it became with emphasis off and on.
 data Outcome { written: Cell, usual: Settings, shown: Settings }

@@ -1,8 +1,7 @@
 // With emphasis kept, a background stays apart from the default and from the one before it.
 
 import restyle { Attributes, Options, Palette, Rgb, Target, rewrite }
-
-const keep = Options { keep_emphasis: true }
+import ./support/helpers { keep }
 
 // The backgrounds of a diff's added line, and of a changed word in it.
 const line = "\x1b[48;2;0;40;0m"

@@ -1,9 +1,4 @@
-import restyle { Options, Target, rewrite }
-import ./targets { full }
-
-pub fn standalone(text: Str, target: Target = full()) -> Text {
-  rewrite(text, target, Options { standalone_lines: true })
-}
+import ./support/helpers { standalone }
 
 test "a style that spans lines is ended and begun again" {
   end = each("\n", "\r\n", "\r", "\x0c")

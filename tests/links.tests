@@ -1,10 +1,6 @@
 import restyle { Options, Target, rewrite }
-import ./lines { standalone }
-import ./targets { full }
+import ./support/helpers { close, full, open, standalone }
 
-const close = "\x1b]8;;\x1b\\"
-
-fn open(address: Str) -> Text { "\x1b]8;;{address}\x1b\\" }
 fn spelled(text: Str) -> Text { rewrite(text, Target(:plain)) }
 
 test "an address follows its link's text" {

@@ -1,8 +1,7 @@
 // tmux ignores a style code with more than 63 bytes of parameters.
 
 import restyle { rewrite }
-import ./lines { standalone }
-import ./targets { full }
+import ./support/helpers { full, standalone }
 
 const start = "1;3;4:3;9;53;38;2;220;220;170;48;2;100;100;140"
 

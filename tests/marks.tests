@@ -1,16 +1,14 @@
 // With emphasis kept, inverse or an underline stands in for a background where no color will do.
 
-import restyle { Attributes, Options, Palette, Restyler, Rgb, Target, rewrite }
+import restyle { Attributes, Options, Palette, Rgb, Target, rewrite }
+import ./support/helpers { keep, rewrite_bytewise, target_with }
 
-const keep = Options { keep_emphasis: true }
 const diff = "\x1b[48;2;0;40;0ma\x1b[48;2;0;96;0mb\x1b[48;2;0;40;0mc\x1b[K"
-
-fn no_color(attributes: Attributes) -> Target { Target { palette: Palette.no_color(), attributes } }
 
 test "a highlight gets the first mark that the target has" {
   text = "one \x1b[30;46mtwo\x1b[0m three"
   expect rewrite(text, Target(:no_color), keep) == "one \x1b[7mtwo\x1b[0m three"
-  expect rewrite(text, no_color(Attributes { underline: true }), keep)
+  expect rewrite(text, target_with(Palette.no_color(), Attributes { underline: true }), keep)
     == "one \x1b[4mtwo\x1b[0m three"
   expect rewrite(text, Target(:plain), keep) == "one two three"
   expect rewrite(text, Target(:no_color)) == "one two three"
@@ -35,22 +33,29 @@ test "a character that has its mark's attribute anyway gets the other too" {
     == "\x1b[7ma\x1b[4mb\x1b[24mc\x1b[0m"
   expect rewrite("\x1b[44ma\x1b[46mb\x1b[{each(3, 4)}mc", Target(:no_color), keep)
     == "\x1b[7ma\x1b[4;27mb\x1b[7mc\x1b[0m"
-  expect rewrite("\x1b[44ma\x1b[7mb", no_color(Attributes { inverse: true }), keep)
-    == "\x1b[7mab\x1b[0m"
+  expect rewrite(
+    "\x1b[44ma\x1b[7mb",
+    target_with(Palette.no_color(), Attributes { inverse: true }),
+    keep,
+  ) == "\x1b[7mab\x1b[0m"
 }
 
 test "a mark leaves an underline's shape alone" {
-  expect rewrite("\x1b[44;4:3ma\x1b[46mb", no_color(Attributes.all()), keep)
+  expect rewrite("\x1b[44;4:3ma\x1b[46mb", target_with(Palette.no_color(), Attributes.all()), keep)
     == "\x1b[4:3;7mab\x1b[0m"
 }
 
 test "if no choice will do, a stretch is written as usual" {
-  expect rewrite("\x1b[44ma\x1b[46mb\x1b[41mc", no_color(Attributes { inverse: true }), keep)
-    == "\x1b[7ma\x1b[0mb\x1b[7mc\x1b[0m"
+  expect rewrite(
+    "\x1b[44ma\x1b[46mb\x1b[41mc",
+    target_with(Palette.no_color(), Attributes { inverse: true }),
+    keep,
+  ) == "\x1b[7ma\x1b[0mb\x1b[7mc\x1b[0m"
 }
 
 test "an underline stands in for inverse, by way of the swapped background" {
-  expect rewrite("a\x1b[7mb", no_color(Attributes { underline: true }), keep) == "a\x1b[4mb\x1b[0m"
+  expect rewrite("a\x1b[7mb", target_with(Palette.no_color(), Attributes { underline: true }), keep)
+    == "a\x1b[4mb\x1b[0m"
 }
 
 test "a space shows its mark, and an erase doesn't" {
@@ -75,7 +80,7 @@ test "a stretch that follows an erase has no mark before it" {
 
 test "marked text is readable on the default background" {
   palette = Palette([Rgb(0), Rgb(0xc0c0c0)], Rgb(0xffffff), Rgb(0))
-  target = Target { palette, attributes: Attributes.basic() }
+  target = target_with(palette)
   expect rewrite("\x1b[30;107ma", target, Options { ..keep, emphasis_gap: 200 })
     == "\x1b[7;31ma\x1b[0m"
 }
@@ -84,8 +89,5 @@ test "each line that stands alone gets its mark" {
   (text, options) = ("\x1b[44ma\nb", Options { ..keep, standalone_lines: true })
   expected = "\x1b[7ma\x1b[0m\n\x1b[7mb\x1b[0m"
   expect rewrite(text, Target(:no_color), options) == expected
-
-  var restyler = Restyler(Target(:no_color), options), output = List<u8>()
-  for byte in text.bytes { output.append(restyler.feed_bytes([byte])) }
-  expect concat([output, restyler.finish()]) == expected.bytes
+  expect rewrite_bytewise(text, Target(:no_color), options) == expected.bytes
 }

@@ -1,6 +1,5 @@
 import restyle { Target, rewrite }
-import ./lines { standalone }
-import ./targets { full }
+import ./support/helpers { full, standalone }
 
 test "other codes pass in their places, unless the target lacks them" {
   text = "a\x1b[2Ab\x1b]0;title\x07c\x1b(B\x1b[?25l\x1b[K"

@@ -1,7 +1,7 @@
 // A code that sets ($r) or reverses ($t) a rectangle's attributes is passed on whole, or dropped.
 
 import restyle { Attributes, Palette, Rgb, Target, rewrite }
-import ./targets { full }
+import ./support/helpers { full, target_with }
 
 fn code(ending: Str) -> Text { "\x1b[1;1;5;5{ending}" }
 
@@ -18,7 +18,7 @@ test "a code that only turns on what the target has is passed on" {
 }
 
 test "a code gets no substitutes" {
-  eight = Target { palette: Palette.ansi8(), attributes: Attributes.basic() }
+  eight = target_with(Palette.ansi8())
   expect rewrite(code(each(";91$r", ";3$r")), eight) == ""
 }
 

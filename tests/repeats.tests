@@ -1,14 +1,11 @@
 // What a target without other codes gets for a code that repeats a character.
 
-import restyle { Options, Restyler, Target, rewrite }
+import restyle { Options, Target, rewrite }
+import ./support/helpers { rewrite_bytewise }
 
 fn plain(text: Str) -> Text { rewrite(text, Target(:plain)) }
 
-fn plain_bytewise(stream: [u8]) -> List<u8> {
-  var restyler = Restyler(Target(:plain)), output = List<u8>()
-  for byte in stream { output.append(restyler.feed_bytes([byte])) }
-  concat([output, restyler.finish()])
-}
+fn plain_bytewise(stream: [u8]) -> List<u8> { rewrite_bytewise(stream, Target(:plain)) }
 
 test "a repeat is written out, unless the target has other codes" {
   expect plain("10\x1b[8b") == "1000000000"

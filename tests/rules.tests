@@ -2,97 +2,15 @@
 
 import restyle { Attributes, Gap, Options, Restyler, Target, Theme, rewrite }
 import sim
-import ./screen {
-  Cell, Quirks, Screen, Settings, bare_switches, draw, erases, fills, is_bold_on_twin,
-  is_style_code, line_ends, link_in, rectangle_settings, repeat_code, resets, restores, state_codes,
-  tokens,
+import ./support/generators {
+  any_damaged_stream, any_rectangle_code, any_rich_style, any_stream, any_stream_of_saves,
 }
-import ./targets { full }
-import ./terminals { OwnPalette, Terminal }
-
-// These do nothing to the style, though most look like a code that does.
-const inert_codes: List<Text> = [
-  "\x1b[?25l", "\x1b[2A", "\x1b[1;9s", "\x1b[>1u", "\x1b[97u", "\x1b[>4;2m", "\x1b[?104h", "\x1b(B",
-  "\x1b#8", "\x1b[2 q", "\x1b[2*x", "\x1b[?3$p", "\x1b]0;a title\x07", "\x1bka title\x1b\\",
-]
-
-fn any_parameter() -> Text {
-  layer = sim.one_of([38, 48, 58])
-  match Sim.below(8) {
-    0 => "0"
-    1 => "{sim.one_of([1, 2, 3, 4, 5, 7, 8, 9, 53])}"
-    2 => "{sim.one_of([22, 23, 24, 25, 27, 28, 29, 39, 49, 55, 59])}"
-    3 => "{sim.one_of([30, 40, 90, 100]) + Sim.below(8)}"
-    4 => "{layer};5;{Sim.below(256)}"
-    5 => "{layer};2;{sim.one_of([0, 200, 210])};{sim.one_of([0, 1, 210])};{sim.one_of([0, 210])}"
-    6 => "4:{2 + Sim.below(4)}"
-    else => any_twins()
-  }
+import ./support/helpers { each_emphasis, full }
+import ./support/screen {
+  Cell, Quirks, Screen, Settings, bare_switches, draw, is_bold_on_twin, is_style_code, line_ends,
+  link_in, rectangle_settings, repeat_code, resets, restores, state_codes, tokens,
 }
-
-// One of colors 0 to 7 and its bright twin, in either form and on either side.
-fn any_twins() -> Text {
-  dark = Sim.below(8)
-  bright = dark + 8
-  start = sim.one_of(["", "1;", "1;", "1;7;"])
-  text = sim.one_of(["3{dark}", "38;5;{dark}", "38;5;{dark}", "9{dark}"])
-  background = sim.one_of(["10{dark}", "48;5;{bright}", "4{dark}"])
-  "{start}{text};{background}"
-}
-
-// Three true colors and most attributes, each in a code of its own. Merged, they take some 60
-// bytes.
-fn any_rich_style() -> Text {
-  attributes = ["1", "2", "3", "4:3", "5", "7", "8", "9", "53"].filter(_ => Sim.below(4) > 0)
-  colors = [38, 48, 58].map(layer => "{layer};2;{Sim.below(256)};{Sim.below(256)};{Sim.below(256)}")
-  (attributes + colors).map(parameter => "\x1b[{parameter}m").join("")
-}
-
-fn any_rectangle_code() -> Text {
-  parameters = List.filled_by(Sim.below(3), _ => ";{any_parameter()}").join("")
-  "\x1b[1;1;3;9{parameters}${sim.one_of(["r", "t"])}"
-}
-
-// Some of these addresses can be spelled by the text, in whole or in part.
-fn any_link() -> Text {
-  link = sim.one_of([";", ";", ";", ";a", ";a", ";abc", ";ax", ";x:b", "id=1;x:b", ";é"])
-  "\x1b]8;{link}{sim.one_of(["\x1b\\", "\x07"])}"
-}
-
-pub fn any_piece() -> Text {
-  match Sim.below(12) {
-    0..=2 => sim.one_of(["a", "a", "bc", "é", " ", " ", "\t"])
-    3 | 4 => "\x1b[{any_parameter()}m"
-    5 if Sim.below(4) == 0 => any_rich_style()
-    5 => "\x1b[{any_parameter()};{any_parameter()}m"
-    6 => any_link()
-    7 => sim.one_of(line_ends + ["\n", "\r\n"])
-    8 => sim.one_of(state_codes + bare_switches)
-    9 => sim.one_of(if Sim.below(4) == 0 { fills } else { erases })
-    10 => "{sim.one_of(["", "a", " "])}{repeat_code}"
-    else => if Sim.below(3) == 0 { any_rectangle_code() } else { sim.one_of(inert_codes) }
-  }
-}
-
-fn any_stream(size: u8) -> Text { List.filled_by(8 + size % 64, _ => any_piece()).join("") }
-
-fn any_damaged_stream(size: u8) -> Text {
-  scraps = [
-    "\x1b", "\x1b[", "\x1b]", "\x1b]8;", "\x1bP", "3", ";", ":", "m", "\\", "\x07", "\x18", "😀",
-  ]
-  List
-    .filled_by(8 + size % 64, _ => if Sim.below(2) == 0 {
-      any_piece()
-    } else {
-      "{sim.one_of(scraps)}"
-    })
-    .join("")
-}
-
-// Runs the test twice, since the rules hold whether or not emphasis is kept.
-fn each_option(emphasis_gap: Gap, standalone_lines: Bool = false) -> Options {
-  Options { standalone_lines, keep_emphasis: each(false, true), emphasis_gap }
-}
+import ./support/terminals { OwnPalette, Terminal }
 
 // A line that stands alone may be paged. It's left plain before it switches screens, and so clears
 // with no color.
@@ -113,7 +31,7 @@ test "text keeps its order, and never gets its background's color" (
   stream = any_stream(size)
   target = Target { ..terminal.target(), has_links: true }
   before = draw(stream).characters()
-  after = draw(rewrite(stream, target, each_option(gap, standalone_lines)))
+  after = draw(rewrite(stream, target, each_emphasis(gap, standalone_lines)))
     .seen()
     .filter(cell => not cell.is_erase())
   expect after.map(cell => cell.byte) == before.map(cell => cell.byte)
@@ -160,7 +78,7 @@ test "each address comes once, straight after its text, and nothing else is adde
   standalone_lines: Bool,
   gap: Gap,
 ) {
-  (stream, options) = (any_stream(size), each_option(gap, standalone_lines))
+  (stream, options) = (any_stream(size), each_emphasis(gap, standalone_lines))
   spelled = with_links_spelled_out(stream, standalone_lines)
   for target in [Target(:plain), Target { ..terminal.target(), has_links: false }] {
     expect draw(rewrite(stream, target, options)).text() == draw(spelled).text()
@@ -240,7 +158,7 @@ test "without other codes, a repeat gives just what its characters would have" (
   gap: Gap,
 ) {
   target = Target { ..terminal.target(), has_other_codes: false }
-  options = each_option(gap, standalone_lines)
+  options = each_emphasis(gap, standalone_lines)
   stream = any_stream(size)
   var restyler = Restyler(target, options), expected = "", last = ""
   for token in tokens(stream) {
@@ -271,7 +189,7 @@ test "text that's cut between characters comes out as whole characters" (
 }
 
 test "a terminal is sent only what it has" (size: u8, terminal: Terminal, gap: Gap) {
-  for cell in draw(rewrite(any_stream(size), terminal.target(), each_option(gap))).cells {
+  for cell in draw(rewrite(any_stream(size), terminal.target(), each_emphasis(gap))).cells {
     expect cell.settings.all((name, value) => terminal.has(name, value))
     expect terminal.has_links or cell.link == ""
     expect terminal.has_other_codes or not cell.is_erase()
@@ -285,7 +203,7 @@ test "a rectangle's code is passed on just if the terminal has all that it could
   gap: Gap,
 ) {
   stream = any_stream(size) + List.filled_by(8, _ => any_rectangle_code()).join("")
-  output = rewrite(stream, terminal.target(), each_option(gap, standalone_lines))
+  output = rewrite(stream, terminal.target(), each_emphasis(gap, standalone_lines))
   expected = tokens(stream).filter(token => {
     settings = rectangle_settings(token) else return false
     terminal.has_other_codes and settings.all(((name, value)) => {
@@ -334,7 +252,7 @@ test "bold text never gets a short form on its bright twin, unless it was writte
   standalone_lines: Bool,
   gap: Gap,
 ) {
-  options = each_option(gap, standalone_lines)
+  options = each_emphasis(gap, standalone_lines)
   for (written, shown) in letters_before_and_after(size, terminal, options) {
     if shown.has("lost_in_bold") {
       expect written.has("lost_in_bold") and shown.get("text") == written.get("text")
@@ -355,7 +273,7 @@ test "with 256 colors, bold text that keeps its color from 0 to 7 keeps its form
     has_other_codes: true,
   }
 
-  for (written, shown) in letters_before_and_after(size, terminal, each_option(gap)) {
+  for (written, shown) in letters_before_and_after(size, terminal, each_emphasis(gap)) {
     if shown.get("text") == written.get("text") {
       expect shown.has("long_form") == written.has("long_form")
     } else {
@@ -372,7 +290,7 @@ test "text never looks like its background, though a caller's palette repeats co
 ) {
   terminal = Terminal { colors: :own(own), attributes, has_links: true, has_other_codes: true }
   exact = Terminal { ..terminal, colors: :own(OwnPalette { ..own, has_true_color: true }) }
-  for (written, shown) in letters_before_and_after(size, terminal, each_option(gap)) {
+  for (written, shown) in letters_before_and_after(size, terminal, each_emphasis(gap)) {
     // The model doesn't know how xterm's numbers look.
     is_known = ["text", "background"].all(layer => exact.keeps_color(written.get(layer)))
     if is_known and not is_hidden(written, own) { expect not is_hidden(shown, own) }
@@ -404,7 +322,7 @@ test "a line ends with no background but the one that the input has" (
   gap: Gap,
 ) {
   stream = any_stream(size)
-  after = backgrounds_at_line_ends(rewrite(stream, terminal.target(), each_option(gap)))
+  after = backgrounds_at_line_ends(rewrite(stream, terminal.target(), each_emphasis(gap)))
   for index, written in backgrounds_at_line_ends(stream) {
     if terminal.keeps_color(written) { expect after[index] is none or after[index] == written }
   }
@@ -428,20 +346,9 @@ test "a terminal that lacks nothing shows what was written" (
   gap: Gap,
 ) {
   stream = any_stream(size)
-  screen = draw(rewrite(stream, full(), each_option(gap, standalone_lines)))
+  screen = draw(rewrite(stream, full(), each_emphasis(gap, standalone_lines)))
   expect screen.seen(is_paged: standalone_lines) == meant_look(draw(stream), standalone_lines)
   expect screen.is_plain()
-}
-
-// With so few kinds of piece, saves and restores often nest and cross.
-fn any_stream_of_saves(size: u8) -> Text {
-  List
-    .filled_by(8 + size % 32, _ => match Sim.below(4) {
-      0 => "\x1b[{sim.one_of([0, 0, 31, 41])}ma"
-      1 => sim.one_of(["a", "\x1b[0m", "\x1b[K", "\x1b7", "\x1b8", "\x1b8"])
-      else => sim.one_of(state_codes + bare_switches)
-    })
-    .join("")
 }
 
 test "the output looks the same however a terminal saves, restores and resets" (
@@ -511,7 +418,7 @@ test "each style code is needed by what comes straight after it" (
   gap: Gap,
 ) {
   standalone_lines = each(false, true)
-  options = each_option(gap, standalone_lines)
+  options = each_emphasis(gap, standalone_lines)
   target = each(full(), terminal.target())
   output = with_long_codes_joined(tokens(rewrite(any_stream(size), target, options)))
   var screen = Screen {}, doubt = Doubt {}
@@ -557,7 +464,7 @@ test "a line that stands alone looks as it did among the others" (
   gap: Gap,
 ) {
   // Only a line that stands alone styles a tab, or counts one in a stretch.
-  options = each_option(gap)
+  options = each_emphasis(gap)
   stream = any_stream(size).replace("\t", if options.keep_emphasis { " " } else { "\t" })
   output = rewrite(stream, terminal.target(), Options { ..options, standalone_lines: true })
   screens = output.split_in(ascii_set("\n\x0b\x0c\r")).map(line => draw(line))
@@ -578,12 +485,12 @@ test "in lines that stand alone, a tab gets just the codes that a space would" (
   target = Target { ..terminal.target(), has_links: true }
   spaced = any_stream(size).replace(repeat_code, "").replace("\t", " ")
   tabbed = tokens(spaced).map(token => if token == " " { "\t" } else { token }).join("")
-  options = each_option(gap, standalone_lines: true)
+  options = each_emphasis(gap, standalone_lines: true)
   expect rewrite(tabbed, target, options).replace("\t", " ") == rewrite(spaced, target, options)
 }
 
 test "rewriting the output changes nothing more" (size: u8, terminal: Terminal, gap: Gap) {
-  options = each_option(gap, standalone_lines: true)
+  options = each_emphasis(gap, standalone_lines: true)
   output = rewrite(any_damaged_stream(size), terminal.target(), options)
   again = rewrite(output, terminal.target(), options)
 

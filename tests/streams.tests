@@ -1,5 +1,5 @@
 import restyle { Options, Restyler, rewrite }
-import ./targets { full }
+import ./support/helpers { full }
 
 test "text without codes is left alone" {
   text = each("", "plain", "tab\tbell\x07 é 漢字\r\n")

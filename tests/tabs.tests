@@ -1,11 +1,7 @@
 // A pager draws a tab as spaces, so in lines that stand alone it's styled as a space is.
 
 import restyle { Options, Target, rewrite }
-import ./lines { standalone }
-import ./targets { full }
-
-const open = "\x1b]8;;http://a\x1b\\"
-const close = "\x1b]8;;\x1b\\"
+import ./support/helpers { close, full, open, standalone }
 
 test "git's mark on bad whitespace neither vanishes from a tab nor spreads to one" {
   text = each("a\x1b[41m\t\x1b[0m\n", "\x1b[41m \x1b[0m\tb\n")
@@ -19,7 +15,7 @@ test "a tab gets a code only if it would show on a space" {
 }
 
 test "a tab is in a link just where the input put it in one" {
-  text = each("{open}x{close}\ty", "x{open}\t{close}y")
+  text = each("{open("http://a")}x{close}\ty", "x{open("http://a")}\t{close}y")
   expect standalone(text, full()) == text
 }
 
@@ -36,7 +32,10 @@ test "a tab in the middle of a code gets the style from before that code" {
 
 test "a tab is never repeated, and isn't part of a link's text" {
   expect standalone("a\t\x1b[2b\n\t\x1b[2b", Target(:plain)) == "a\taa\n\t"
-  expect standalone("{open}\t{close}{open}http://a\t{close}", Target(:plain)) == "\thttp://a\t"
+  expect standalone(
+    "{open("http://a")}\t{close}{open("http://a")}http://a\t{close}",
+    Target(:plain),
+  ) == "\thttp://a\t"
 }
 
 test "a tab gets its style in a link whose address is spelled out" {
@@ -46,5 +45,5 @@ test "a tab gets its style in a link whose address is spelled out" {
 
 test "where lines don't stand alone, a tab gets no code" {
   expect rewrite("a\x1b[41m\t\x1b[0m\n", Target(:true_color)) == "a\t\n"
-  expect rewrite("{open}x{close}\ty", full()) == "{open}x\t{close}y"
+  expect rewrite("{open("http://a")}x{close}\ty", full()) == "{open("http://a")}x\t{close}y"
 }

@@ -1,9 +1,5 @@
 import restyle { Attributes, Palette, Target, Theme, rewrite }
-
-// A terminal that lacks nothing.
-pub fn full() -> Target {
-  Target { palette: Palette.true_color(), attributes: Attributes.all(), has_links: true }
-}
+import ./support/helpers { full }
 
 test "each kind of terminal gets the colors that it has" {
   text = "\x1b[1;38;2;255;135;0ma"
