@@ -3,32 +3,29 @@
 
 import restyle { Attributes, Gap, Options, Palette, Rgb, Target, rewrite }
 import ./support/generators { any_highlighted_stream }
-import ./support/screen { Cell, Settings, draw, is_bold_on_twin }
+import ./support/screen { Cell, Style, are_twins, draw }
 import ./support/terminals { OwnPalette, Terminal }
 
 // A cell of the input, and what it became with emphasis off and on.
-data Outcome { written: Cell, usual: Settings, shown: Settings }
+data Outcome { written: Cell, usual: Style, shown: Style }
 
 fn outcomes(stream: Str, terminal: Terminal, gap: Gap) -> List<Outcome> {
   target = Target { ..terminal.target(), has_links: true }
-  written = draw(stream).cells.filter(cell => terminal.has_other_codes or not cell.is_erase())
+  written = draw(stream).cells.filter(cell => terminal.has_other_codes or cell.content is :byte(_))
   usual = draw(rewrite(stream, target)).seen()
   shown = draw(rewrite(stream, target, Options { keep_emphasis: true, emphasis_gap: gap })).seen()
   List.filled_by(written.size, at => Outcome {
     written: written[at],
-    usual: usual[at].settings,
-    shown: shown[at].settings,
+    usual: usual[at].style,
+    shown: shown[at].style,
   })
 }
 
-fn Outcome.is_erase(self) -> Bool { @written.byte is 'J' | 'K' }
-fn Outcome.is_letter(self) -> Bool { @written.byte > ' ' and @written.byte is not 'J' | 'K' | 'S' }
-
 // The input's text color and background, which are swapped if that stands in for inverse.
 fn Outcome.colors(self, terminal: Terminal) -> (Text?, Text?) {
-  settings = @written.settings
-  (text, background) = (settings.get("text"), settings.get("background"))
-  if @is_erase() or not settings.has("inverse") or terminal.attributes.inverse {
+  style = @written.style
+  (text, background) = (style.get("text"), style.get("background"))
+  if @written.is_erase() or not style.has("inverse") or terminal.attributes.inverse {
     return (text, background)
   }
 
@@ -83,12 +80,12 @@ fn Model.new(terminal: Terminal, gap: Gap) -> Model {
 
 // Returns what a cell should get, or none if it's written as it is without emphasis.
 fn Model.next(edit self, outcome: Outcome) -> Choice? {
-  if outcome.written.byte is '\n'..='\r' {
+  if outcome.written.is_line_end() {
     @before = none
     @stretch = none
   }
 
-  if outcome.written.byte < ' ' { return none }
+  if outcome.written.is_control() { return none }
   setting = outcome.colors(@terminal).1
   meant = @terminal.meant(setting, @background)
   is_lacked = not @terminal.keeps_color(setting)
@@ -99,7 +96,7 @@ fn Model.next(edit self, outcome: Outcome) -> Choice? {
   }
 
   got = choice else Choice { color: outcome.usual.get("background") }
-  mark = if outcome.is_erase() { "" } else { got.mark }
+  mark = if outcome.written.is_erase() { "" } else { got.mark }
   @before = Neighbor { meant, drawn: @terminal.drawn(got.color, @background), mark }
   @stretch = if is_lacked { meant } else { none }
   choice
@@ -158,16 +155,8 @@ fn Model.bears_text(self, color: Text) -> Bool {
   if @text != behind and contrast(@text, behind) >= floor { return true }
   @terminal.substitutes().any(text => {
     drawn = @terminal.drawn(text, @text)
-    drawn != behind and contrast(drawn, behind) >= floor and not is_twin(text, color)
+    drawn != behind and contrast(drawn, behind) >= floor and not are_twins(text, color)
   })
-}
-
-fn is_twin(text: Text, background: Text?) -> Bool {
-  is_bold_on_twin(Map.of_pairs([
-    ("bold", "on"),
-    ("text", text),
-    ("background", background else ""),
-  ]))
 }
 
 // The nearest is the one that a terminal with just these colors gets without emphasis.
@@ -181,7 +170,7 @@ fn Model.nearest(self, meant: Rgb, colors: [Text]) -> Text? {
   }
 
   output = rewrite("\x1b[48;{exact(meant)}m\x1b[K", Target { palette, attributes: Attributes {} })
-  number = (try draw(output).cells[0].settings.get("background")).trim_prefix("5;").to_int()
+  number = (try draw(output).cells[0].style.get("background")).trim_prefix("5;").to_int()
   colors[try number]
 }
 
@@ -192,7 +181,7 @@ test "each stretch gets the first choice that will do" (size: u8, terminal: Term
     (usual, shown) = (outcome.usual, outcome.shown)
     choice = model.next(outcome) else Choice { color: usual.get("background") }
     expect shown.get("background") == choice.color
-    if outcome.is_erase() { continue }
+    if outcome.written.is_erase() { continue }
 
     for (mark, other) in [("inverse", "underline"), ("underline", "inverse")] {
       is_second = choice.mark == other and usual.has(other) and terminal.has(mark, "on")
@@ -203,12 +192,12 @@ test "each stretch gets the first choice that will do" (size: u8, terminal: Term
 
 fn is_faded(outcome: Outcome, terminal: Terminal) -> Bool {
   outcome.colors(terminal).0 is none and ["dim", "strikethrough"].any(name => {
-    outcome.written.settings.has(name) and not terminal.has(name, "on")
+    outcome.written.style.has(name) and not terminal.has(name, "on")
   })
 }
 
 // Returns the grays that faded text could get, as they're written.
-fn Model.grays(self, shown: Settings) -> List<Text> {
+fn Model.grays(self, shown: Style) -> List<Text> {
   behind = @terminal.drawn(shown.get("background"), @background)
   neutral = List.filled_by(256, level => exact(Rgb(0x010101 * level)))
   colors = @terminal.substitutes() + neutral.filter(color => @terminal.has("text", color))
@@ -219,14 +208,14 @@ fn Model.grays(self, shown: Settings) -> List<Text> {
     levels(gray).all(a => levels(gray).all(b => a - b <= 32))
       and from_text.sign() * from_behind.sign() == -1
       and contrast(gray, behind) >= 300
-      and not (shown.has("bold") and is_twin(color, shown.get("background")))
+      and not (shown.has("bold") and are_twins(color, shown.get("background")))
   })
 }
 
 test "faded text gets the gray that's nearest to halfway" (size: u8, terminal: Terminal) {
   model = Model(terminal, 32)
   for outcome in outcomes(any_highlighted_stream(size), terminal, 32) {
-    if not outcome.is_letter() or not is_faded(outcome, terminal) { continue }
+    if not outcome.written.is_letter() or not is_faded(outcome, terminal) { continue }
     behind = terminal.drawn(outcome.shown.get("background"), model.background)
     ends = brightness(model.text) + brightness(behind)
     grays = model.grays(outcome.shown)
@@ -246,16 +235,17 @@ test "emphasis hides no text, and changes nothing but what stands in for a loss"
 ) {
   model = Model(terminal, gap)
   for outcome in outcomes(any_highlighted_stream(size), terminal, gap)
-      .filter(outcome => outcome.is_letter()) {
+      .filter(outcome => outcome.written.is_letter()) {
     (usual, shown) = (outcome.usual, outcome.shown)
     if not model.hides(usual) { expect not model.hides(shown) }
 
     var free: List<Text> = if is_faded(outcome, terminal) { ["text"] } else { [] }
+    var may_change_form = false
     if not terminal.keeps_color(outcome.colors(terminal).1) {
       // On the usual substitute, text gets its usual color too.
       if not shown.has("background") or shown.get("background") != usual.get("background") {
         free += ["text", "background"]
-        if shown.get("text") != usual.get("text") { free.push("long_form") }
+        may_change_form = shown.get("text") != usual.get("text")
         if terminal.base_for_bold(outcome.colors(terminal).0) is not none { free.push("bold") }
       }
 
@@ -264,16 +254,18 @@ test "emphasis hides no text, and changes nothing but what stands in for a loss"
       }
     }
 
-    for name in usual.keys() + shown.keys() {
+    expect may_change_form or shown.has_long_form == usual.has_long_form
+    expect shown.is_lost_in_bold() == usual.is_lost_in_bold()
+    for name in usual.settings.keys() + shown.settings.keys() {
       expect free.has(name) or shown.get(name) == usual.get(name)
     }
   }
 }
 
-fn Model.hides(self, settings: Settings) -> Bool {
-  settings.has("lost_in_bold")
-    or @terminal.drawn(settings.get("text"), @text)
-      == @terminal.drawn(settings.get("background"), @background)
+fn Model.hides(self, style: Style) -> Bool {
+  style.is_lost_in_bold()
+    or @terminal.drawn(style.get("text"), @text)
+      == @terminal.drawn(style.get("background"), @background)
 }
 
 // Few generated terminals have eight colors and bold, so these are made to.
@@ -304,17 +296,17 @@ fn Model.substitute(self, background: Text?, choice: Choice?) -> Text? {
 }
 
 // Returns what a letter should get, given what it gets on the same terminal without bold.
-fn Model.with_bold(self, outcome: Outcome, unbolded: Settings, choice: Choice?) -> Settings {
+fn Model.with_bold(self, outcome: Outcome, unbolded: Style, choice: Choice?) -> Style {
   var expected = copy unbolded
-  if outcome.written.settings.has("bold") { expected["bold"] = "on" }
+  if outcome.written.style.has("bold") { expected.settings["bold"] = "on" }
   colors = outcome.colors(@terminal)
   base = @terminal.base_for_bold(colors.0) else return expected
   background = @substitute(colors.1, choice)
   if colors.0 == colors.1 or not @can_read(base, colors, background) { return expected }
 
-  expected["bold"] = "on"
-  expected["text"] = base
-  if background is some(color) { expected["background"] = color }
+  expected.settings["bold"] = "on"
+  expected.settings["text"] = base
+  if background is some(color) { expected.settings["background"] = color }
   expected
 }
 
@@ -334,13 +326,13 @@ test "bright text gets its base color and bold together, if that can be read, an
   var model = Model(terminal, gap), plainer_model = Model(without_bold, gap)
   for at, outcome in outcomes(stream, terminal, gap) {
     (choice, plainer_choice) = (model.next(outcome), plainer_model.next(plainer[at]))
-    if not outcome.is_letter() { continue }
+    if not outcome.written.is_letter() { continue }
     expect outcome.usual == model.with_bold(outcome, plainer[at].usual, none)
 
     // A background that only a base color can be read on is given up without bold, and so the
     // stretches after it may get other choices there.
     var unbolded = copy if choice == plainer_choice { plainer[at].shown } else { outcome.shown }
-    _ = unbolded.swap_remove("bold")
+    _ = unbolded.settings.swap_remove("bold")
     expect outcome.shown == model.with_bold(outcome, unbolded, choice)
   }
 }

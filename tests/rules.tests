@@ -7,20 +7,10 @@ import ./support/generators {
 }
 import ./support/helpers { each_emphasis, full }
 import ./support/screen {
-  Cell, Quirks, Screen, Settings, bare_switches, draw, is_bold_on_twin, is_style_code, line_ends,
-  link_in, rectangle_settings, repeat_code, resets, restores, state_codes, tokens,
+  Quirks, Screen, Style, bare_switches, draw, is_style_code, line_ends, link_in, rectangle_settings,
+  repeat_code, resets, restores, state_codes, tokens,
 }
 import ./support/terminals { OwnPalette, Terminal }
-
-// A line that stands alone may be paged. It's left plain before it switches screens, and so clears
-// with no color.
-fn meant_look(written: Screen, standalone_lines: Bool) -> List<Cell> {
-  written.seen(is_paged: standalone_lines).map(cell => if standalone_lines and cell.byte == 'J' {
-    Cell { ..cell, settings: Map() }
-  } else {
-    cell
-  })
-}
 
 test "text keeps its order, and never gets its background's color" (
   size: u8,
@@ -33,12 +23,12 @@ test "text keeps its order, and never gets its background's color" (
   before = draw(stream).characters()
   after = draw(rewrite(stream, target, each_emphasis(gap, standalone_lines)))
     .seen()
-    .filter(cell => not cell.is_erase())
-  expect after.map(cell => cell.byte) == before.map(cell => cell.byte)
+    .filter(cell => cell.content is :byte(_))
+  expect after.map(cell => cell.content) == before.map(cell => cell.content)
   for index, cell in after {
-    source = before[index].settings
-    if source.get("text") != source.get("background") and cell.settings.has("text") {
-      expect cell.settings.get("text") != cell.settings.get("background")
+    source = before[index].style
+    if source.get("text") != source.get("background") and cell.style.has("text") {
+      expect cell.style.get("text") != cell.style.get("background")
     }
   }
 }
@@ -85,7 +75,7 @@ test "each address comes once, straight after its text, and nothing else is adde
   }
 
   screen = draw(rewrite(stream, Target { ..full(), has_links: false }, options))
-  expect screen.seen(is_paged: standalone_lines) == meant_look(draw(spelled), standalone_lines)
+  expect screen.seen(is_paged: standalone_lines) == draw(spelled).meant(standalone_lines)
 }
 
 test "where lines don't stand alone, no more addresses come out than went in" (
@@ -125,7 +115,7 @@ test "text never gets another link or its address, whatever the limit on codes" 
   (stream, options) = (any_stream(size), Options { standalone_lines, max_code_size })
   meant = within_limit(stream, max_code_size)
   expect draw(rewrite(stream, full(), options)).seen(is_paged: standalone_lines)
-    == meant_look(draw(meant), standalone_lines)
+    == draw(meant).meant(standalone_lines)
   expect rewrite(stream, Target(:plain), options).bytes
     == draw(with_links_spelled_out(meant, standalone_lines)).text()
 }
@@ -190,9 +180,10 @@ test "text that's cut between characters comes out as whole characters" (
 
 test "a terminal is sent only what it has" (size: u8, terminal: Terminal, gap: Gap) {
   for cell in draw(rewrite(any_stream(size), terminal.target(), each_emphasis(gap))).cells {
-    expect cell.settings.all((name, value) => terminal.has(name, value))
+    expect cell.style.settings.all((name, value) => terminal.has(name, value))
+    expect terminal.color_count() == 256 or not cell.style.has_long_form
     expect terminal.has_links or cell.link == ""
-    expect terminal.has_other_codes or not cell.is_erase()
+    expect terminal.has_other_codes or cell.content is :byte(_)
   }
 }
 
@@ -238,7 +229,7 @@ test "a terminal shows each attribute and pair of colors that it has as it was w
     }
 
     layers = ["text", "background"]
-    needs_long_form = has.bold and is_bold_on_twin(written) and not written.has("lost_in_bold")
+    needs_long_form = has.bold and written.is_bold_on_twin() and not written.is_lost_in_bold()
     if is_swapped or (needs_long_form and terminal.color_count() < 256) { continue }
     if layers.all(layer => terminal.keeps_color(written.get(layer))) {
       expect layers.all(layer => shown.get(layer) == written.get(layer))
@@ -254,8 +245,8 @@ test "bold text never gets a short form on its bright twin, unless it was writte
 ) {
   options = each_emphasis(gap, standalone_lines)
   for (written, shown) in letters_before_and_after(size, terminal, options) {
-    if shown.has("lost_in_bold") {
-      expect written.has("lost_in_bold") and shown.get("text") == written.get("text")
+    if shown.is_lost_in_bold() {
+      expect written.is_lost_in_bold() and shown.get("text") == written.get("text")
     }
   }
 }
@@ -275,9 +266,9 @@ test "with 256 colors, bold text that keeps its color from 0 to 7 keeps its form
 
   for (written, shown) in letters_before_and_after(size, terminal, each_emphasis(gap)) {
     if shown.get("text") == written.get("text") {
-      expect shown.has("long_form") == written.has("long_form")
+      expect shown.has_long_form == written.has_long_form
     } else {
-      expect shown.has("long_form") == is_bold_on_twin(shown)
+      expect shown.has_long_form == shown.is_bold_on_twin()
     }
   }
 }
@@ -297,22 +288,22 @@ test "text never looks like its background, though a caller's palette repeats co
   }
 }
 
-fn is_hidden(settings: Settings, own: OwnPalette) -> Bool {
-  own.look(settings.get("text"), own.text) == own.look(settings.get("background"), own.background)
+fn is_hidden(style: Style, own: OwnPalette) -> Bool {
+  own.hex(style.get("text"), own.text) == own.hex(style.get("background"), own.background)
 }
 
-// Rewrites a generated stream, and returns each letter's settings in the input and in the output.
+// Rewrites a generated stream, and returns each letter's style in the input and in the output.
 fn letters_before_and_after(
   size: u8,
   terminal: Terminal,
   options: Options,
-) -> List<(Settings, Settings)> {
+) -> List<(Style, Style)> {
   stream = any_stream(size)
   target = Target { ..terminal.target(), has_links: true }
-  before = draw(stream).characters().filter(cell => cell.byte > ' ')
+  before = draw(stream).characters().filter(cell => cell.is_letter())
   output = rewrite(stream, target, options)
-  after = draw(output).characters().filter(cell => cell.byte > ' ')
-  List.filled_by(before.size, index => (before[index].settings, after[index].settings))
+  after = draw(output).characters().filter(cell => cell.is_letter())
+  List.filled_by(before.size, index => (before[index].style, after[index].style))
 }
 
 // A terminal fills the line that scrolls in with its background.
@@ -329,8 +320,8 @@ test "a line ends with no background but the one that the input has" (
 }
 
 fn backgrounds_at_line_ends(stream: Str) -> List<Text?> {
-  ends = draw(stream).cells.filter(cell => cell.byte is '\n'..='\r')
-  ends.map(cell => cell.settings.get("background"))
+  ends = draw(stream).cells.filter(cell => cell.is_line_end())
+  ends.map(cell => cell.style.get("background"))
 }
 
 test "no damage gets an escape through to a plain target" (size: u8, noise: [u8]) {
@@ -347,7 +338,7 @@ test "a terminal that lacks nothing shows what was written" (
 ) {
   stream = any_stream(size)
   screen = draw(rewrite(stream, full(), each_emphasis(gap, standalone_lines)))
-  expect screen.seen(is_paged: standalone_lines) == meant_look(draw(stream), standalone_lines)
+  expect screen.seen(is_paged: standalone_lines) == draw(stream).meant(standalone_lines)
   expect screen.is_plain()
 }
 
@@ -358,7 +349,7 @@ test "the output looks the same however a terminal saves, restores and resets" (
 ) {
   for stream in [any_stream(size), any_stream_of_saves(size)] {
     screen = draw(rewrite(stream, full(), Options { standalone_lines }), quirks)
-    expect screen.seen(is_paged: standalone_lines) == meant_look(draw(stream), standalone_lines)
+    expect screen.seen(is_paged: standalone_lines) == draw(stream).meant(standalone_lines)
     expect screen.is_plain()
   }
 }
@@ -372,7 +363,7 @@ type Doubt {
 
 fn Doubt.follow(edit self, code: Str, before: Screen) {
   if is_style_code(code) { @is_open = false }
-  if state_codes.has(code) and not before.settings.is_empty() { @has_met_style = true }
+  if state_codes.has(code) and not before.style.is_plain() { @has_met_style = true }
   match code {
     "\x1b7" => @at_vt100_save = @is_open
     "\x1b8" => @is_open = @at_vt100_save else @has_met_style
@@ -431,12 +422,14 @@ test "each style code is needed by what comes straight after it" (
     if not is_style_code(code) { continue }
 
     // A code that settles a doubt has to be one that would be needed after any other style.
-    if is_in_doubt and code.starts_with("\x1b[0") { without.settings["background"] = "unknown" }
+    if is_in_doubt and code.starts_with("\x1b[0") {
+      without.style.settings["background"] = "unknown"
+    }
 
     next = output.get(index + 1) else ""
     if next == "" or line_ends.has(next) or (standalone_lines and state_codes.has(next)) {
-      expect code == "\x1b[0m" and not without.settings.is_empty()
-      expect next == "" or standalone_lines or without.settings.has("background")
+      expect code == "\x1b[0m" and not without.style.is_plain()
+      expect next == "" or standalone_lines or without.style.has("background")
     } else {
       var styled = copy screen
       styled.obey(next)
@@ -471,9 +464,9 @@ test "a line that stands alone looks as it did among the others" (
   expect screens.all(screen => screen.is_plain())
 
   together = rewrite(with_links_reopened(stream), terminal.target(), options)
-  flowing = meant_look(draw(together), standalone_lines: true)
-  expect screens.flat_map(screen => screen.seen()).filter(cell => cell.byte != '\t')
-    == flowing.filter(cell => cell.byte is not '\t'..='\r')
+  flowing = draw(together).meant(standalone_lines: true)
+  expect screens.flat_map(screen => screen.seen()).filter(cell => cell.byte() != '\t')
+    == flowing.filter(cell => cell.content is not :byte('\t'..='\r'))
 }
 
 test "in lines that stand alone, a tab gets just the codes that a space would" (

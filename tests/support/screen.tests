@@ -1,14 +1,54 @@
 // A slow model of a terminal, written from ECMA-48 and xterm's manual. It shares nothing with the
 // package, and only reads codes that are well formed.
 
-// Each setting that's on, such as "bold" => "on" or "text" => "5;208". A screen also has
-// "short_form" if its text color was set by 30 to 37, and a cell has "lost_in_bold" if that hides
-// it. A cell that's bold in one of those colors, and wasn't set so, has "long_form".
+// Each setting that's on, such as "bold" => "on" or "text" => "5;208".
 pub type Settings = Map<Text, Text>
 
-// A character, a line end, an erase (K), the clearing of the alternate screen (J) or a fill with
-// spaces (S) or letters (F), with the settings and the link that it came under.
-pub data Cell { byte: u8, settings: Settings, link: Text }
+pub data Style {
+  settings: Settings = Map(),
+
+  // Whether the text has a color from 0 to 7 that was set as in 38;5;0, and not as in 30. That only
+  // matters to bold text, so in a cell it's false for any other.
+  has_long_form: Bool = false,
+}
+
+pub fn Style.has(self, name: Str) -> Bool { @settings.has(name) }
+pub fn Style.get(self, name: Str) -> Text? { @settings.get(name) }
+pub fn Style.is_plain(self) -> Bool { @settings.is_empty() }
+
+pub fn Style.is_bold_on_twin(self) -> Bool {
+  @has("bold") and are_twins(@get("text"), @get("background"))
+}
+
+// Whether a terminal that brightens bold text in a short form would hide this text.
+pub fn Style.is_lost_in_bold(self) -> Bool { @is_bold_on_twin() and not @has_long_form }
+
+// Whether text has one of colors 0 to 7, on the color that a terminal may brighten that to.
+pub fn are_twins(text: Text?, background: Text?) -> Bool {
+  dark_numbers.any(number => text == "5;{number}" and background == "5;{number + 8}")
+}
+
+const dark_numbers = [0, 1, 2, 3, 4, 5, 6, 7]
+
+pub type Content =
+  | byte(u8)  // of a character or a control
+  | erase
+  | cleared_screen  // on the way into the alternate one
+  | fill(is_space: Bool)
+
+// Something that was drawn, with the style and the link that it came under.
+pub data Cell { content: Content, style: Style, link: Text }
+
+pub fn Cell.byte(self) -> u8? {
+  if @content is :byte(byte) { byte } else { none }
+}
+
+pub fn Cell.is_erase(self) -> Bool { @content is :erase | :cleared_screen }
+pub fn Cell.is_line_end(self) -> Bool { @content is :byte('\n'..='\r') }
+pub fn Cell.is_control(self) -> Bool { @content is :byte(0..=31) }
+
+// Whether it shows its text color, as a space or an erase may not.
+pub fn Cell.is_letter(self) -> Bool { @content is :byte('!'..=255) | :fill(false) }
 
 // What switching to the alternate screen does with the style.
 pub type Switching =
@@ -34,11 +74,11 @@ fn Quirks.ignores(self, code: Str) -> Bool {
 pub data Screen {
   quirks: Quirks = Quirks {},
   cells: List<Cell> = [],
-  settings: Settings = Map(),
-  saved: Settings = Map(),        // with the cursor
-  main_screen: Settings? = none,  // on leaving it for the alternate one
+  style: Style = Style {},
+  saved: Style = Style {},     // with the cursor
+  main_screen: Style? = none,  // on leaving it for the alternate one
   is_alternate: Bool = false,
-  saved_out_of_sight: Settings = Map(),  // with the other screen's cursor
+  saved_out_of_sight: Style = Style {},  // with the other screen's cursor
   link: Text = "",
   last_character: Text = "",  // on this line
 }
@@ -132,12 +172,10 @@ pub fn rectangle_settings(token: Str) -> List<(Text, Text)>? {
       screen.obey("\x1b[1;4;5;7m")
       at += 1
     } else {
-      at += screen.select(fields[at..])
+      at += screen.style.select(fields[at..])
     }
 
-    for name, value in screen.settings {
-      if name != "short_form" { found.push((name, value)) }
-    }
+    for name, value in screen.style.settings { found.push((name, value)) }
   }
 
   found
@@ -149,55 +187,51 @@ pub fn link_in(token: Str) -> Text? {
   if link.ends_with(";") { "" } else { "{link}" }
 }
 
-pub fn Screen.is_plain(self) -> Bool { @settings.is_empty() and @link == "" }
+pub fn Screen.is_plain(self) -> Bool { @style.is_plain() and @link == "" }
 
-pub fn Screen.text(self) -> List<u8> { @characters().map(cell => cell.byte) }
+pub fn Screen.text(self) -> List<u8> { @cells.filter_map(cell => cell.byte()) }
 
-pub fn Screen.characters(self) -> List<Cell> { @cells.filter(cell => not cell.is_erase()) }
-
-pub fn Cell.is_erase(self) -> Bool { @byte is 'F' | 'J' | 'K' | 'S' }
+pub fn Screen.characters(self) -> List<Cell> { @cells.filter(cell => cell.content is :byte(_)) }
 
 // The cells, without the settings that make no difference to them. A terminal skips over a tab, but
 // a pager draws it as spaces.
 pub fn Screen.seen(self, is_paged: Bool = false) -> List<Cell> {
   @cells.map(cell => {
     is_marked =
-      ["underline", "inverse", "strikethrough", "overline"].any(name => cell.settings.has(name))
-    var settings = copy cell.settings
-    if not settings.has("underline") { _ = settings.swap_remove("underline_color") }
-    var background = copy cell.settings
-    background.retain((name, _) => name == "background")
-    drawn = if is_paged and cell.byte == '\t' { ' ' } else { cell.byte }
+      ["underline", "inverse", "strikethrough", "overline"].any(name => cell.style.has(name))
+    var style = copy cell.style
+    if not style.has("underline") { _ = style.settings.swap_remove("underline_color") }
+    var background = Style { settings: cell.style.settings }
+    background.settings.retain((name, _) => name == "background")
+    drawn: Content = if is_paged and cell.byte() == '\t' { :byte(' ') } else { cell.content }
     match drawn {
-      0..=31 => Cell { ..cell, settings: Map(), link: "" }
-      'J' | 'K' => Cell { ..cell, settings: background, link: "" }
-      'S' if not is_marked => Cell { ..cell, settings: background, link: "" }
-      'F' | 'S' => Cell { ..cell, settings, link: "" }
-      ' ' if not is_marked => Cell { ..cell, settings: background }
-      else => Cell { ..cell, settings }
+      :byte(0..=31) => Cell { ..cell, style: Style {}, link: "" }
+      :byte(' ') if not is_marked => Cell { ..cell, style: background }
+      :byte(_) => Cell { ..cell, style }
+      :erase | :cleared_screen => Cell { ..cell, style: background, link: "" }
+      :fill(true) if not is_marked => Cell { ..cell, style: background, link: "" }
+      :fill(_) => Cell { ..cell, style, link: "" }
     }
   })
 }
 
-fn Screen.put(edit self, byte: u8) {
-  var settings = copy @settings
-  is_short = settings.swap_remove("short_form") is not none
-  if is_short and is_bold_on_twin(settings) { settings["lost_in_bold"] = "on" }
-  is_dark = [0, 1, 2, 3, 4, 5, 6, 7].any(number => settings.get("text") == "5;{number}")
-  if settings.has("bold") and is_dark and not is_short { settings["long_form"] = "on" }
-  @cells.push(Cell { byte, settings, link: @link })
+// The cells that the output should show for this input. A line that stands alone may be paged. It's
+// left plain before it switches screens, and so clears with no color.
+pub fn Screen.meant(self, standalone_lines: Bool) -> List<Cell> {
+  @seen(is_paged: standalone_lines).map(cell => {
+    is_cleared_plain = standalone_lines and cell.content == :cleared_screen
+    if is_cleared_plain { Cell { ..cell, style: Style {} } } else { cell }
+  })
 }
 
-// Whether text is bold in one of colors 0 to 7, on the color that a terminal may brighten that to.
-pub fn is_bold_on_twin(settings: Settings) -> Bool {
-  settings.has("bold") and [0, 1, 2, 3, 4, 5, 6, 7].any(number => {
-    settings.get("text") == "5;{number}" and settings.get("background") == "5;{number + 8}"
-  })
+fn Screen.put(edit self, content: Content) {
+  style = Style { ..@style, has_long_form: @style.has_long_form and @style.has("bold") }
+  @cells.push(Cell { content, style, link: @link })
 }
 
 pub fn Screen.obey(edit self, token: Str) {
   if token[0] != 0x1b {
-    for byte in token.bytes { @put(byte) }
+    for byte in token.bytes { @put(:byte(byte)) }
     if token >= " " { @last_character = token }
     if line_ends.has(token) { @last_character = "" }
   } else if link_in(token) is some(link) {
@@ -205,43 +239,40 @@ pub fn Screen.obey(edit self, token: Str) {
   } else if is_style_code(token) {
     fields = token[2..token.size - 1].split(';').list()
     var at = 0
-    while at < fields.size { at += @select(fields[at..]) }
+    while at < fields.size { at += @style.select(fields[at..]) }
   } else if not @quirks.ignores(token) {
     @obey_other(token)
   }
 }
 
 fn Screen.obey_other(edit self, code: Str) {
-  if erases.has(code) { @put('K') }
-  if fills.has(code) {
-    @put(if code == fills[0] { 'S' } else { 'F' })
-  }
-
+  if erases.has(code) { @put(:erase) }
+  if fills.has(code) { @put(:fill(is_space: code == fills[0])) }
   if code == repeat_code {
-    for byte in @last_character.repeat(2).bytes { @put(byte) }
+    for byte in @last_character.repeat(2).bytes { @put(:byte(byte)) }
   }
 
-  if cursor_saves.has(code) { @saved = @settings }
-  if cursor_restores.has(code) { @settings = @saved }
+  if cursor_saves.has(code) { @saved = @style }
+  if cursor_restores.has(code) { @style = @saved }
   if screen_saves.has(code) {
     @enter_alternate_screen()
-    @put('J')
+    @put(:cleared_screen)
   }
 
   if screen_restores.has(code) { @leave_alternate_screen() }
   if bare_switches.has(code) { @switch_screens(code.ends_with("h")) }
   if resets.has(code) {
-    @settings = Map()
-    @saved = Map()
+    @style = Style {}
+    @saved = Style {}
     @link = ""
   }
 }
 
 fn Screen.enter_alternate_screen(edit self) {
   match @quirks.switching {
-    :saves_apart => @main_screen = @settings
-    :saves_once => if not @is_alternate { @main_screen = @settings }
-    :saves_cursor => @saved = @settings
+    :saves_apart => @main_screen = @style
+    :saves_once => if not @is_alternate { @main_screen = @style }
+    :saves_cursor => @saved = @style
     :has_one_screen => {}
   }
 
@@ -250,8 +281,8 @@ fn Screen.enter_alternate_screen(edit self) {
 
 fn Screen.leave_alternate_screen(edit self) {
   @switch_screens(false)
-  if @quirks.switching == :saves_cursor { @settings = @saved }
-  if @main_screen is some(settings) { @settings = settings }
+  if @quirks.switching == :saves_cursor { @style = @saved }
+  if @main_screen is some(style) { @style = style }
 }
 
 fn Screen.switch_screens(edit self, is_alternate: Bool) {
@@ -263,17 +294,16 @@ fn Screen.switch_screens(edit self, is_alternate: Bool) {
 }
 
 // Obeys the first parameter, and returns how many fields it took.
-fn Screen.select(edit self, fields: [Str]) -> Int {
+fn Style.select(edit self, fields: [Str]) -> Int {
   (head, arguments) = fields[0].cut(':')
   number = head.to_int() else panic("a parameter that isn't a number")
-  if number == 0 { @settings = Map() }
+  if number == 0 { self = Style {} }
   for (name, on, off) in switches {
     if number == on { @settings[name] = arguments else "on" }
     if number == off { _ = @settings.swap_remove(name) }
   }
 
-  if number is 30..=37 { @settings["short_form"] = "on" }
-  if number is 38 | 39 | 90..=97 { _ = @settings.swap_remove("short_form") }
+  var count = 1
   for (name, base) in color_settings {
     if base < 50 and base <= number < base + 8 { @settings[name] = "5;{number - base}" }
     if base + 60 <= number < base + 68 { @settings[name] = "5;{number - base - 52}" }
@@ -281,13 +311,15 @@ fn Screen.select(edit self, fields: [Str]) -> Int {
     if number != base + 8 { continue }
     if arguments is some(color) {
       @settings[name] = color.replace("::", ":").replace(":", ";")
-      return 1
+    } else {
+      count = if fields[1] == "5" { 3 } else { 5 }
+      @settings[name] = fields[1..count].join(";")
     }
-
-    count = if fields[1] == "5" { 3 } else { 5 }
-    @settings[name] = fields[1..count].join(";")
-    return count
   }
 
-  1
+  if number is 30..=39 | 90..=97 {
+    @has_long_form = number == 38 and dark_numbers.any(dark => @get("text") == "5;{dark}")
+  }
+
+  count
 }

@@ -97,7 +97,7 @@ pub fn Terminal.keeps_color(self, setting: Text?) -> Bool {
 }
 
 // How a color that the palette has looks, as 0xRRGGBB.
-pub fn OwnPalette.look(self, setting: Text?, default: Shade) -> Int {
+pub fn OwnPalette.hex(self, setting: Text?, default: Shade) -> Int {
   color = setting else return default.hex
   if number_of(color) is some(number) { @shades[number % 5].hex } else { hex_of(color) }
 }
@@ -120,7 +120,7 @@ pub fn Terminal.substitutes(self) -> List<Text> {
 // How a color in the output looks.
 pub fn Terminal.drawn(self, setting: Text?, default: Rgb) -> Rgb {
   color = setting else return default
-  if @colors is :own(own) { Rgb(own.look(color, own.text)) } else { as_in_xterm(color) }
+  if @colors is :own(own) { Rgb(own.hex(color, own.text)) } else { as_in_xterm(color) }
 }
 
 // How a color in the input was meant to look.
@@ -147,8 +147,7 @@ pub fn Terminal.has(self, name: Str, value: Str) -> Bool {
     "text" | "background" => @has_color(value)
     "underline_color" => @attributes.underline_color and @has_color(value)
     "underline" => @attributes.underline and (value == "on" or @attributes.underline_shapes)
-    "bold" | "lost_in_bold" => @attributes.bold
-    "long_form" => @attributes.bold and @color_count() == 256
+    "bold" => @attributes.bold
     "dim" => @attributes.dim
     "italic" => @attributes.italic
     "blink" => @attributes.blink
